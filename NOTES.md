@@ -1,0 +1,20 @@
+# Notes
+
+## Open questions about the spec
+- **Whose muscles?** "The same muscle group is never worked in consecutive rounds" is read for each
+  client, since in a circuit somebody is at the leg station in nearly every round. The last round of
+  one lap and the first of the next count as consecutive.
+- **What if nothing fits?** The spec doesn't say. A client who can be given neither a station's
+  exercise nor an alternative rests for that round, and the plan says why. No rule is ever bent.
+- **May a load be lighter than it's set?** The spec only forbids heavier. It may be a little lighter
+  to save a change of plates, and much lighter only when the equipment is short.
+- **Does every plate fit every bar?** It's assumed to, and a sleeve is assumed never to be full.
+
+## Rules that must always hold
+1. No round uses more of any plate or device than I own, counting plates left on idle bars.
+2. Every bar is loaded equally on both sides.
+3. No client is given a movement that they have to avoid.
+4. No client is given more than the load that I set for them.
+5. No client works the same muscle group in two consecutive rounds.
+6. Every client visits every station once a lap, and finds there what their exercise needs.
+7. If I follow the printed set-up and changes, the equipment is what the cards say it is.
