@@ -1,0 +1,37 @@
+// circuit FILE
+//
+// Reads a class file, and lists its sections.
+import cli
+import io
+import system
+import ./sections
+
+// Plans a circuit class.
+data Options {
+  file: cli.FileOrDash,  // the class file, or - for standard input
+}
+
+Options is cli.Cli { file as "FILE" }
+
+fn report_error(exit_code: u8, message: Str) -> u8 {
+  io.report(exit_code, "circuit: {system.unquoted_line(message)}")
+}
+
+fn main() -> u8 {
+  options = cli.read<Options>("circuit") catch e { return cli.report(e) }
+  input = io.reader_or_stdin(options.file.path()).read_all() catch e {
+    return report_error(2, "{e}")
+  }
+
+  text = input.utf8() else return report_error(1, "the class file isn't UTF-8 text")
+  found = sections.split(text) catch mistake {
+    place = if mistake.line is some(line) { "line {line}: " } else { "" }
+    return report_error(1, "{place}{mistake.message}")
+  }
+
+  io.with_stdout(add => add(found.map(section => "{section.kind}\n").join(""))) catch e {
+    return report_error(3, "the output is incomplete: {e.text()}")
+  }
+
+  0
+}

@@ -1,0 +1,32 @@
+test "comments, blank lines, extra spaces, CR LF and a byte-order mark are passed over" {
+  sections =
+    split("\u{feff}# Tuesday\r\n\r\n[ Client  Ann\tLee ]\r\n  Back\u{a0}squat : 40 # easy\r\n")
+  entry = Entry { line: 4, key: "Back squat", value: "40" }
+  expect sections == [Section { line: 3, kind: "client", name: "Ann Lee", entries: [entry] }]
+}
+
+test "a value is a list with commas between its parts" {
+  expect split("[class]\nmuscles: legs,upper back , ")[0].entries[0].parts()
+    == ["legs", "upper back"]
+}
+
+test "a misspelled key is refused" {
+  section = split("[class]\nLaps: 2\nlpas: 3")[0]
+  expect section.allow_only(["laps", "unit"]) fails Mistake { line: 3, .. }
+}
+
+test "a line that isn't a heading or an entry is refused" {
+  expect split("laps: 2") fails Mistake { line: 1, .. }
+  expect split("[class") fails Mistake { line: 1, .. }
+  expect split("[class]\nlaps 2") fails Mistake { line: 2, .. }
+  expect split("[class]\n: 2") fails Mistake { line: 2, .. }
+  expect split("[class]\nlaps: 2\nLAPS: 3") fails Mistake { line: 3, .. }
+  expect split("[client \u{1b}[2J]") fails Mistake { line: 1, .. }
+}
+
+test "any text is either split or refused with a line" (text: Text) {
+  _ = split(text) catch mistake {
+    expect mistake.line is not none
+    return
+  }
+}
