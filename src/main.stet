@@ -1,10 +1,10 @@
 // circuit FILE
 //
-// Reads a class file, and lists its sections.
+// Reads a class file, and prints its title.
 import cli
 import io
 import system
-import ./sections
+import ./class_file
 
 // Plans a circuit class.
 data Options {
@@ -24,12 +24,12 @@ fn main() -> u8 {
   }
 
   text = input.utf8() else return report_error(1, "the class file isn't UTF-8 text")
-  found = sections.split(text) catch mistake {
+  class = class_file.read_class(text) catch mistake {
     place = if mistake.line is some(line) { "line {line}: " } else { "" }
     return report_error(1, "{place}{mistake.message}")
   }
 
-  io.with_stdout(add => add(found.map(section => "{section.kind}\n").join(""))) catch e {
+  io.with_stdout(add => add("{class.title}\n")) catch e {
     return report_error(3, "the output is incomplete: {e.text()}")
   }
 

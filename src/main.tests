@@ -1,11 +1,13 @@
 // These tests run the real main on a simulated machine.
 import server/scenarios { CommandResult, run_command }
 
+const tuesday: Str = embed "../examples/tuesday.txt"
+
 fn with_tool(scene: fn()) { scenarios.run(main, autostart: false, scene: scene) }
 
 test "a class is read from standard input" with scenarios {
   with_tool(() => {
-    expect run_command("-", input: "[class]") == CommandResult { stdout: "class\n" }
+    expect run_command("-", input: tuesday).stdout.starts_with("Tuesday morning\n")
   })
 }
 
