@@ -1,0 +1,152 @@
+// A plan for one lap, and the rules that it has to pass before it can be printed. Every lap is the
+// same. Nothing here depends on how the plan was found.
+import ./class { Class }
+import ./equipment { Equipment, Weight }
+
+// One bar, kettlebell, bench or hand-held plate, as it is during one round. A *stop* is a position
+// in the circuit, and a piece that's at none is in the pile.
+pub data Piece {
+  item: Size,
+  stop: Size?,
+  user: Size?,
+  side: List<Size> = [],  // the plates on each side of a bar, so that the two sides can't differ
+}
+
+// `exercises` has one for each client, or none for a rest. `pieces` has the same pieces in the same
+// order in every round.
+pub data Round { exercises: List<Size?>, pieces: List<Piece> }
+
+// `order` has the station at each stop, and `starts` has each client's first stop.
+pub data Plan { order: List<Size>, starts: List<Size>, rounds: List<Round> }
+
+pub fn Plan.stop(self, client: Size, round: Size) -> Size {
+  (@starts[client] + round) % @order.size
+}
+
+pub fn Piece.weight(self, equipment: Equipment) -> Weight {
+  equipment.items[@item].weight + @side.sum(plate => equipment.items[plate].weight) * 2
+}
+
+// Counts the item wherever it's out of the pile, even on a bar that nobody is using.
+fn Round.count_out(self, item: Size) -> Int {
+  @pieces.count(piece => piece.item == item and piece.stop is not none)
+    + 2 * @pieces.sum(piece => piece.side.count(plate => plate == item))
+}
+
+fn stays_within_stock(class: Class, plan: Plan) -> Bool {
+  plan.rounds.all(round => {
+    every item, stock in class.equipment.items { round.count_out(item) <= stock.owned }
+  })
+}
+
+fn only_bars_have_plates(class: Class, plan: Plan) -> Bool {
+  plan.rounds.all(round => {
+    round.pieces.all(piece => {
+      piece.side.all(plate => {
+        class.equipment.role(piece.item) == :bar and class.equipment.role(plate) == :plate
+      })
+    })
+  })
+}
+
+fn has_no_excluded_movement(class: Class, plan: Plan) -> Bool {
+  for round in plan.rounds {
+    for at, client in class.clients {
+      exercise = class.exercises[round.exercises[at] else continue]
+      if client.avoids.has(exercise.name) { return false }
+      if exercise.movements.any(movement => client.avoids.has(movement)) { return false }
+    }
+  }
+
+  true
+}
+
+fn overloads_nobody(class: Class, plan: Plan) -> Bool {
+  for round in plan.rounds {
+    for piece in round.pieces {
+      client = piece.user else continue
+      if class.equipment.role(piece.item) == :device { continue }
+      exercise = round.exercises[client] else return false
+      load = class.clients[client].loads.get(exercise) else return false
+      if piece.weight(class.equipment) > load { return false }
+    }
+  }
+
+  true
+}
+
+fn repeats_no_muscle(class: Class, plan: Plan) -> Bool {
+  for at, round in plan.rounds {
+    if at + 1 == plan.rounds.size and class.laps == 1 { break }
+    next = plan.rounds[(at + 1) % plan.rounds.size]
+    for client in 0..class.clients.size {
+      first = class.exercises[round.exercises[client] else continue]
+      second = class.exercises[next.exercises[client] else continue]
+      if first.muscles.any(muscle => second.muscles.has(muscle)) { return false }
+    }
+  }
+
+  true
+}
+
+fn visits_every_station(class: Class, plan: Plan) -> Bool {
+  stops = class.stations.size
+  plan.order.size == stops
+    and plan.rounds.size == stops
+    and plan.starts.size == class.clients.size
+    and (every station in 0..stops { plan.order.has(station) })
+    and (plan.starts.all(start => start < stops))
+    and (plan.rounds.all(round => round.exercises.size == class.clients.size))
+}
+
+// A client does the station's exercise or one of its alternatives, and has just what that needs. A
+// pair of dumbbells or bars has to match.
+fn is_equipped(class: Class, plan: Plan, client: Size, round: Size) -> Bool {
+  stop = plan.stop(client, round)
+  station = class.stations[plan.order[stop]]
+  held = plan.rounds[round].pieces.filter(piece => piece.user == client)
+  exercise = plan.rounds[round].exercises[client] else return held.is_empty()
+  needs = class.exercises[exercise].needs
+  (exercise == station.exercise or station.alternatives.has(exercise))
+    and held.all(piece => piece.stop == stop)
+    and held.size == needs.sum(need => need.count)
+    and needs.all(need => {
+      pieces = held.filter(piece => class.equipment.items[piece.item].gear == need.gear)
+      pieces.size == need.count and pieces.all(piece => piece == pieces[0])
+    })
+}
+
+fn equips_everyone(class: Class, plan: Plan) -> Bool {
+  every client in 0..class.clients.size {
+    every round in 0..plan.rounds.size { is_equipped(class, plan, client, round) }
+  }
+}
+
+pub type BrokenRule =
+  | skipped_station
+  | too_much_equipment
+  | misplaced_plate
+  | excluded_movement
+  | overload
+  | repeated_muscle
+  | wrong_equipment
+
+pub type Approved { pub readonly class: Class, pub readonly plan: Plan }
+  claim visits_every_station(@class, @plan)
+  claim stays_within_stock(@class, @plan)
+  claim only_bars_have_plates(@class, @plan)
+  claim has_no_excluded_movement(@class, @plan)
+  claim overloads_nobody(@class, @plan)
+  claim repeats_no_muscle(@class, @plan)
+  claim equips_everyone(@class, @plan)
+
+pub fn approve(take class: Class, take plan: Plan) -> Approved {
+  if not visits_every_station(class, plan) { fail BrokenRule.skipped_station }
+  if not stays_within_stock(class, plan) { fail BrokenRule.too_much_equipment }
+  if not only_bars_have_plates(class, plan) { fail BrokenRule.misplaced_plate }
+  if not has_no_excluded_movement(class, plan) { fail BrokenRule.excluded_movement }
+  if not overloads_nobody(class, plan) { fail BrokenRule.overload }
+  if not repeats_no_muscle(class, plan) { fail BrokenRule.repeated_muscle }
+  if not equips_everyone(class, plan) { fail BrokenRule.wrong_equipment }
+  Approved { class, plan }
+}

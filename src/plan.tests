@@ -1,0 +1,114 @@
+// These tests spoil a good plan in each way, and expect the right rule to catch it.
+import ./class_file { read_class }
+
+const file = """
+  [class]
+  muscles: legs, core, arms
+  movements: bending
+  [equipment]
+  plates: 3 x 10
+  barbell: 2 x 20, takes plates
+  dumbbell: 2 x 6, 2 x 4
+  [station Squat]
+  works: legs
+  movements: bending
+  needs: barbell
+  [station Curl]
+  works: arms
+  needs: 2 x dumbbell
+  [station Plank]
+  works: core
+  [client Ann]
+  Squat: 40
+  Curl: 6
+  """
+
+const plate = 0
+const barbell = 1
+const heavy_dumbbell = 2
+const light_dumbbell = 3
+
+fn round_of(exercise: Size) -> Round {
+  bar = Piece { item: barbell, stop: 0, user: if exercise == 0 { 0 } else { none }, side: [plate] }
+  dumbbell = Piece { item: heavy_dumbbell, stop: 1, user: if exercise == 1 { 0 } else { none } }
+  Round { exercises: [exercise], pieces: [bar, dumbbell, dumbbell] }
+}
+
+fn good_plan() -> Plan {
+  Plan { order: [0, 1, 2], starts: [0], rounds: [round_of(0), round_of(1), round_of(2)] }
+}
+
+fn approve_with(before: Str, after: Str) -> Approved {
+  approve(read_class(file.replace(before, after)), good_plan())
+}
+
+test "a good plan is approved as it is" {
+  expect approve(read_class(file), good_plan()).plan == good_plan()
+}
+
+test "each plate on a side counts twice" {
+  _ = approve_with("3 x 10", "2 x 10")
+  expect approve_with("3 x 10", "1 x 10") fails :too_much_equipment
+  expect approve_with("2 x 6", "1 x 6") fails :too_much_equipment
+}
+
+test "plates on an idle bar, and in a client's hands, aren't there to be used" {
+  var plan = good_plan()
+  plan.rounds[2].pieces.push(Piece { item: barbell, stop: 2, user: none, side: [plate] })
+  expect approve(read_class(file), plan) fails :too_much_equipment
+
+  plan = good_plan()
+  plan.rounds[2].pieces.grow_by(2, Piece { item: plate, stop: 2, user: none })
+  expect approve(read_class(file), plan) fails :too_much_equipment
+}
+
+test "only plates go on only bars" {
+  var plan = good_plan()
+  plan.rounds[2].pieces[0].side = [light_dumbbell]
+  expect approve(read_class(file), plan) fails :misplaced_plate
+  expect approve_with(", takes plates", "") fails :misplaced_plate
+}
+
+test "an avoided movement or exercise is caught" {
+  expect approve_with(
+    "Curl: 6",
+    "Curl: 6\navoid: {each("bending", "Plank")}",
+  ) fails :excluded_movement
+}
+
+test "a load that's too heavy, or was never set, is caught" {
+  expect approve_with("Squat: 40", "Squat: 39.999") fails :overload
+  expect approve_with("Curl: 6", each("Curl: 5", "")) fails :overload
+}
+
+test "a repeated muscle is caught, even from one lap to the next" {
+  expect approve_with("works: arms", "works: arms, legs") fails :repeated_muscle
+  var class = read_class(file.replace("works: core", "works: core, legs"))
+  _ = approve(class, good_plan())
+  class.laps = 2
+  expect approve(class, good_plan()) fails :repeated_muscle
+}
+
+test "a skipped station, round or client is caught" {
+  plan = good_plan()
+  spoiled = each(
+    Plan { ..plan, order: [0, 1, 1] },
+    Plan { ..plan, starts: [] },
+    Plan { ..plan, starts: [3] },
+    Plan { ..plan, rounds: [round_of(0), round_of(1)] },
+  )
+  expect approve(read_class(file), spoiled) fails :skipped_station
+}
+
+test "equipment that's missing, elsewhere, odd or extra is caught, and so is a wrong exercise" {
+  var plan = good_plan()
+  match each(0..5) {
+    0 => plan.rounds[1].pieces[1].user = none
+    1 => plan.rounds[0].pieces[0].stop = 2
+    2 => plan.rounds[1].pieces[1].item = light_dumbbell
+    3 => plan.rounds[0].pieces[1].user = 0
+    else => plan.rounds[0] = round_of(2)
+  }
+
+  expect approve(read_class(file), plan) fails :wrong_equipment
+}
