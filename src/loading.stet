@@ -1,0 +1,68 @@
+// The ways to load a bar from the plates that the trainer owns.
+import ./equipment { Equipment, Weight }
+
+// `side` counts the plates of each size on each side, and `weight` is that of both sides together.
+pub data Loading { side: List<Size>, weight: Weight }
+
+// There can be exponentially many loadings, so only the simplest few of each weight are kept.
+// Weights that are within one `resolution`th of the whole count as the same.
+const ways_per_weight = 6
+const resolution = 2000
+
+// Below the heaviest few weights, a loading is only a fallback, so a coarser choice will do.
+const heaviest_weights = 6
+const fallback_bands = 10
+const ways_per_band = 2
+
+fn Loading.with_more(self, plate: Size, count: Size, each_weighs: Weight) -> Loading {
+  var side = copy @side
+  side[plate] += count
+  Loading { side, weight: @weight + each_weighs * (2 * count) }
+}
+
+// Divides the weights up to `room` into bands, and keeps the loadings with fewest plates in each.
+fn thin(loadings: [Loading], room: Weight, bands: Int, ways: Int) -> List<Loading> {
+  width = room.units / bands + 1
+  var kept = Map<Int, List<Loading>>()
+  for loading in loadings.sorted_by(loading => (loading.side.sum(), -loading.weight.units)) {
+    edit band = kept.get_or_insert(loading.weight.units / width, [])
+    if band.size < ways { band.push_unique(loading) }
+  }
+
+  kept.values().flat_map(band => band)
+}
+
+fn all_weights(equipment: Equipment, bars: Size, room: Weight) -> List<Loading> {
+  require bars >= 1
+
+  sizes = equipment.plate_sizes()
+  var found: List<Loading> = [Loading { side: List.filled(sizes, 0), weight: 0 }]
+  for plate, item in equipment.items[..sizes] {
+    // Bundles of 1, 2, 4 and so on make up every count, in few passes.
+    var left = item.owned / (2 * bars), bundle = 1
+    while left > 0 {
+      count = min(bundle, left)
+      heavier = found.map(loading => loading.with_more(plate, count, item.weight))
+      found.append(heavier.filter(loading => loading.weight <= room))
+      found = thin(found, room, resolution, ways_per_weight)
+      left -= count
+      bundle *= 2
+    }
+  }
+
+  found
+}
+
+// Returns a short list of loadings that weigh at most `room`, and that `bars` bars can have at
+// once. It always has the empty bar.
+pub fn loadings(equipment: Equipment, bars: Size, room: Weight) -> List<Loading> {
+  require bars >= 1, room >= 0
+
+  found = all_weights(equipment, bars, room)
+  var weights = found.map(loading => loading.weight).sorted()
+  weights.dedup()
+  cutoff = weights.last_items(heaviest_weights)[0]
+  lighter = found.filter(loading => loading.weight < cutoff)
+  found.filter(loading => loading.weight >= cutoff)
+    + thin(lighter, room, fallback_bands, ways_per_band)
+}
