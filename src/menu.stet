@@ -1,0 +1,105 @@
+// What each client could be given at each station, if nobody else needed the equipment.
+import ./class { Class, Client, Exercise, Need, Station }
+import ./equipment { Equipment, Weight }
+import ./loading { loadings }
+
+// Pieces of one item. For a bar, `side` counts the plates of each size on each side.
+pub data Kit { item: Size, count: Size, side: List<Size> = [] }
+
+pub data Use { item: Size, count: Int }
+
+// One way to spend a round. A rest has no exercise.
+pub data Task {
+  exercise: Size?,
+  kit: List<Kit> = [],
+  uses: List<Use> = [],  // all that the kit takes from the stock, with its plates
+  weight: Weight = 0,    // of each weighted piece
+  shortfall: Int = 0,    // the percentage by which that's under the client's load
+  compromise: Int = 0,   // how far this is from what the trainer asked for
+}
+
+// The best task is first, and the last is a rest.
+pub type Menu = List<Task>
+
+// A load beyond the leeway costs `too_light`, plus 1 for each percent that it's short. So an
+// alternative is preferred to a load that's more than 30% short, and anything is preferred to a
+// rest.
+const too_light = 10
+const alternative = 40
+const each_later_alternative = 2
+const rest = 1000
+
+fn uses_of(kit: [Kit]) -> List<Use> {
+  var uses = List<Use>()
+  for pieces in kit {
+    uses.push(Use { item: pieces.item, count: pieces.count })
+    for plate, count in pieces.side {
+      if count > 0 {
+        uses.push(Use { item: plate, count: 2 * count * pieces.count })
+      }
+    }
+  }
+
+  uses
+}
+
+// Returns each way to meet the need, and what one piece then weighs.
+fn weighted_kits(equipment: Equipment, need: Need, load: Weight) -> List<(Kit, Weight)> {
+  var kits = List<(Kit, Weight)>()
+  for item, stock in equipment.items {
+    if stock.gear != need.gear or stock.weight > load { continue }
+    if equipment.role(item) == :bar {
+      for loading in loadings(equipment, need.count, load - stock.weight) {
+        kit = Kit { item, count: need.count, side: loading.side }
+        kits.push((kit, stock.weight + loading.weight))
+      }
+    } else {
+      kits.push((Kit { item, count: need.count }, stock.weight))
+    }
+  }
+
+  kits
+}
+
+fn device_kits(equipment: Equipment, exercise: Exercise) -> List<Kit> {
+  exercise.needs.filter(need => equipment.gear[need.gear].role == :device).map(need => {
+    item = equipment.items.find_where(item => item.gear == need.gear)
+      else panic("every device has an item")
+    Kit { item, count: need.count }
+  })
+}
+
+// Returns the ways for a client to do one exercise. Without a set load, there's no safe weight.
+pub fn tasks_for(class: Class, client: Client, exercise: Size) -> List<Task> {
+  wanted = class.exercises[exercise]
+  if client.objection(wanted) is not none { return [] }
+  devices = device_kits(class.equipment, wanted)
+  var tasks = List<Task>()
+  if wanted.weighted_need(class.equipment) is some(need) {
+    load = client.loads.get(exercise) else return []
+    for (weighted, weight) in weighted_kits(class.equipment, need, load) {
+      kit: List<Kit> = [weighted] + devices
+      shortfall = ((load - weight).units * 100).ceil_div(load.units)
+      compromise = if shortfall > class.leeway { too_light + shortfall } else { 0 }
+      tasks.push(Task { exercise, kit, uses: uses_of(kit), weight, shortfall, compromise })
+    }
+  } else {
+    tasks.push(Task { exercise, kit: devices, uses: uses_of(devices) })
+  }
+
+  tasks.filter(task => task.uses.all(use => use.count <= class.equipment.items[use.item].owned))
+}
+
+pub fn menu_for(class: Class, client: Client, station: Station) -> Menu {
+  var menu = tasks_for(class, client, station.exercise)
+  for rank, exercise in station.alternatives {
+    extra = alternative + rank * each_later_alternative
+    for task in tasks_for(class, client, exercise) {
+      menu.push(Task { ..task, compromise: task.compromise + extra })
+    }
+  }
+
+  menu.sort_by(task => (task.compromise, -task.weight.units, task.uses.sum(use => use.count)))
+  menu.push(Task { exercise: none, compromise: rest })
+  menu
+}
