@@ -1,0 +1,79 @@
+// Turns any draft into a rotation that keeps the rules, by giving each client their wish where it
+// fits, and otherwise the best task that does. So the search is free to try any draft.
+import ./class { Class }
+import ./menu { Menu, Task, menu_for }
+
+// What's worked out once for a class. `menus` is by client and then station, and `clashes` says
+// which pairs of exercises share a muscle.
+pub data Choices { menus: List<List<Menu>>, clashes: List<List<Bool>> }
+
+pub fn Choices.new(class: Class) -> Choices {
+  Choices {
+    menus: class.clients.map(
+      client => class.stations.map(station => menu_for(class, client, station))
+    ),
+    clashes: class.exercises.map(a => class.exercises.map(b => a.shared_muscle(b) is not none)),
+  }
+}
+
+fn Choices.clash(self, a: Size?, b: Size?) -> Bool {
+  a is some(first) and b is some(second) and @clashes[first][second]
+}
+
+// `order` and `starts` are as in a Plan. `wishes` has a position in each of the menus.
+pub data Draft { order: List<Size>, starts: List<Size>, wishes: List<List<Size>> }
+
+// The stations are as listed, and the clients are spread evenly around them.
+pub fn Draft.new(class: Class) -> Draft {
+  stops = class.stations.size
+  clients = class.clients.size
+  Draft {
+    order: List.filled_by(stops, stop => stop),
+    starts: List.filled_by(clients, client => client * stops / clients),
+    wishes: List.filled(clients, List.filled(stops, 0)),
+  }
+}
+
+// What one client does in one round. `pick` is the task's position in its menu.
+pub data Turn { stop: Size, pick: Size, task: read Task }
+
+// `turns` is by round and then client. `spare` is by round and then item.
+pub data Rotation { turns: List<List<Turn>>, spare: List<List<Int>>, compromise: Int }
+
+// `neighbors` are the client's exercises in the rounds before and after, where those are settled.
+fn Choices.pick(self, menu: Menu, wish: Size, spare: [Int], neighbors: (Size?, Size?)) -> Size {
+  if @fits(menu[wish], spare, neighbors) { return wish }
+  menu.find_where(task => @fits(task, spare, neighbors)) else panic("a rest always fits")
+}
+
+fn Choices.fits(self, task: Task, spare: [Int], neighbors: (Size?, Size?)) -> Bool {
+  task.uses.all(use => use.count <= spare[use.item])
+    and not @clash(task.exercise, neighbors.0)
+    and not @clash(task.exercise, neighbors.1)
+}
+
+pub fn deal(class: Class, choices: Choices, draft: Draft) -> Rotation {
+  stops = draft.order.size
+  var rotation = Rotation { turns: [], spare: [], compromise: 0 }
+  for round in 0..stops {
+    var spare = class.equipment.items.map(item => Int(item.owned)), turns = List<Turn>()
+    turns.reserve(draft.starts.size)
+    leads_to_first = class.round_after(round) == 0
+    for client, start in draft.starts {
+      stop = (start + round) % stops
+      station = draft.order[stop]
+      menu = choices.menus[client][station]
+      before = if round > 0 { rotation.turns[round - 1][client].task.exercise } else { none }
+      after = if leads_to_first { rotation.turns[0][client].task.exercise } else { none }
+      pick = choices.pick(menu, draft.wishes[client][station], spare, (before, after))
+      for use in menu[pick].uses { spare[use.item] -= use.count }
+      rotation.compromise += menu[pick].compromise
+      turns.push(Turn { stop, pick, task: menu[pick] })
+    }
+
+    rotation.turns.push(turns)
+    rotation.spare.push(spare)
+  }
+
+  rotation
+}
