@@ -1,0 +1,145 @@
+import ./class_file { read_class }
+import ./samples { Sample, sample }
+
+fn planned(file: Str) -> Plan {
+  class = read_class(file)
+  arrange(class, steps_for(class)).plan
+}
+
+fn exercises_of(plan: Plan) -> List<Size?> { plan.rounds.flat_map(round => round.exercises) }
+
+test "any class gets a plan that passes the rules, however short the search" {
+  seed = each(0..300)
+  class = read_class(sample(seed, 1 + seed % 7, 1 + seed % 9, has_weights: true).file())
+  plan = arrange(class, seed % 4 * 100).plan
+  stops = class.stations.size
+  for stop in 0..stops {
+    expect plan.starts.count(start => start == stop) <= class.clients.size.ceil_div(stops)
+  }
+}
+
+test "stations are ordered so that muscles alternate" {
+  stations = ["legs", "legs", "legs", "arms", "arms", "arms"]
+  var file = "[class]\nlaps: 2\nmuscles: legs, arms\n[client Ann]\n[client Ben]\n"
+  for at, muscle in stations { file.add("[station S{at}]\nworks: {muscle}\n") }
+  plan = planned(file)
+  expect not exercises_of(plan).has(none)
+  expect every stop in 1..6 { stations[plan.order[stop]] != stations[plan.order[stop - 1]] }
+}
+
+const one_bar = """
+  [class]
+  laps: 2
+  muscles: legs, back, core, chest
+  [equipment]
+  plates: 2 x 10, 2 x 1.25
+  barbell: 1 x 20, takes plates
+  [station Squat]
+  works: legs
+  needs: barbell
+  [station Plank]
+  works: core
+  [station Push-up]
+  works: chest
+  [station Superman]
+  works: back
+  """
+
+// Returns the barbell's weight each time that it changes in a lap.
+fn bar_weights(file: Str) -> List<Text> {
+  equipment = read_class(file).equipment
+  var weights = planned(file).rounds.map(round => "{round.pieces[0].weight(equipment)}")
+  weights.dedup()
+  if weights.size > 1 and weights.first() == weights.last() { _ = weights.pop() }
+  weights.sorted()
+}
+
+fn squatting(loads: [Str]) -> Text {
+  var file = Text(one_bar)
+  for at, load in loads { file.add("\n[client C{at}]\nSquat: {load}") }
+  file
+}
+
+test "clients with the same load follow one another" {
+  expect bar_weights(squatting(["20", "40", "20", "40"])) == ["20.000", "40.000"]
+}
+
+test "a load is lightened to save changes, but only within the leeway" {
+  file = squatting(["40", "42.5", "40", "40"])
+  expect bar_weights(file) == ["40.000"]
+  expect bar_weights(file.replace("laps: 2", "laps: 2\nleeway: 5%")) == ["40.000", "42.500"]
+}
+
+test "clients are staggered so that they never want the one bar at once" {
+  file = squatting(["40", "40"])
+    .replace("works: back", "works: back\nneeds: barbell")
+    .replace("Squat: 40", "Squat: 40\nSuperman: 40")
+  plan = planned(file)
+  expect not exercises_of(plan).has(none)
+  expect plan.rounds.all(round => round.pieces[0].side == [0])
+}
+
+// A model that tries every plan for a class without weights. A rest counts 100 and an
+// alternative 1. `given` has an exercise, or none, for each turn so far, by round and then client.
+fn least_cost(class: Sample, order: [Int], starts: [Int], edit given: List<Int?>) -> Int {
+  clients = starts.size
+  if given.size == clients * class.stations { return 0 }
+  round = given.size / clients
+  client = given.size % clients
+  station = order[(starts[client] + round) % class.stations]
+
+  var options: List<(Int?, Int)> = [(none, 100), (station, 0)]
+  for spare in class.stations..class.exercises.size { options.push((spare, 1)) }
+  var least = Int.max_value()
+  for (option, cost) in options {
+    given.push(option)
+    if last_turn_is_allowed(class, given) {
+      least = min(least, cost + least_cost(class, order, starts, edit given))
+    }
+
+    _ = given.pop()
+  }
+
+  least
+}
+
+fn last_turn_is_allowed(class: Sample, given: [Int?]) -> Bool {
+  clients = class.clients.size
+  turn = given.size - 1
+  exercise = class.exercises[given[turn] else return true]
+  avoids = class.clients[turn % clients].avoids
+  if avoids == exercise.name or avoids == exercise.movement { return false }
+
+  var neighbors = List<Int?>()
+  if turn >= clients { neighbors.push(given[turn - clients]) }
+  if class.laps > 1 and turn / clients == class.stations - 1 {
+    neighbors.push(given[turn % clients])
+  }
+
+  for neighbor in neighbors {
+    muscles = class.exercises[neighbor else continue].muscles
+    if muscles.any(muscle => exercise.muscles.has(muscle)) { return false }
+  }
+
+  needs =
+    given[turn - turn % clients..].filter_map(it => it).flat_map(at => class.exercises[at].needs)
+  class.stock.all(
+    stock => needs.sum(((count, gear)) => if gear == stock.gear { count } else { 0 }) <= stock.owned
+  )
+}
+
+const orders: List<List<Int>> = [[0, 1, 2], [0, 2, 1], [1, 0, 2], [1, 2, 0], [2, 0, 1], [2, 1, 0]]
+
+test "a small class gets no more rests and alternatives than the best of all plans" {
+  class = sample(each(0..40), 3, 2, has_weights: false)
+  var least = Int.max_value(), given = List<Int?>()
+  for order in orders {
+    for starts in orders {
+      least = min(least, least_cost(class, order, starts[..2], edit given))
+    }
+  }
+
+  exercises = exercises_of(planned(class.file()))
+  cost = 100 * exercises.count(it => it is none) + exercises.count(it => it is some(at) and at >= 3)
+  expect cost == least
+}
