@@ -40,6 +40,10 @@ pub data Turn { stop: Size, pick: Size, task: read Task }
 // `turns` is by round and then client. `spare` is by round and then item.
 pub data Rotation { turns: List<List<Turn>>, spare: List<List<Int>>, compromise: Int }
 
+fn Rotation.exercise(self, round: Size?, client: Size) -> Size? {
+  @turns[try round][client].task.exercise
+}
+
 // `neighbors` are the client's exercises in the rounds before and after, where those are settled.
 fn Choices.pick(self, menu: Menu, wish: Size, spare: [Int], neighbors: (Size?, Size?)) -> Size {
   if @fits(menu[wish], spare, neighbors) { return wish }
@@ -63,8 +67,8 @@ pub fn deal(class: Class, choices: Choices, draft: Draft) -> Rotation {
       stop = (start + round) % stops
       station = draft.order[stop]
       menu = choices.menus[client][station]
-      before = if round > 0 { rotation.turns[round - 1][client].task.exercise } else { none }
-      after = if leads_to_first { rotation.turns[0][client].task.exercise } else { none }
+      before = if round > 0 { rotation.exercise(round - 1, client) } else { none }
+      after = if leads_to_first { rotation.exercise(0, client) } else { none }
       pick = choices.pick(menu, draft.wishes[client][station], spare, (before, after))
       for use in menu[pick].uses { spare[use.item] -= use.count }
       rotation.compromise += menu[pick].compromise
@@ -76,4 +80,54 @@ pub fn deal(class: Class, choices: Choices, draft: Draft) -> Rotation {
   }
 
   rotation
+}
+
+// Returns a better task for one turn, if there's one that takes nothing from any other turn.
+fn upgrade(
+  class: Class,
+  choices: Choices,
+  menu: Menu,
+  rotation: Rotation,
+  round: Size,
+  client: Size,
+) -> Size? {
+  current = rotation.turns[round][client].task
+  var spare = copy rotation.spare[round]
+  for use in current.uses { spare[use.item] += use.count }
+  before = rotation.exercise(class.round_before(round), client)
+  after = rotation.exercise(class.round_after(round), client)
+  menu.find_where(
+    task => task.compromise < current.compromise and choices.fits(task, spare, (before, after))
+  )
+}
+
+// Returns the draft with one needless compromise fewer, or none if it has none.
+fn improved(class: Class, choices: Choices, draft: Draft) -> Draft? {
+  rotation = deal(class, choices, draft)
+
+  // Everyone wishes for what they have, so that the upgrade leaves them as they are.
+  var pinned = draft
+  for turns in rotation.turns {
+    for client, turn in turns { pinned.wishes[client][draft.order[turn.stop]] = turn.pick }
+  }
+
+  for round, turns in rotation.turns {
+    for client, turn in turns {
+      station = draft.order[turn.stop]
+      menu = choices.menus[client][station]
+      pinned.wishes[client][station] =
+        upgrade(class, choices, menu, rotation, round, client) else continue
+      return pinned
+    }
+  }
+
+  none
+}
+
+// A search may end with a compromise that nothing calls for. After this, each one has a cause,
+// which the plan's notes can name.
+pub fn without_needless_compromises(class: Class, choices: Choices, take draft: Draft) -> Draft {
+  var best = draft
+  while improved(class, choices, best) is some(better) { best = better }
+  best
 }

@@ -5,7 +5,7 @@ import ./class { Class }
 import ./floor { lay_out }
 import ./moves { nudge }
 import ./plan { Approved, Plan, Round, approve }
-import ./rotation { Choices, Draft, Rotation, deal }
+import ./rotation { Choices, Draft, Rotation, deal, without_needless_compromises }
 
 // These are in the units of `Floor.effort`, where moving a pair of plates is 20.
 const effort_per_percent_short = 2
@@ -102,6 +102,7 @@ pub fn steps_for(class: Class) -> Int {
 
 pub fn arrange(class: Class, steps: Int) -> Approved {
   choices = Choices(class)
-  plan = finish(class, choices, best_draft(class, choices, steps).draft)
+  draft = without_needless_compromises(class, choices, best_draft(class, choices, steps).draft)
+  plan = finish(class, choices, draft)
   approve(class, plan) catch rule { panic("a plan broke a rule: {rule.name}") }
 }
