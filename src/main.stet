@@ -1,10 +1,12 @@
 // circuit FILE
 //
-// Reads a class file, and prints its title.
+// Reads a class file, and prints the plan for that class.
 import cli
 import io
 import system
 import ./class_file
+import ./report { report }
+import ./search
 
 // Plans a circuit class.
 data Options {
@@ -29,7 +31,8 @@ fn main() -> u8 {
     return report_error(1, "{place}{mistake.message}")
   }
 
-  io.with_stdout(add => add("{class.title}\n")) catch e {
+  approved = search.arrange(class, search.steps_for(class))
+  io.with_stdout(add => add(report(approved))) catch e {
     return report_error(3, "the output is incomplete: {e.text()}")
   }
 

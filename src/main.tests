@@ -7,7 +7,7 @@ fn with_tool(scene: fn()) { scenarios.run(main, autostart: false, scene: scene) 
 
 test "a class is read from standard input" with scenarios {
   with_tool(() => {
-    expect run_command("-", input: tuesday).stdout.starts_with("Tuesday morning\n")
+    expect run_command("-", input: tuesday).stdout.starts_with("Tuesday morning: 4 clients")
   })
 }
 

@@ -1,0 +1,34 @@
+// Puts the printed plan together.
+import ./cards { card }
+import ./plan { Approved }
+import ./wording { indented, table_lines }
+
+fn heading(approved: Approved) -> Text {
+  class = approved.class
+  clients = class.clients.size.with_noun("client", "clients")
+  stations = class.stations.size.with_noun("station", "stations")
+  "{class.title}: {clients}, {stations}, {class.laps.with_noun("lap", "laps")}\n"
+}
+
+fn stations(approved: Approved) -> Text {
+  class = approved.class
+  var rows: List<List<Text>> = [["Station", "Exercise", "Works", "Starts here"]]
+  for stop, station in approved.plan.order {
+    exercise = class.exercises[class.stations[station].exercise]
+    var starters = List<Text>()
+    for client, start in approved.plan.starts {
+      if start == stop { starters.push(class.clients[client].name) }
+    }
+
+    who = if starters.is_empty() { "-" } else { starters.join(", ") }
+    rows.push(["{stop + 1}", exercise.name, exercise.muscles.join(", "), who])
+  }
+
+  "STATIONS\n{indented(table_lines(rows))}"
+}
+
+pub fn report(approved: Approved) -> Text {
+  var parts: List<Text> = [heading(approved), stations(approved)]
+  for client in 0..approved.class.clients.size { parts.push(card(approved, client)) }
+  parts.join("\n")
+}
