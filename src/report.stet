@@ -1,5 +1,6 @@
 // Puts the printed plan together.
 import ./cards { card }
+import ./changes { changes, set_up }
 import ./plan { Approved }
 import ./wording { indented, table_lines }
 
@@ -28,7 +29,12 @@ fn stations(approved: Approved) -> Text {
 }
 
 pub fn report(approved: Approved) -> Text {
-  var parts: List<Text> = [heading(approved), stations(approved)]
+  var parts: List<Text> = [
+    heading(approved),
+    stations(approved),
+    set_up(approved),
+    changes(approved),
+  ]
   for client in 0..approved.class.clients.size { parts.push(card(approved, client)) }
   parts.join("\n")
 }

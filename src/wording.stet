@@ -14,7 +14,7 @@ pub fn plate_list(class: Class, plates: [Size]) -> Text {
 }
 
 // Gives "16 kg kettlebell" or "bench".
-pub fn item_name(class: Class, item: Size) -> Text {
+fn item_name(class: Class, item: Size) -> Text {
   stock = class.equipment.items[item]
   gear = class.equipment.gear[stock.gear]
   if gear.role == :device { gear.name } else { "{with_unit(class, stock.weight)} {gear.name}" }
