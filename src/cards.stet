@@ -4,9 +4,7 @@ import ./wording { indented, number, piece_list, table_lines, with_unit }
 
 fn load_text(approved: Approved, client: Size, round: Size, exercise: Size) -> Text {
   class = approved.class
-  weighted = approved.plan.rounds[round].pieces.filter(
-    piece => piece.user == client and class.equipment.role(piece.item) != :device
-  )
+  weighted = approved.weighted_pieces(client, round)
   piece = weighted.first() else return "-"
   weight = piece.weight(class.equipment)
   load = class.clients[client].loads.get(exercise) else panic("an approved weight has a load")

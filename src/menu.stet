@@ -25,7 +25,7 @@ pub type Menu = List<Task>
 // alternative is preferred to a load that's more than 30% short, and anything is preferred to a
 // rest.
 const too_light = 10
-const alternative = 40
+pub const alternative = 40
 const each_later_alternative = 2
 const rest = 1000
 

@@ -150,3 +150,10 @@ pub fn approve(take class: Class, take plan: Plan) -> Approved {
   if not equips_everyone(class, plan) { fail BrokenRule.wrong_equipment }
   Approved { class, plan }
 }
+
+// Returns the pieces that make up a client's load in a round. They all weigh the same.
+pub fn Approved.weighted_pieces(self, client: Size, round: Size) -> List<Piece> {
+  @plan.rounds[round].pieces.filter(
+    piece => piece.user == client and @class.equipment.role(piece.item) != :device
+  )
+}

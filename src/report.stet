@@ -1,6 +1,7 @@
 // Puts the printed plan together.
 import ./cards { card }
 import ./changes { changes, set_up }
+import ./compromises { compromises }
 import ./plan { Approved }
 import ./wording { indented, table_lines }
 
@@ -29,12 +30,10 @@ fn stations(approved: Approved) -> Text {
 }
 
 pub fn report(approved: Approved) -> Text {
-  var parts: List<Text> = [
-    heading(approved),
-    stations(approved),
-    set_up(approved),
-    changes(approved),
-  ]
+  var parts: List<Text> = [heading(approved), stations(approved)]
+  if compromises(approved) is some(notes) { parts.push(notes) }
+  parts.push(set_up(approved))
+  parts.push(changes(approved))
   for client in 0..approved.class.clients.size { parts.push(card(approved, client)) }
   parts.join("\n")
 }
