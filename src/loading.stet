@@ -14,14 +14,58 @@ const heaviest_weights = 6
 const fallback_bands = 10
 const ways_per_band = 2
 
-fn Loading.with_more(self, plate: Size, count: Size, each_weighs: Weight) -> Loading {
+// What the plates on both sides weigh, in a Weight's units.
+pub spec fn plates_weigh(equipment: Equipment, side: [Size]) -> Int {
+  count = side.last() else return 0
+  plate = equipment.items.get(side.size - 1) else return 0
+  plates_weigh(equipment, side[..side.size - 1]) + 2 * count * plate.weight.units
+}
+
+spec fn is_sound(equipment: Equipment, loading: Loading) -> Bool {
+  loading.side.size <= equipment.items.size
+    and loading.weight.units == plates_weigh(equipment, loading.side)
+}
+
+proof fn empty_bar(equipment: Equipment, side: [Size]) {
+  require every count in side { count == 0 }
+  claim plates_weigh(equipment, side) == 0
+
+  if side.size > 0 { empty_bar(equipment, side[..side.size - 1]) }
+}
+
+proof fn more_plates(equipment: Equipment, before: [Size], after: [Size], plate: Int) {
+  require 0 <= plate < before.size, before.size == after.size, after.size <= equipment.items.size
+  require every other in 0..before.size { other == plate or before[other] == after[other] }
+  claim plates_weigh(equipment, after)
+    == plates_weigh(equipment, before)
+      + 2 * (after[plate] - before[plate]) * equipment.items[plate].weight.units
+
+  last = before.size - 1
+  if plate < last {
+    more_plates(equipment, before[..last], after[..last], plate)
+  } else {
+    prove before[..last] == after[..last]
+  }
+}
+
+fn Loading.with_more(self, equipment: Equipment, plate: Size, count: Size) -> Loading {
+  claim if is_sound(equipment, self) { is_sound(equipment, result) }
+
   var side = copy @side
   side[plate] += count
-  Loading { side, weight: @weight + each_weighs * (2 * count) }
+  prove if is_sound(equipment, self) {
+    plates_weigh(equipment, side) == @weight.units + 2 * count * equipment.items[plate].weight.units
+  } by {
+    more_plates(equipment, @side, side, plate)
+  }
+
+  Loading { side, weight: @weight + equipment.items[plate].weight * (2 * count) }
 }
 
 // Divides the weights up to `room` into bands, and keeps the loadings with fewest plates in each.
 fn thin(loadings: [Loading], room: Weight, bands: Int, ways: Int) -> List<Loading> {
+  claim every loading in result { loadings.has(loading) }
+
   width = room.units / bands + 1
   var kept = Map<Int, List<Loading>>()
   for loading in loadings.sorted_by(loading => (loading.side.sum(), -loading.weight.units)) {
@@ -33,16 +77,18 @@ fn thin(loadings: [Loading], room: Weight, bands: Int, ways: Int) -> List<Loadin
 }
 
 fn all_weights(equipment: Equipment, bars: Size, room: Weight) -> List<Loading> {
-  require bars >= 1
+  require bars >= 1, room >= 0
+  claim every loading in result { is_sound(equipment, loading) and loading.weight <= room }
 
   sizes = equipment.plate_sizes()
   var found: List<Loading> = [Loading { side: List.filled(sizes, 0), weight: 0 }]
+  proof empty_bar(equipment, found[0].side)
   for plate, item in equipment.items[..sizes] {
     // Bundles of 1, 2, 4 and so on make up every count, in few passes.
     var left = item.owned / (2 * bars), bundle = 1
     while left > 0 {
       count = min(bundle, left)
-      heavier = found.map(loading => loading.with_more(plate, count, item.weight))
+      heavier = found.map(loading => loading.with_more(equipment, plate, count))
       found.append(heavier.filter(loading => loading.weight <= room))
       found = thin(found, room, resolution, ways_per_weight)
       left -= count
@@ -57,6 +103,9 @@ fn all_weights(equipment: Equipment, bars: Size, room: Weight) -> List<Loading> 
 // once. It always has the empty bar.
 pub fn loadings(equipment: Equipment, bars: Size, room: Weight) -> List<Loading> {
   require bars >= 1, room >= 0
+  claim every loading in result {
+    loading.weight.units == plates_weigh(equipment, loading.side) and loading.weight <= room
+  }
 
   found = all_weights(equipment, bars, room)
   var weights = found.map(loading => loading.weight).sorted()

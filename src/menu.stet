@@ -1,7 +1,7 @@
 // What each client could be given at each station, if nobody else needed the equipment.
 import ./class { Class, Client, Exercise, Need, Station }
 import ./equipment { Equipment, Weight }
-import ./loading { loadings }
+import ./loading { loadings, plates_weigh }
 
 // Pieces of one item. For a bar, `side` counts the plates of each size on each side.
 pub data Kit { item: Size, count: Size, side: List<Size> = [] }
@@ -43,8 +43,39 @@ fn uses_of(kit: [Kit]) -> List<Use> {
   uses
 }
 
+spec fn is_excluded(client: Client, exercise: Exercise) -> Bool {
+  client.avoids.has(exercise.name)
+    or any movement in exercise.movements { client.avoids.has(movement) }
+}
+
+// What one piece weighs with its plates, in a Weight's units.
+spec fn piece_weighs(equipment: Equipment, kit: Kit) -> Int {
+  stock = equipment.items.get(kit.item) else return 0
+  stock.weight.units + plates_weigh(equipment, kit.side)
+}
+
+spec fn is_device(equipment: Equipment, kit: Kit) -> Bool {
+  equipment.items.get(kit.item) is some(stock)
+    and equipment.gear.get(stock.gear) is some(gear)
+    and gear.role == :device
+}
+
+// A task is one that the client may do, at no more than their load.
+spec fn is_safe(class: Class, client: Client, task: Task) -> Bool {
+  exercise = task.exercise else return true
+  exercise < class.exercises.size
+    and not is_excluded(client, class.exercises[exercise])
+    and every kit in task.kit {
+      is_device(class.equipment, kit)
+        or (client.loads.get(exercise) is some(load)
+          and piece_weighs(class.equipment, kit) <= load.units)
+    }
+}
+
 // Returns each way to meet the need, and what one piece then weighs.
 fn weighted_kits(equipment: Equipment, need: Need, load: Weight) -> List<(Kit, Weight)> {
+  claim every kit in result { piece_weighs(equipment, kit.0) <= load.units }
+
   var kits = List<(Kit, Weight)>()
   for item, stock in equipment.items {
     if stock.gear != need.gear or stock.weight > load { continue }
@@ -62,6 +93,8 @@ fn weighted_kits(equipment: Equipment, need: Need, load: Weight) -> List<(Kit, W
 }
 
 fn device_kits(equipment: Equipment, exercise: Exercise) -> List<Kit> {
+  claim every kit in result { is_device(equipment, kit) }
+
   exercise.needs.filter(need => equipment.gear[need.gear].role == :device).map(need => {
     item = equipment.items.find_where(item => item.gear == need.gear)
       else panic("every device has an item")
@@ -71,6 +104,8 @@ fn device_kits(equipment: Equipment, exercise: Exercise) -> List<Kit> {
 
 // Returns the ways for a client to do one exercise. Without a set load, there's no safe weight.
 pub fn tasks_for(class: Class, client: Client, exercise: Size) -> List<Task> {
+  claim every task in result { task.exercise == exercise and is_safe(class, client, task) }
+
   wanted = class.exercises[exercise]
   if client.objection(wanted) is not none { return [] }
   devices = device_kits(class.equipment, wanted)
@@ -91,6 +126,11 @@ pub fn tasks_for(class: Class, client: Client, exercise: Size) -> List<Task> {
 }
 
 pub fn menu_for(class: Class, client: Client, station: Station) -> Menu {
+  claim every task in result { is_safe(class, client, task) }
+
+  // There's always something to give, since a rest needs no equipment and works no muscle.
+  claim result.last() is some(last) and last.exercise is none and last.uses.is_empty()
+
   var menu = tasks_for(class, client, station.exercise)
   for rank, exercise in station.alternatives {
     extra = alternative + rank * each_later_alternative
