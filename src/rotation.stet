@@ -8,6 +8,12 @@ import ./menu { Menu, Task, menu_for }
 pub data Choices { menus: List<List<Menu>>, clashes: List<List<Bool>> }
 
 pub fn Choices.new(class: Class) -> Choices {
+  claim every a, first in class.exercises {
+    every b, second in class.exercises {
+      share_a_muscle(result, a, b) == any muscle in first.muscles { second.muscles.has(muscle) }
+    }
+  }
+
   Choices {
     menus: class.clients.map(
       client => class.stations.map(station => menu_for(class, client, station))
@@ -16,7 +22,17 @@ pub fn Choices.new(class: Class) -> Choices {
   }
 }
 
+spec fn share_a_muscle(choices: Choices, a: Size?, b: Size?) -> Bool {
+  a is some(first)
+    and b is some(second)
+    and first < choices.clashes.size
+    and second < choices.clashes[first].size
+    and choices.clashes[first][second]
+}
+
 fn Choices.clash(self, a: Size?, b: Size?) -> Bool {
+  claim result == share_a_muscle(self, a, b)
+
   a is some(first) and b is some(second) and @clashes[first][second]
 }
 
@@ -56,7 +72,22 @@ fn Choices.fits(self, task: Task, spare: [Int], neighbors: (Size?, Size?)) -> Bo
     and not @clash(task.exercise, neighbors.1)
 }
 
+// Says that nobody's exercises in these two rounds share a muscle.
+spec fn alternate(choices: Choices, first: [Turn], second: [Turn]) -> Bool {
+  second.size <= first.size and every client, turn in second {
+    not share_a_muscle(choices, turn.task.exercise, first[client].task.exercise)
+  }
+}
+
 pub fn deal(class: Class, choices: Choices, draft: Draft) -> Rotation {
+  claim every round in 1..result.turns.size {
+    alternate(choices, result.turns[round - 1], result.turns[round])
+  }
+
+  claim if class.laps > 1 and draft.order.size == class.stations.size and result.turns.size > 1 {
+    alternate(choices, result.turns[0], result.turns[result.turns.size - 1])
+  }
+
   stops = draft.order.size
   var rotation = Rotation { turns: [], spare: [], compromise: 0 }
   for round in 0..stops {
