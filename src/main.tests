@@ -1,9 +1,19 @@
 // These tests run the real main on a simulated machine.
-import server/scenarios { CommandResult, run_command }
+import server/scenarios { CommandResult, run_command, start_command }
 
+const small: Str = embed "../examples/small.txt"
+const small_plan: Str = embed "../examples/small.plan.txt"
 const tuesday: Str = embed "../examples/tuesday.txt"
 
-fn with_tool(scene: fn()) { scenarios.run(main, autostart: false, scene: scene) }
+fn with_tool(scene: fn()) {
+  scenarios.run(main, autostart: false, files: [("small.txt", small)], scene)
+}
+
+test "the whole plan for the small example" with scenarios {
+  with_tool(() => {
+    expect run_command("small.txt") == CommandResult { stdout: small_plan }
+  })
+}
 
 test "a class is read from standard input" with scenarios {
   with_tool(() => {
@@ -20,5 +30,13 @@ test "a mistake in the file exits with 1, and a file that can't be read with 2" 
     expect run_command("x")
       == CommandResult { exit_code: 2, stderr: "circuit: \"x\": no such file or folder\n" }
     expect run_command("").exit_code == 2
+  })
+}
+
+test "a reader that goes away ends the tool with 141" with scenarios {
+  with_tool(() => {
+    process = start_command("small.txt")
+    process.close_output()
+    expect process.wait_for_exit(1m) == 141
   })
 }

@@ -8,3 +8,35 @@ code=0
 "$PROGRAM" missing.txt 2> err || code=$?
 [ "$code" = 2 ]
 grep -q 'no such file or folder' err
+
+# Writes a class with $1 stations, half for legs and half for arms, and half as many clients. Two
+# stations need the only barbell. Nobody has to rest, but only if the muscles alternate and the
+# clients are staggered so that the bar is always in use and never wanted twice.
+tight_class() {
+  printf '[class]\nlaps: 2\nmuscles: legs, arms\n'
+  printf '[equipment]\nplates: 2 x 10, 4 x 5\nbarbell: 1 x 20, takes plates\n'
+  for n in $(seq $(($1 / 2))); do
+    printf '[station Legs %s]\nworks: legs\n' "$n"
+    if [ "$n" = 1 ]; then echo 'needs: barbell'; fi
+  done
+  for n in $(seq $(($1 / 2))); do
+    printf '[station Arms %s]\nworks: arms\n' "$n"
+    if [ "$n" = 2 ]; then echo 'needs: barbell'; fi
+    printf '[client Client %s]\nLegs 1: %s\nArms 2: 30\n' "$n" $((40 + n % 3 * 10))
+  done
+}
+
+# A full class gets everything that was asked for, and the same plan each time.
+tight_class 16 > full.txt
+"$PROGRAM" full.txt > plan
+[ "$(grep -c '^CARD FOR' plan)" = 8 ]
+if grep -A 20 '^NOTES' plan; then exit 1; fi
+"$PROGRAM" - < full.txt | cmp - plan
+
+# A class that's far larger than any real one is still planned.
+tight_class 100 | "$PROGRAM" - > plan
+[ "$(grep -c '^CARD FOR' plan)" = 50 ]
+
+code=0
+"$PROGRAM" full.txt > /dev/full 2> err || code=$?
+[ "$code" = 3 ]
