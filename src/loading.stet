@@ -26,38 +26,11 @@ spec fn is_sound(equipment: Equipment, loading: Loading) -> Bool {
     and loading.weight.units == plates_weigh(equipment, loading.side)
 }
 
-proof fn empty_bar(equipment: Equipment, side: [Size]) {
-  require every count in side { count == 0 }
-  claim plates_weigh(equipment, side) == 0
-
-  if side.size > 0 { empty_bar(equipment, side[..side.size - 1]) }
-}
-
-proof fn more_plates(equipment: Equipment, before: [Size], after: [Size], plate: Int) {
-  require 0 <= plate < before.size, before.size == after.size, after.size <= equipment.items.size
-  require every other in 0..before.size { other == plate or before[other] == after[other] }
-  claim plates_weigh(equipment, after)
-    == plates_weigh(equipment, before)
-      + 2 * (after[plate] - before[plate]) * equipment.items[plate].weight.units
-
-  last = before.size - 1
-  if plate < last {
-    more_plates(equipment, before[..last], after[..last], plate)
-  } else {
-    prove before[..last] == after[..last]
-  }
-}
-
 fn Loading.with_more(self, equipment: Equipment, plate: Size, count: Size) -> Loading {
   claim if is_sound(equipment, self) { is_sound(equipment, result) }
 
   var side = copy @side
   side[plate] += count
-  prove if is_sound(equipment, self) {
-    plates_weigh(equipment, side) == @weight.units + 2 * count * equipment.items[plate].weight.units
-  } by {
-    more_plates(equipment, @side, side, plate)
-  }
 
   Loading { side, weight: @weight + equipment.items[plate].weight * (2 * count) }
 }
@@ -82,7 +55,6 @@ fn all_weights(equipment: Equipment, bars: Size, room: Weight) -> List<Loading> 
 
   sizes = equipment.plate_sizes()
   var found: List<Loading> = [Loading { side: List.filled(sizes, 0), weight: 0 }]
-  proof empty_bar(equipment, found[0].side)
   for plate, item in equipment.items[..sizes] {
     // Bundles of 1, 2, 4 and so on make up every count, in few passes.
     var left = item.owned / (2 * bars), bundle = 1
