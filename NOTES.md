@@ -18,3 +18,20 @@
 5. No client works the same muscle group in two consecutive rounds.
 6. Every client visits every station once a lap, and finds there what their exercise needs.
 7. If I follow the printed set-up and changes, the equipment is what the cards say it is.
+
+## Other rules that a user would notice
+- A load is rounded down to what the equipment can make. The card shows the set load beside it.
+- Avoiding rests, alternatives and loads below the leeway comes before saving changes.
+- An alternative is preferred to a load that's more than 30% short and outside the leeway. Any load,
+  however light, is preferred to a rest.
+- A plan with rests is still a plan, and exits with 0. Its notes say REST in capitals.
+- Clients share a station only when they outnumber the stations. They're then spread evenly, and
+  each has their own equipment.
+- Every lap is the same, so the cards and changes cover one lap, and the way back to its first round.
+- A spare bar may be loaded before the class to save changes. Equipment stays at its station until
+  it's needed elsewhere.
+- The order of the plates on a sleeve is ignored, so one may have to come off to reach another.
+- An exercise has at most one kind of weighted equipment, and a pair of weights always matches.
+- A class of one station can't have a second lap, since that would repeat its muscles.
+- Weights have up to three decimal places and are at most 10,000. Counts and laps are at most 10,000.
+- The same class file always gets the same plan.

@@ -1,4 +1,88 @@
 # circuit
 
 Arranges the stations and starting positions of a small circuit class, so that clients never need
-the same weights at once.
+the same weights at once. From your exercises, equipment and clients, it orders the stations, picks
+alternatives and staggers the clients so that plates rarely need changing.
+
+    stet build
+    tmp/main examples/small.txt
+
+It prints the stations, notes on anyone who gets less than you asked for, the set-up, the changes
+between rounds and a card for each client. This is part of [that plan](examples/small.plan.txt):
+
+```
+SET-UP
+  Station 1: 20 kg barbell with 10 on each side
+  Station 2: 2 x 6 kg dumbbell
+  Station 3: mat
+
+CHANGES
+  Before round 2: nothing
+  Before round 3:
+    Put 5 on each side of 20 kg barbell at station 1
+  Before the next lap:
+    Take 5 off each side of 20 kg barbell at station 1
+
+CARD FOR Ann
+  Round  Station  Exercise       Load              Equipment
+  1      1        Back squat     40 kg (set 42.5)  20 kg barbell with 10 on each side
+  2      2        Lateral raise  6 kg each         2 x 6 kg dumbbell
+  3      3        Plank          -                 mat
+  Go around 2 times.
+```
+
+Give `-` to read standard input. The exit code is 0 for a plan, 1 for a mistake in the class file,
+2 for a wrong argument or a file that can't be read, and 3 if the plan couldn't be written.
+
+## The class file
+
+Start from a copy of [small.txt](examples/small.txt) or [tuesday.txt](examples/tuesday.txt). The
+sections may come in any order, case doesn't matter, and `#` begins a comment.
+
+| Section | Line | Meaning |
+|-|-|-|
+| `[class TITLE]` | `muscles: legs, core` | Every muscle group that you name below. |
+| | `movements: overhead, jumping` | Every movement that you name below. |
+| | `laps: 3` | How many times the clients go around. The default is 1. |
+| | `unit: lb` | The unit of every weight. The default is kg. |
+| | `leeway: 5%` | How much lighter a load may be just to save a change. The default is 10%. |
+| `[equipment]` | `plates: 4 x 10, 2 x 2.5` | Counts are of single pieces, and not of pairs. |
+| | `barbell: 1 x 20, takes plates` | A bar or a dumbbell handle, and what it weighs empty. |
+| | `kettlebell: 1 x 12, 2 x 16` | Anything with a fixed weight. |
+| | `bench: 1` | Anything else. |
+| `[station NAME]` | `works: legs, glutes` | Its muscle groups, the main one first. |
+| | `movements: squat` | What it involves that a client might avoid. |
+| | `needs: 2 x dumbbell, bench` | Equipment for one client. `plate` is a plate held by hand. |
+| | `alternatives: Lunge, Wall sit` | Best first. Without this line, each `[exercise]` that works its main muscle. |
+| `[exercise NAME]` | `works`, `movements`, `needs` | An exercise that's only used as an alternative. |
+| `[client NAME]` | `avoid: overhead, Plank` | Movements and exercises that they must not be given. |
+| | `Back squat: 42.5` | Their load, with the bar. For a pair of weights, it's the load of each. |
+
+A misspelled muscle, movement or exercise is refused, with its line. A client is only given a
+weighted exercise if you've set their load for it, so set loads for the alternatives too.
+
+## How sure it is
+
+**Checked on every run.** The finished plan is checked against these rules, and it's proved that a
+plan which fails can't become the value that the printing code takes. If one ever failed, the program
+would stop and print no plan.
+- No round has more of any plate or device out than you own, counting plates on idle bars.
+- No client has an excluded movement or more than their load.
+- No client works a muscle group in consecutive rounds, even from one lap to the next.
+- Each client visits every station, and has just what their exercise needs.
+
+A bar's two sides are always equal, because a plan holds only one list of plates for both.
+
+**Proved, for any class.**
+- Nothing that the search can choose from for a client is a movement or exercise that they avoid, and
+  no bar with its plates, or other weight, is heavier than their load. A rest is always a choice.
+- The step that hands out each round's exercises never gives a client two in a row that share a
+  muscle group.
+
+**Only tested.**
+- Reading the class file, and the printed text. For 400 random classes, a test follows the printed
+  set-up, changes and cards, and checks the rules again from those alone.
+- That the search's plans pass the check, and the reasons in the notes.
+- That the plan is a good one. The search is a heuristic, and may miss the best plan. On tiny classes
+  without weights, its rests and alternatives match those found by trying every plan. Saving changes
+  and staggering are tested on examples.
