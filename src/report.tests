@@ -8,7 +8,7 @@ import ./search { arrange }
 data Thing { name: Text, side: List<F64> }
 
 // `pile` counts things by their names without any number, such as "20 kg barbell".
-data Gym { pile: Map<Text, Int>, stations: List<List<Thing>> }
+data Gym { unit: Text, pile: Map<Text, Int>, stations: List<List<Thing>> }
 
 fn between(text: Str, start: Str, end: Str) -> Text {
   (text.cut_text(start).1 else panic("no '{start}' in '{text}'")).cut_text(end).0
@@ -46,8 +46,8 @@ fn things(text: Str) -> List<Thing> {
 fn Thing.kind(self) -> Text { @name.cut_text(" #").0 }
 fn Thing.gear(self) -> Text { @kind().words().last() else panic("a thing has a name") }
 
-fn Thing.weight(self) -> F64? {
-  (number, some(_)) = @name.cut_text(" kg ") else return none
+fn Thing.weight(self, unit: Str) -> F64? {
+  (number, some(_)) = @name.cut_text(" {unit} ") else return none
   float(number) + 2.0 * @side.sum()
 }
 
@@ -60,14 +60,14 @@ fn Gym.fetch(edit self, kind: Str, count: Int) {
 fn Gym.new(class: Sample, set_up: [Str]) -> Gym {
   pile = Map.of(
     class.stock,
-    it => (if it.weight == 0.0 { it.gear } else { "{it.weight} kg {it.gear}" }, it.owned),
+    it => (if it.weight == 0.0 { it.gear } else { "{it.weight} {class.unit} {it.gear}" }, it.owned),
   )
-  var gym = Gym { pile, stations: [] }
+  var gym = Gym { unit: class.unit, pile, stations: [] }
   for stop, line in set_up {
     placed = things(between(line, "Station {stop + 1}: ", "\n"))
     for thing in placed {
       gym.fetch(thing.kind(), 1)
-      for plate in thing.side { gym.fetch("{plate} kg plate", 2) }
+      for plate in thing.side { gym.fetch("{plate} {class.unit} plate", 2) }
     }
 
     gym.stations.push(placed)
@@ -113,12 +113,12 @@ fn Gym.follow(edit self, step: Str) {
   var side = copy @stations[stop][at].side
   if step.starts_with("Put ") {
     for plate in plates(between(step, "Put ", " on ")) {
-      @fetch("{plate} kg plate", 2)
+      @fetch("{plate} {@unit} plate", 2)
       side.push(plate)
     }
   } else {
     for plate in plates(between(step, "Take ", " off ")) {
-      @fetch("{plate} kg plate", -2)
+      @fetch("{plate} {@unit} plate", -2)
       _ = side.remove(side.find(plate) else panic("that plate isn't on the bar"))
     }
   }
@@ -130,15 +130,14 @@ fn Gym.follow(edit self, step: Str) {
 fn do_turn(class: Sample, client: Int, row: [Text], edit free: List<Thing>) -> SampleExercise? {
   if row[2] == "Rest" { return none }
   exercise = class.exercises[whole(row[2].trim_prefix("E"))]
-  avoids = class.clients[client].avoids
-  expect avoids != exercise.name and avoids != exercise.movement
+  expect class.clients[client].avoided(exercise) is none
 
   kit = things(row[4])
   expect kit.size == exercise.needs.sum(((count, _)) => count)
   for (count, gear) in exercise.needs { expect kit.count(thing => thing.gear() == gear) == count }
   for thing in kit {
     _ = free.remove(free.find(thing) else panic("{thing.name} isn't there as the card says"))
-    weight = thing.weight() else continue
+    weight = thing.weight(class.unit) else continue
     expect weight == float(row[3].cut(' ').0)
     expect class.clients[client].loads.get(exercise.name) is some(load) and weight <= load
   }
@@ -185,6 +184,9 @@ fn run_class(class: Sample, plan: Str) {
       expect row[0] == "{round + 1}" and row[1] == "{stop + 1}"
 
       exercise = do_turn(class, client, row, edit free[stop])
+      offered = class.offered_at(whole(stations[stop][1].trim_prefix("E")))
+      expect row[2] == "Rest" or offered.any(at => row[2] == "E{at}")
+
       muscles = exercise?.muscles else []
       expect not muscles.any(muscle => last_muscles[client].has(muscle))
       last_muscles[client] = muscles

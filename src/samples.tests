@@ -2,19 +2,23 @@
 // so that a test can judge a plan without trusting the program's own reading of it.
 import random
 
+// `alternatives` is what a station's line lists, or none if it has no such line.
 pub data SampleExercise {
   name: Text,
   muscles: List<Text>,
-  movement: Text,
+  movements: List<Text>,
   needs: List<(Int, Text)>,
+  alternatives: List<Int>?,
 }
 
-pub data SampleClient { name: Text, avoids: Text, loads: Map<Text, F64> }
+pub data SampleClient { name: Text, avoids: List<Text>, loads: Map<Text, F64> }
 pub data Stock { gear: Text, weight: F64, owned: Int }
 
-// The first `stations` exercises are the stations, and the rest are alternatives at all of them.
+// The first `stations` exercises are the stations. The file leaves out a default unit or leeway.
 pub data Sample {
   laps: Int,
+  unit: Text,
+  leeway: Int,
   stations: Int,
   stock: List<Stock>,
   exercises: List<SampleExercise>,
@@ -52,6 +56,46 @@ fn one_of<T: Copy>(edit rng: random.Rng, items: [T]) -> T { items[rng.below(item
 
 fn is_device(gear: Str) -> Bool { gear is "mat" | "bench" }
 
+pub fn SampleExercise.is_weighted(self) -> Bool { @needs.any(((_, gear)) => not is_device(gear)) }
+
+// Returns the first thing on the client's list that rules the exercise out.
+pub fn SampleClient.avoided(self, exercise: SampleExercise) -> Text? {
+  @avoids.first_where(name => name == exercise.name or exercise.movements.has(name))
+}
+
+// Returns the exercises that a client may be given at a station, best first.
+pub fn Sample.offered_at(self, station: Int) -> List<Int> {
+  var offered: List<Int> = [station]
+  if @exercises[station].alternatives is some(listed) { return offered + listed }
+  for spare in @stations..@exercises.size {
+    if @exercises[spare].muscles.has(@exercises[station].muscles[0]) { offered.push(spare) }
+  }
+
+  offered
+}
+
+// A line lists every spare exercise, or else a few of any kind, which may be other stations.
+fn draw_alternatives(edit rng: random.Rng, station: Int, stations: Int, total: Int) -> List<Int>? {
+  others = List.filled_by(total, at => Int(at)).filter(at => at != station)
+  match rng.below(3) {
+    0 => none
+    1 => others.filter(at => at >= stations)
+    else => rng.sample(others, min(rng.below(4), others.size))
+  }
+}
+
+fn draw_client(edit rng: random.Rng, name: Str, exercises: [SampleExercise]) -> SampleClient {
+  var loads = Map<Text, F64>()
+  for exercise in exercises {
+    if exercise.is_weighted() and rng.below(10) > 0 {
+      loads[exercise.name] = F64(rng.between(2, one_of(edit rng, [8, 24]))) * 2.5
+    }
+  }
+
+  avoidable = movements + [one_of(edit rng, exercises).name]
+  SampleClient { name, avoids: rng.sample(avoidable, one_of(edit rng, [0, 0, 1, 2])), loads }
+}
+
 pub fn sample(seed: Int, stations: Int, clients: Int, has_weights: Bool) -> Sample {
   var rng = random.new(u64(seed))
   needs = if has_weights {
@@ -60,26 +104,24 @@ pub fn sample(seed: Int, stations: Int, clients: Int, has_weights: Bool) -> Samp
     unweighted_needs
   }
 
-  exercises = List.filled_by(stations + rng.below(3), at => SampleExercise {
+  total = stations + rng.below(4)
+  exercises = List.filled_by(total, at => SampleExercise {
     name: "E{at}",
     muscles: rng.sample(muscles, 1 + rng.below(3) / 2),
-    movement: one_of(edit rng, movements),
+    movements: rng.sample(movements, one_of(edit rng, [0, 1, 1, 2])),
     needs: one_of(edit rng, needs),
+    alternatives: if at < stations {
+      draw_alternatives(edit rng, at, stations, total)
+    } else {
+      none
+    },
   })
 
-  people = List.filled_by(clients, at => {
-    var loads = Map<Text, F64>()
-    for exercise in exercises {
-      if exercise.needs.any(((_, gear)) => not is_device(gear)) and rng.below(10) > 0 {
-        loads[exercise.name] = F64(rng.between(2, 24)) * 2.5
-      }
-    }
-
-    SampleClient { name: "C{at}", avoids: one_of(edit rng, movements + ["E0", "", "", ""]), loads }
-  })
-
+  people = List.filled_by(clients, at => draw_client(edit rng, "C{at}", exercises))
   Sample {
     laps: if stations > 1 { rng.between(1, 2) } else { 1 },
+    unit: one_of(edit rng, ["kg", "lb"]),
+    leeway: one_of(edit rng, [10, 10, 0, 5, 25, 40, 100]),
     stations,
     stock: sizes.map(((gear, weight, most)) => Stock {
       gear,
@@ -93,6 +135,8 @@ pub fn sample(seed: Int, stations: Int, clients: Int, has_weights: Bool) -> Samp
 
 pub fn Sample.file(self) -> Text {
   var file = "[class]\nlaps: {@laps}\nmuscles: {muscles.join(",")}\n"
+  if @unit != "kg" { file.add("unit: {@unit}\n") }
+  if @leeway != 10 { file.add("leeway: {@leeway}%\n") }
   file.add("movements: {movements.join(",")}\n[equipment]\n")
   for gear, items in @stock.group_by(stock => stock.gear) {
     counts = items.map(item => if is_device(gear) {
@@ -106,23 +150,33 @@ pub fn Sample.file(self) -> Text {
     )
   }
 
-  spares = @exercises[@stations..].map(exercise => exercise.name).join(",")
   for at, exercise in @exercises {
-    file.add(
-      if at < @stations {
-        "[station {exercise.name}]\nalternatives: {spares}\n"
-      } else {
-        "[exercise {exercise.name}]\n"
-      }
-    )
-    file.add("works: {exercise.muscles.join(",")}\nmovements: {exercise.movement}\n")
+    file.add("[{if at < @stations { "station" } else { "exercise" }} {exercise.name}]\n")
+    if exercise.alternatives is some(listed) {
+      file.add("alternatives: {listed.map(other => "E{other}").join(",")}\n")
+    }
+
+    file.add("works: {exercise.muscles.join(",")}\nmovements: {exercise.movements.join(",")}\n")
     file.add("needs: {exercise.needs.map(((count, gear)) => "{count} x {gear}").join(",")}\n")
   }
 
   for client in @clients {
-    file.add("[client {client.name}]\navoid: {client.avoids}\n")
-    for name, load in client.loads { file.add("{name}: {load}\n") }
+    file.add("[client {client.name}]\navoid: {client.avoids.join(",")}\n")
+    for name, load in client.loads { file.add("{name}: {load} {@unit}\n") }
   }
 
   file
+}
+
+test "the samples vary in each thing that a class file can say" {
+  classes = List.filled_by(40, seed => sample(seed, 4, 4, has_weights: true))
+  stations = classes.flat_map(class => class.exercises[..4])
+  expect stations.any(station => station.movements.size == 2)
+  expect stations.any(station => station.alternatives is some(listed) and listed.any(at => at < 4))
+  expect classes.any(
+    class => class.exercises[0].alternatives is none and class.offered_at(0).size > 1
+  )
+  expect classes.any(class => class.clients[0].avoids.size == 2)
+  expect [0, 10, 100].all(leeway => classes.any(class => class.leeway == leeway))
+  expect ["kg", "lb"].all(unit => classes.any(class => class.unit == unit))
 }

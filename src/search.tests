@@ -89,7 +89,7 @@ fn least_cost(class: Sample, order: [Int], starts: [Int], edit given: List<Int?>
   station = order[(starts[client] + round) % class.stations]
 
   var options: List<(Int?, Int)> = [(none, 100), (station, 0)]
-  for spare in class.stations..class.exercises.size { options.push((spare, 1)) }
+  for alternative in class.offered_at(station)[1..] { options.push((alternative, 1)) }
   var least = Int.max_value()
   for (option, cost) in options {
     given.push(option)
@@ -107,8 +107,7 @@ fn last_turn_is_allowed(class: Sample, given: [Int?]) -> Bool {
   clients = class.clients.size
   turn = given.size - 1
   exercise = class.exercises[given[turn] else return true]
-  avoids = class.clients[turn % clients].avoids
-  if avoids == exercise.name or avoids == exercise.movement { return false }
+  if class.clients[turn % clients].avoided(exercise) is not none { return false }
 
   var neighbors = List<Int?>()
   if turn >= clients { neighbors.push(given[turn - clients]) }
@@ -128,6 +127,18 @@ fn last_turn_is_allowed(class: Sample, given: [Int?]) -> Bool {
   )
 }
 
+fn cost_of(plan: Plan) -> Int {
+  var cost = 0
+  for at, round in plan.rounds {
+    for client, exercise in round.exercises {
+      station = plan.order[plan.stop(client, at)]
+      cost += if exercise is none { 100 } else if exercise != station { 1 } else { 0 }
+    }
+  }
+
+  cost
+}
+
 const orders: List<List<Int>> = [[0, 1, 2], [0, 2, 1], [1, 0, 2], [1, 2, 0], [2, 0, 1], [2, 1, 0]]
 
 test "a small class gets no more rests and alternatives than the best of all plans" {
@@ -139,7 +150,5 @@ test "a small class gets no more rests and alternatives than the best of all pla
     }
   }
 
-  exercises = exercises_of(planned(class.file()))
-  cost = 100 * exercises.count(it => it is none) + exercises.count(it => it is some(at) and at >= 3)
-  expect cost == least
+  expect cost_of(planned(class.file())) == least
 }
