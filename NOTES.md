@@ -22,8 +22,8 @@
 ## Other rules that a user would notice
 - A load is rounded down to what the equipment can make. The card shows the set load beside it.
 - Avoiding rests, alternatives and loads below the leeway comes before saving changes.
-- An alternative is preferred to a load that's more than 30% short and outside the leeway. Any load,
-  however light, is preferred to a rest.
+- An alternative is preferred to a load that's more than 30% short and outside the leeway, but not to
+  a nearer one. Any load, however light, is preferred to a rest.
 - A plan with rests is still a plan, and exits with 0. Its notes say REST in capitals.
 - Clients share a station only when they outnumber the stations. They're then spread evenly, and
   each has their own equipment.

@@ -1,5 +1,5 @@
 // Tells the trainer wherever a client gets less than she asked for, and why.
-import ./menu { alternative, tasks_for }
+import ./menu { tasks_for }
 import ./plan { Approved }
 import ./wording { indented, with_unit }
 
@@ -26,14 +26,14 @@ fn why_not(approved: Approved, client: Size, round: Size, exercise: Size) -> Tex
     return "no load is set"
   }
 
-  least = tasks_for(class, person, exercise).map(task => task.compromise).min()
-    else return "no equipment suits"
+  tasks = tasks_for(class, person, exercise)
+  if tasks.is_empty() { return "no equipment suits" }
   if repeated_muscle(approved, client, round, exercise) is some(muscle) {
     return "it would work {muscle} twice in a row"
   }
 
   is_resting = approved.plan.rounds[round].exercises[client] is none
-  if least >= alternative and not is_resting {
+  if tasks.all(task => task.is_much_too_light(class)) and not is_resting {
     "the weights are much too light"
   } else {
     "the equipment is in use"

@@ -21,13 +21,19 @@ pub data Task {
 // The best task is first, and the last is a rest.
 pub type Menu = List<Task>
 
-// A load beyond the leeway costs `too_light`, plus 1 for each percent that it's short. So an
-// alternative is preferred to a load that's more than 30% short, and anything is preferred to a
-// rest.
+// A load beyond the leeway costs `too_light`, plus 1 for each percent that it's short. So the first
+// alternative costs just more than a load that's `tolerated_shortfall` percent short.
 const too_light = 10
-pub const alternative = 40
+const tolerated_shortfall = 30
+const alternative = too_light + tolerated_shortfall + 1
 const each_later_alternative = 2
 const rest = 1000
+
+pub fn Task.is_light(self, class: Class) -> Bool { @shortfall > class.leeway }
+
+pub fn Task.is_much_too_light(self, class: Class) -> Bool {
+  @is_light(class) and @shortfall > tolerated_shortfall
+}
 
 fn uses_of(kit: [Kit]) -> List<Use> {
   var uses = List<Use>()
@@ -131,15 +137,22 @@ pub fn menu_for(class: Class, client: Client, station: Station) -> Menu {
   // There's always something to give, since a rest needs no equipment and works no muscle.
   claim result.last() is some(last) and last.exercise is none and last.uses.is_empty()
 
-  var menu = tasks_for(class, client, station.exercise)
-  for rank, exercise in station.alternatives {
-    extra = alternative + rank * each_later_alternative
+  // However many alternatives there are, the last comes before a load that's much too light.
+  all_alternatives = station.alternatives.size * each_later_alternative
+  var menu = List<Task>()
+  for rank, exercise in [station.exercise] + station.alternatives {
     for task in tasks_for(class, client, exercise) {
-      menu.push(Task { ..task, compromise: task.compromise + extra })
+      var compromise = task.compromise
+      if rank > 0 {
+        compromise += alternative + (rank - 1) * each_later_alternative
+      }
+
+      if task.is_much_too_light(class) { compromise += all_alternatives }
+      menu.push(Task { ..task, compromise })
     }
   }
 
   menu.sort_by(task => (task.compromise, -task.weight.units, task.uses.sum(use => use.count)))
-  menu.push(Task { exercise: none, compromise: rest })
+  menu.push(Task { exercise: none, compromise: rest + 2 * all_alternatives })
   menu
 }

@@ -63,3 +63,16 @@ test "only a load within the leeway is no compromise" {
     expect (task.compromise == 0) == (task.weight >= 54)
   }
 }
+
+test "a load that's 30% short comes before every alternative, and one that's shorter comes after" {
+  names = List.filled_by(each(1, 3, 600), at => "Other {at}")
+  var file = "[class]\nmuscles: legs\n[equipment]\nkettlebell: 1 x 70, 1 x 69.9\n"
+  file.add("[station Swing]\nworks: legs\nneeds: kettlebell\n[client Ann]\nSwing: 100\n")
+  for name in names { file.add("[exercise {name}]\nworks: legs\n") }
+  expect offers(file, ann, 0)
+    == ["Swing 70"] + names.map(name => "{name} 0") + ["Swing 69.9", "Rest 0"]
+
+  class = read_class(file)
+  costs = menu_for(class, class.clients[ann], class.stations[0]).map(task => task.compromise)
+  expect every at in 1..costs.size { costs[at - 1] < costs[at] }
+}

@@ -1,7 +1,7 @@
 // A trainer follows the printed plan to the letter, in a gym that has only what she owns. This
 // knows the class from its sample, and the plan from its text, and shares no code with the program.
 import ./class_file { read_class }
-import ./samples { Sample, SampleExercise, sample }
+import ./samples { Sample, SampleExercise, Stock, sample }
 import ./search { arrange }
 
 // `name` is as printed, such as "20 kg barbell #2". `side` has the plates on each side, in order.
@@ -57,11 +57,12 @@ fn Gym.fetch(edit self, kind: Str, count: Int) {
   expect left >= 0
 }
 
+fn kind_of(class: Sample, stock: Stock) -> Text {
+  if stock.weight == 0.0 { stock.gear } else { "{stock.weight} {class.unit} {stock.gear}" }
+}
+
 fn Gym.new(class: Sample, set_up: [Str]) -> Gym {
-  pile = Map.of(
-    class.stock,
-    it => (if it.weight == 0.0 { it.gear } else { "{it.weight} {class.unit} {it.gear}" }, it.owned),
-  )
+  pile = Map.of(class.stock, stock => (kind_of(class, stock), stock.owned))
   var gym = Gym { unit: class.unit, pile, stations: [] }
   for stop, line in set_up {
     placed = things(between(line, "Station {stop + 1}: ", "\n"))
@@ -138,9 +139,14 @@ fn do_turn(class: Sample, client: Int, row: [Text], edit free: List<Thing>) -> S
   for thing in kit {
     _ = free.remove(free.find(thing) else panic("{thing.name} isn't there as the card says"))
     weight = thing.weight(class.unit) else continue
-    expect weight == float(row[3].cut(' ').0)
-    expect class.clients[client].loads.get(exercise.name) is some(load) and weight <= load
+    load = class.clients[client].loads.get(exercise.name) else panic("no load is set")
+    expect weight <= load
+    each_one = if kit.count(it => it.gear() == thing.gear()) > 1 { " each" } else { "" }
+    set = if weight < load { " (set {load})" } else { "" }
+    expect row[3] == "{weight} {class.unit}{each_one}{set}"
   }
+
+  if not exercise.is_weighted() { expect row[3] == "-" }
 
   exercise
 }
@@ -194,8 +200,154 @@ fn run_class(class: Sample, plan: Str) {
   }
 }
 
+// What one row of a card says. `weight` is that of each weighted piece, or 0.
+data CardRow { station: Int, exercise: Int?, weight: F64, kit: List<Thing> }
+
+fn card_rows(class: Sample, plan: Str, name: Str) -> List<CardRow> {
+  stations = block(plan, "STATIONS")
+  block(plan, "CARD FOR {name}")[1..1 + class.stations].map(line => {
+    row = cells(line)
+    station = whole(cells(stations[whole(row[1])])[1].trim_prefix("E"))
+    if row[2] == "Rest" {
+      return CardRow { station, exercise: none, weight: 0.0, kit: [] }
+    }
+
+    weight = if row[3] == "-" { 0.0 } else { float(row[3].cut(' ').0) }
+    CardRow { station, exercise: whole(row[2].trim_prefix("E")), weight, kit: things(row[4]) }
+  })
+}
+
+// Returns the stock that the other clients' cards leave for this one.
+fn left_for(class: Sample, cards: [List<CardRow>], client: Int, round: Int) -> List<Stock> {
+  var taken = List<Text>()
+  for other, card in cards {
+    if other == client { continue }
+    for thing in card[round].kit {
+      taken.push(thing.kind())
+      for plate in thing.side { taken.grow_by(2, "{plate} {class.unit} plate") }
+    }
+  }
+
+  class.stock.map(stock => Stock {
+    ..stock,
+    owned: stock.owned - taken.count(it => it == kind_of(class, stock)),
+  })
+}
+
+// Tries every way to equip the exercise from `stock`, and returns the heaviest that's within the
+// load. That's 0 if it needs no weights, and none if it can't be equipped.
+fn heaviest(stock: [Stock], exercise: SampleExercise, load: F64) -> F64? {
+  var best = 0.0
+  for (count, gear) in exercise.needs {
+    var weights = stock.filter(it => it.gear == gear and it.owned >= count).map(it => it.weight)
+    for plate in stock {
+      if plate.gear != "plate" or gear is not "barbell" | "handle" { continue }
+      for _ in 0..plate.owned / (2 * count) {
+        weights += weights.map(weight => weight + 2.0 * plate.weight)
+      }
+    }
+
+    best = max(best, try weights.filter(weight => weight <= load).max_by(weight => weight))
+  }
+
+  best
+}
+
+fn is_short_by_more_than(percent: Int, weight: F64, load: F64) -> Bool {
+  (load - weight) * 100.0 > F64(percent) * load
+}
+
+// Returns why the client can't have the exercise in this round, or none if they could have had it.
+fn obstacle(class: Sample, cards: [List<CardRow>], client: Int, round: Int, at: Int) -> Text? {
+  person = class.clients[client]
+  exercise = class.exercises[at]
+  if person.avoided(exercise) is some(name) { return "avoids {name}" }
+  if exercise.is_weighted() and not person.loads.has(exercise.name) { return "no load is set" }
+  load = person.loads.get(exercise.name) else 0.0
+  best = heaviest(class.stock, exercise, load) else return "no equipment suits"
+
+  for neighbor in [round - 1, round + 1] {
+    if class.laps == 1 and not 0 <= neighbor < class.stations { continue }
+    other =
+      class.exercises[cards[client][neighbor.floor_mod(class.stations)].exercise else continue]
+    if exercise.muscles.first_where(muscle => other.muscles.has(muscle)) is some(muscle) {
+      return "it would work {muscle} twice in a row"
+    }
+  }
+
+  // Any load is better than a rest, but only one that's near enough is better than an alternative.
+  tolerated = if cards[client][round].exercise is none { 100 } else { max(class.leeway, 30) }
+  if is_short_by_more_than(tolerated, best, load) { return "the weights are much too light" }
+  free = heaviest(left_for(class, cards, client, round), exercise, load)
+  if free is some(weight) and not is_short_by_more_than(tolerated, weight, load) { return none }
+  "the equipment is in use"
+}
+
+// Works out the notes on one turn, and expects that no compromise in it could have been avoided.
+fn notes_on(class: Sample, cards: [List<CardRow>], client: Int, round: Int) -> List<Text> {
+  row = cards[client][round]
+  var notes = List<Text>()
+  if row.exercise != row.station {
+    why = obstacle(class, cards, client, round, row.station) else "for no reason"
+    what = if row.exercise is some(at) { "E{at}" } else { "REST" }
+    notes.push("{what} in place of E{row.station} ({why})")
+  }
+
+  given = row.exercise else {
+    for at in class.offered_at(row.station) {
+      expect obstacle(class, cards, client, round, at) is not none
+    }
+
+    return notes
+  }
+
+  exercise = class.exercises[given]
+  load = class.clients[client].loads.get(exercise.name) else return notes
+  if is_short_by_more_than(class.leeway, row.weight, load) {
+    expect heaviest(left_for(class, cards, client, round), exercise, load) == row.weight
+    why = if heaviest(class.stock, exercise, load) == row.weight {
+      "no weight is nearer"
+    } else {
+      "heavier weights are in use"
+    }
+
+    notes.push("{exercise.name} is light, at {row.weight} {class.unit} ({why})")
+  }
+
+  notes
+}
+
+fn check_notes(class: Sample, plan: Str) {
+  cards = class.clients.map(person => card_rows(class, plan, person.name))
+  var expected = List<Text>()
+  for client, person in class.clients {
+    for round in 0..class.stations {
+      for note in notes_on(class, cards, client, round) {
+        expected.push("  {person.name}, round {round + 1}: {note}")
+      }
+    }
+  }
+
+  printed = if plan.contains("\nNOTES\n") { block(plan, "NOTES") } else { List<Text>() }
+  expect printed.filter(note => not expected.has(note))
+    == expected.filter(note => not printed.has(note))
+  expect printed == expected
+}
+
+fn drawn_class(seed: Int) -> Sample { sample(seed, 1 + seed % 7, 1 + seed % 9, has_weights: true) }
+
+fn printed_plan(class: Sample, steps: Int) -> Text {
+  report(arrange(read_class(class.file()), steps))
+}
+
 test "following the printed plan keeps every rule" {
   seed = each(0..400)
-  class = sample(seed, 1 + seed % 7, 1 + seed % 9, has_weights: true)
-  run_class(class, report(arrange(read_class(class.file()), seed % 4 * 400)))
+  class = drawn_class(seed)
+  run_class(class, printed_plan(class, seed % 4 * 400))
+}
+
+test "the notes give every rest, alternative and light load, each with its true reason" {
+  seed = each(0..400)
+  class = drawn_class(seed)
+  check_notes(class, printed_plan(class, seed % 4 * 100))
 }
