@@ -1,5 +1,5 @@
 // Tells the trainer wherever a client gets less than she asked for, and why.
-import ./menu { tasks_for }
+import ./menu { percent_short, tasks_for }
 import ./plan { Approved }
 import ./wording { indented, with_unit }
 
@@ -53,11 +53,10 @@ fn light_load(approved: Approved, client: Size, round: Size) -> Text? {
   class = approved.class
   exercise = try approved.plan.rounds[round].exercises[client]
   weight = (try approved.weighted_pieces(client, round).first()).weight(class.equipment)
-  tasks = tasks_for(class, class.clients[client], exercise)
-  given =
-    tasks.first_where(task => task.weight == weight) else panic("a plan's tasks are from the menu")
-  if given.compromise == 0 { return none }
-  why = if tasks.any(task => task.compromise < given.compromise) {
+  person = class.clients[client]
+  load = person.loads.get(exercise) else panic("an approved weight has a load")
+  if percent_short(weight, load) <= class.leeway { return none }
+  why = if tasks_for(class, person, exercise).any(task => task.weight > weight) {
     "heavier weights are in use"
   } else {
     "no weight is nearer"

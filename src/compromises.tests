@@ -54,3 +54,23 @@ test "a rest stands out" {
   expect notes_with("[exercise Lunge]", "[station Lunge]")
     == "Ann, round 2: REST in place of Lunge (it would work legs twice in a row)"
 }
+
+fn notes_on_squats(equipment: Str, clients: Str) -> Text? {
+  head = "[class]\nmuscles: legs\n[station Squat]\nworks: legs\nneeds: barbell\n"
+  compromises(arrange(read_class("{head}[equipment]\n{equipment}\n{clients}"), 0))
+}
+
+test "a light load is the heaviest that the others' plates leave" {
+  equipment = "plates: 2 x 20, 2 x 10, 2 x 5, 2 x 2.5, 4 x 1.25\nbarbell: 2 x 20, takes plates"
+  expect notes_on_squats(equipment, "[client Ann]\nSquat: 60\n[client Ben]\nSquat: 100")
+    == "NOTES\n  Ben, round 1: Squat is light, at 60 kg (heavier weights are in use)\n"
+}
+
+test "a weight is nearer even if it's by less than a percent" {
+  clients = "[client Ann]\nSquat: 200\n[client Ben]\nSquat: 200"
+  expect notes_on_squats("barbell: 1 x 151, 1 x 150", clients)?.lines() == [
+    "NOTES",
+    "  Ann, round 1: Squat is light, at 151 kg (no weight is nearer)",
+    "  Ben, round 1: Squat is light, at 150 kg (heavier weights are in use)",
+  ]
+}

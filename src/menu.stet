@@ -35,6 +35,12 @@ pub fn Task.is_much_too_light(self, class: Class) -> Bool {
   @is_light(class) and @shortfall > tolerated_shortfall
 }
 
+// A light load is improved by any heavier one, even if both are short by the same whole percentage.
+pub fn Task.improves_on(self, other: Task, class: Class) -> Bool {
+  @compromise < other.compromise
+    or (other.is_light(class) and @exercise == other.exercise and @weight > other.weight)
+}
+
 fn uses_of(kit: [Kit]) -> List<Use> {
   var uses = List<Use>()
   for pieces in kit {
@@ -108,6 +114,10 @@ fn device_kits(equipment: Equipment, exercise: Exercise) -> List<Kit> {
   })
 }
 
+pub fn percent_short(weight: Weight, load: Weight) -> Int {
+  ((load - weight).units * 100).ceil_div(load.units)
+}
+
 // Returns the ways for a client to do one exercise. Without a set load, there's no safe weight.
 pub fn tasks_for(class: Class, client: Client, exercise: Size) -> List<Task> {
   claim every task in result { task.exercise == exercise and is_safe(class, client, task) }
@@ -120,7 +130,7 @@ pub fn tasks_for(class: Class, client: Client, exercise: Size) -> List<Task> {
     load = client.loads.get(exercise) else return []
     for (weighted, weight) in weighted_kits(class.equipment, need, load) {
       kit: List<Kit> = [weighted] + devices
-      shortfall = ((load - weight).units * 100).ceil_div(load.units)
+      shortfall = percent_short(weight, load)
       compromise = if shortfall > class.leeway { too_light + shortfall } else { 0 }
       tasks.push(Task { exercise, kit, uses: uses_of(kit), weight, shortfall, compromise })
     }

@@ -347,7 +347,7 @@ test "following the printed plan keeps every rule" {
 }
 
 test "the notes give every rest, alternative and light load, each with its true reason" {
-  seed = each(0..400)
+  seed = each(0..3000)
   class = drawn_class(seed)
-  check_notes(class, printed_plan(class, seed % 4 * 100))
+  check_notes(class, printed_plan(class, if seed < 400 { seed % 4 * 100 } else { seed % 4 * 10 }))
 }

@@ -80,6 +80,7 @@ spec fn alternate(choices: Choices, first: [Turn], second: [Turn]) -> Bool {
 }
 
 pub fn deal(class: Class, choices: Choices, draft: Draft) -> Rotation {
+  from choices
   claim every round in 1..result.turns.size {
     alternate(choices, result.turns[round - 1], result.turns[round])
   }
@@ -113,6 +114,13 @@ pub fn deal(class: Class, choices: Choices, draft: Draft) -> Rotation {
   rotation
 }
 
+// Returns the stock that one turn can have without taking anything from any other.
+fn Rotation.left_for(self, round: Size, client: Size) -> List<Int> {
+  var spare = copy @spare[round]
+  for use in @turns[round][client].task.uses { spare[use.item] += use.count }
+  spare
+}
+
 // Returns a better task for one turn, if there's one that takes nothing from any other turn.
 fn upgrade(
   class: Class,
@@ -123,42 +131,75 @@ fn upgrade(
   client: Size,
 ) -> Size? {
   current = rotation.turns[round][client].task
-  var spare = copy rotation.spare[round]
-  for use in current.uses { spare[use.item] += use.count }
+  spare = rotation.left_for(round, client)
   before = rotation.exercise(class.round_before(round), client)
   after = rotation.exercise(class.round_after(round), client)
   menu.find_where(
-    task => task.compromise < current.compromise and choices.fits(task, spare, (before, after))
+    task => task.improves_on(current, class) and choices.fits(task, spare, (before, after))
   )
 }
 
-// Returns the draft with one needless compromise fewer, or none if it has none.
-fn improved(class: Class, choices: Choices, draft: Draft) -> Draft? {
-  rotation = deal(class, choices, draft)
-
-  // Everyone wishes for what they have, so that the upgrade leaves them as they are.
-  var pinned = draft
+// Has everyone wish for what they have, so that an upgrade for one leaves the others as they are.
+fn Draft.pin(edit self, rotation: Rotation) {
   for turns in rotation.turns {
-    for client, turn in turns { pinned.wishes[client][draft.order[turn.stop]] = turn.pick }
+    for client, turn in turns { @wishes[client][@order[turn.stop]] = turn.pick }
   }
+}
 
+// Takes back one needless compromise, or returns false if the menus have no way to.
+fn improve(class: Class, choices: Choices, edit draft: Draft) -> Bool {
+  rotation = deal(class, choices, draft)
+  draft.pin(rotation)
   for round, turns in rotation.turns {
     for client, turn in turns {
       station = draft.order[turn.stop]
       menu = choices.menus[client][station]
-      pinned.wishes[client][station] =
+      draft.wishes[client][station] =
         upgrade(class, choices, menu, rotation, round, client) else continue
-      return pinned
+      return true
     }
   }
 
-  none
+  false
+}
+
+data Addition { client: Size, station: Size, task: Task }
+
+// A menu has only a few of a bar's lighter loadings, so the plates that the others leave may make a
+// better one than it offers.
+fn missing_tasks(class: Class, choices: Choices, draft: Draft) -> List<Addition> {
+  rotation = deal(class, choices, draft)
+  var additions = List<Addition>(), leftover = copy class
+  for round, turns in rotation.turns {
+    for client, turn in turns {
+      if turn.task.compromise == 0 { continue }
+      for item, count in rotation.left_for(round, client) {
+        leftover.equipment.items[item].owned = count
+      }
+
+      station = draft.order[turn.stop]
+      menu = menu_for(leftover, class.clients[client], class.stations[station])
+      task = menu[upgrade(class, choices, menu, rotation, round, client) else continue]
+      additions.push(Addition { client, station, task })
+    }
+  }
+
+  additions
 }
 
 // A search may end with a compromise that nothing calls for. After this, each one has a cause,
 // which the plan's notes can name.
-pub fn without_needless_compromises(class: Class, choices: Choices, take draft: Draft) -> Draft {
-  var best = draft
-  while improved(class, choices, best) is some(better) { best = better }
-  best
+pub fn take_back_needless_compromises(class: Class, edit choices: Choices, edit draft: Draft) {
+  loop {
+    if improve(class, choices, edit draft) { continue }
+    additions = missing_tasks(class, choices, draft)
+    if additions.is_empty() { return }
+
+    // Each goes just before the task that it improves on, which is still the client's wish.
+    for addition in additions {
+      edit wish = draft.wishes[addition.client][addition.station]
+      choices.menus[addition.client][addition.station].insert(wish, addition.task)
+      wish += 1
+    }
+  }
 }

@@ -72,13 +72,12 @@ test "clients share stations evenly, and only when they outnumber them" {
 
 test "a needless rest or light load is taken back, and nobody else loses by it" {
   class = read_class(file)
-  choices = Choices(class)
-  var draft = Draft(class)
+  var choices = Choices(class), draft = Draft(class)
   draft.wishes = choices.menus.map(menus => menus.map(menu => Size(menu.size - 1)))
   draft.wishes[1][1] = 0
   expect lap(class, draft, 0) == "Rest 0, Rest 0, Rest 0"
 
-  better = without_needless_compromises(class, choices, draft)
-  expect lap(class, better, 0) == "Squat 12, Row 16, Plank 0"
-  expect lap(class, better, 1) == "Row 16, Plank 0, Squat 16"
+  take_back_needless_compromises(class, edit choices, edit draft)
+  expect lap(class, draft, 0) == "Squat 12, Row 16, Plank 0"
+  expect lap(class, draft, 1) == "Row 16, Plank 0, Squat 16"
 }

@@ -5,7 +5,7 @@ import ./class { Class }
 import ./floor { lay_out }
 import ./moves { nudge }
 import ./plan { Approved, Plan, Round, approve }
-import ./rotation { Choices, Draft, Rotation, deal, without_needless_compromises }
+import ./rotation { Choices, Draft, Rotation, deal, take_back_needless_compromises }
 
 // These are in the units of `Floor.effort`, where moving a pair of plates is 20.
 const effort_per_percent_short = 2
@@ -101,8 +101,9 @@ pub fn steps_for(class: Class) -> Int {
 }
 
 pub fn arrange(class: Class, steps: Int) -> Approved {
-  choices = Choices(class)
-  draft = without_needless_compromises(class, choices, best_draft(class, choices, steps).draft)
+  var choices = Choices(class)
+  var draft = best_draft(class, choices, steps).draft
+  take_back_needless_compromises(class, edit choices, edit draft)
   plan = finish(class, choices, draft)
   approve(class, plan) catch rule { panic("a plan broke a rule: {rule.name}") }
 }
