@@ -21,7 +21,8 @@
 
 ## Other rules that a user would notice
 - A load is rounded down to what the equipment can make. The card shows the set load beside it.
-- Avoiding rests, alternatives and loads below the leeway comes before saving changes.
+- Avoiding rests comes first, then avoiding alternatives and loads below the leeway, and then saving
+  changes.
 - An alternative is preferred to a load that's more than 30% short and outside the leeway, but not to
   a nearer one. Any load, however light, is preferred to a rest.
 - A plan with rests is still a plan, and exits with 0. Its notes say REST in capitals.
@@ -34,4 +35,4 @@
 - An exercise has at most one kind of weighted equipment, and a pair of weights always matches.
 - A class of one station can't have a second lap, since that would repeat its muscles.
 - Weights have up to three decimal places and are at most 10,000. Counts and laps are at most 10,000.
-- The same class file always gets the same plan.
+- The same class file always gets the same plan. Listing its sections in another order may give another.

@@ -30,7 +30,7 @@ spec fn share_a_muscle(choices: Choices, a: Size?, b: Size?) -> Bool {
     and choices.clashes[first][second]
 }
 
-fn Choices.clash(self, a: Size?, b: Size?) -> Bool {
+pub fn Choices.clash(self, a: Size?, b: Size?) -> Bool {
   claim result == share_a_muscle(self, a, b)
 
   a is some(first) and b is some(second) and @clashes[first][second]
@@ -52,6 +52,9 @@ pub fn Draft.new(class: Class) -> Draft {
 
 // What one client does in one round. `pick` is the task's position in its menu.
 pub data Turn { stop: Size, pick: Size, task: read Task }
+
+// Says that the client rests, though the menu has something that another plan might give them.
+pub fn Turn.is_crowded_out(self) -> Bool { @task.exercise is none and @pick > 0 }
 
 // `turns` is by round and then client. `spare` is by round and then item.
 pub data Rotation { turns: List<List<Turn>>, spare: List<List<Int>>, compromise: Int }

@@ -1,17 +1,27 @@
-// Looks for the draft with the fewest compromises, and then the fewest changes, by simulated
-// annealing. Its random numbers are seeded, so the same class always gets the same plan.
+// Looks for the draft with the fewest rests, then the fewest other compromises, and then the fewest
+// changes, by simulated annealing. Its random numbers are seeded, so the same class always gets the
+// same plan.
 import random
 import ./class { Class }
 import ./floor { lay_out }
-import ./moves { nudge }
+import ./moves { nudge, shake }
 import ./plan { Approved, Plan, Round, approve }
 import ./rotation { Choices, Draft, Rotation, deal, take_back_needless_compromises }
 
 // These are in the units of `Floor.effort`, where moving a pair of plates is 20.
 const effort_per_percent_short = 2
 const effort_per_compromise = 10
-const first_temperature = 80.0
-const last_temperature = 3.0
+
+// Temperatures, at the start and the end of a run.
+data Cooling { first: F64, last: F64 }
+
+const effort_cooling = Cooling { first: 80.0, last: 3.0 }
+const rest_cooling = Cooling { first: 0.26, last: 0.12 }  // in rests
+
+// Draws how much worse a draft may be at this step, and still be accepted.
+fn Cooling.allowance(self, step: Int, steps: Int, edit rng: random.Rng) -> F64 {
+  -@first * (@last / @first).pow(F64(step) / F64(steps)) * (1.0 - rng.float()).ln()
+}
 
 const restarts = 8
 const steps_per_turn = 4000
@@ -20,18 +30,26 @@ const steps_per_turn = 4000
 // equipment being placed once.
 const max_work = 100_000_000
 
-// The lower is better, and any compromise outweighs any effort.
-data Score { compromise: Int, effort: Int }
+// The lower is better. A rest outweighs any other compromises, and a compromise any effort.
+data Score { rests: Int, compromise: Int, effort: Int }
 
 Score is Ordered
 
 // Annealing has to trade the two, to get from one good draft to another.
 fn Score.energy(self) -> Int { @compromise * effort_per_compromise + @effort }
 
+fn rests_in(rotation: Rotation) -> Int {
+  rotation.turns.sum(turns => turns.count(turn => turn.is_crowded_out()))
+}
+
 // The part of the score that's known without laying out the floor, which takes far longer.
 fn score_of_tasks(rotation: Rotation) -> Score {
   shortfall = rotation.turns.sum(turns => turns.sum(turn => turn.task.shortfall))
-  Score { compromise: rotation.compromise, effort: shortfall * effort_per_percent_short }
+  Score {
+    rests: rests_in(rotation),
+    compromise: rotation.compromise,
+    effort: shortfall * effort_per_percent_short,
+  }
 }
 
 fn score_of(class: Class, rotation: Rotation) -> Score {
@@ -45,8 +63,42 @@ fn Candidate.new(class: Class, choices: Choices, draft: Draft) -> Candidate {
   Candidate { draft, score: score_of(class, deal(class, choices, draft)) }
 }
 
-fn anneal(class: Class, choices: Choices, steps: Int, edit rng: random.Rng) -> Candidate {
-  var current = Candidate(class, choices, Draft(class))
+data Start { draft: Draft, rests: Int, steps_taken: Int }
+
+// `anneal` is far too cool to take on a rest for a while, though a better order often lies just
+// beyond one. So this goes first, and counts nothing else.
+fn find_start(class: Class, choices: Choices, steps: Int, edit rng: random.Rng) -> Start {
+  var current = Draft(class)
+  var dealt = deal(class, choices, current)
+  var rests = rests_in(dealt)
+  var best = Start { draft: current, rests, steps_taken: steps }
+  for step in 0..steps {
+    if rests == 0 { return Start { ..best, steps_taken: step } }
+    var draft = current
+    shake(edit draft, choices, dealt, edit rng)
+    if draft == current { continue }
+
+    rotation = deal(class, choices, draft)
+    added = rests_in(rotation) - rests
+    if F64(added) > rest_cooling.allowance(step, steps, edit rng) { continue }
+
+    current = draft
+    dealt = rotation
+    rests += added
+    if rests < best.rests { best = Start { ..best, draft: current, rests } }
+  }
+
+  best
+}
+
+fn anneal(
+  class: Class,
+  choices: Choices,
+  start: Draft,
+  steps: Int,
+  edit rng: random.Rng,
+) -> Candidate {
+  var current = Candidate(class, choices, start)
   var best = current
   for step in 0..steps {
     var draft = current.draft
@@ -54,8 +106,7 @@ fn anneal(class: Class, choices: Choices, steps: Int, edit rng: random.Rng) -> C
     if rng.below(4) == 0 { nudge(edit draft, choices, edit rng) }
     if draft == current.draft { continue }
 
-    cooled = (last_temperature / first_temperature).pow(F64(step) / F64(steps))
-    limit = F64(current.score.energy()) - first_temperature * cooled * (1.0 - rng.float()).ln()
+    limit = F64(current.score.energy()) + effort_cooling.allowance(step, steps, edit rng)
     rotation = deal(class, choices, draft)
     if F64(score_of_tasks(rotation).energy()) > limit { continue }
     score = score_of(class, rotation)
@@ -81,9 +132,15 @@ fn finish(class: Class, choices: Choices, draft: Draft) -> Plan {
 
 fn best_draft(class: Class, choices: Choices, steps: Int) -> Candidate {
   var rng = random.new(1)
-  var best = anneal(class, choices, steps / restarts, edit rng)
-  for _ in 1..restarts {
-    other = anneal(class, choices, steps / restarts, edit rng)
+  var starts =
+    List.filled_by(restarts, _ => find_start(class, choices, steps * 2 / 3 / restarts, edit rng))
+  left = steps - starts.sum(start => start.steps_taken)
+  fewest = starts.map(start => start.rests).min()
+  starts.retain(start => start.rests == fewest)
+
+  var best = anneal(class, choices, starts[0].draft, left / restarts, edit rng)
+  for run in 1..restarts {
+    other = anneal(class, choices, starts[run % starts.size].draft, left / restarts, edit rng)
     if other.score < best.score { best = other }
   }
 

@@ -152,3 +152,18 @@ test "a small class gets no more rests and alternatives than the best of all pla
 
   expect cost_of(planned(class.file())) == least
 }
+
+fn rests_of(file: Str) -> Int { exercises_of(planned(file)).count(it => it is none) }
+
+fn with_sections_reversed(file: Str) -> Text {
+  file.split('[').list()[1..].reversed().map(section => "[{section}").join("")
+}
+
+// A search without `find_start` gave each of these a rest or two more, in one order or another.
+// The counts are the fewest that much longer searches have found.
+test "a crowded class gets as few rests whichever way its sections are listed" {
+  set_time_limit(120s)
+  (seed, fewest) = each((4, 24), (11, 19), (22, 3), (26, 20), (33, 16), (51, 21))
+  file = sample(seed, 8, 8, has_weights: true).file()
+  expect rests_of(each(file, with_sections_reversed(file))) == fewest
+}
