@@ -133,6 +133,55 @@ pub fn sample(seed: Int, stations: Int, clients: Int, has_weights: Bool) -> Samp
   }
 }
 
+// Draws a client's equipment for an exercise, adds it to `used`, and returns what its load weighs.
+fn draw_kit(edit rng: random.Rng, exercise: SampleExercise, edit used: List<Int>) -> F64 {
+  positions = List.filled_by(sizes.size, at => at)
+  var load = 0.0
+  for (count, gear) in exercise.needs {
+    size = one_of(edit rng, positions.filter(at => sizes[at].0 == gear))
+    used[size] += count
+    load += sizes[size].1
+    if gear is not "barbell" | "handle" { continue }
+    for plate in rng.sample(positions.filter(at => sizes[at].0 == "plate"), rng.below(3)) {
+      used[plate] += 2 * count
+      load += 2.0 * sizes[plate].1
+    }
+  }
+
+  load
+}
+
+// A class that's built around a hidden plan with no compromise, and owns only what that plan uses.
+pub fn planted(seed: Int, stations: Int, clients: Int) -> Sample {
+  require clients <= stations
+
+  var class = sample(seed, stations, clients, has_weights: true)
+  var rng = random.stream(seed, 1)
+  order = rng.sample(List.filled_by(stations, at => at), stations)
+  for stop, station in order {
+    neighbors = [order[(stop + 1) % stations], order[(stop + stations - 1) % stations]]
+    free =
+      muscles.filter(muscle => not neighbors.any(at => class.exercises[at].muscles.has(muscle)))
+    class.exercises[station].muscles = [one_of(edit rng, free)]
+  }
+
+  starts = rng.sample(order, clients)
+  for edit stock in class.stock { stock.owned = 0 }
+  for round in 0..stations {
+    var used = List.filled(sizes.size, 0)
+    for at, start in starts {
+      exercise = class.exercises[order[(start + round) % stations]]
+      load = draw_kit(edit rng, exercise, edit used)
+      class.clients[at].avoids = []
+      if exercise.is_weighted() { class.clients[at].loads[exercise.name] = load }
+    }
+
+    for at, count in used { class.stock[at].owned = max(class.stock[at].owned, count) }
+  }
+
+  class
+}
+
 pub fn Sample.file(self) -> Text {
   var file = "[class]\nlaps: {@laps}\nmuscles: {muscles.join(",")}\n"
   if @unit != "kg" { file.add("unit: {@unit}\n") }

@@ -1,5 +1,6 @@
 import ./class_file { read_class }
-import ./samples { Sample, sample }
+import ./compromises { compromises }
+import ./samples { Sample, Stock, planted, sample }
 
 fn planned(file: Str) -> Plan {
   class = read_class(file)
@@ -79,8 +80,8 @@ test "clients are staggered so that they never want the one bar at once" {
   expect plan.rounds.all(round => round.pieces[0].side == [0])
 }
 
-// A model that tries every plan for a class without weights. A rest counts 100 and an
-// alternative 1. `given` has an exercise, or none, for each turn so far, by round and then client.
+// A model that tries every plan, however light its loads. A rest counts 100 and an alternative 1.
+// `given` has an exercise, or none, for each turn so far, by round and then client.
 fn least_cost(class: Sample, order: [Int], starts: [Int], edit given: List<Int?>) -> Int {
   clients = starts.size
   if given.size == clients * class.stations { return 0 }
@@ -120,11 +121,29 @@ fn last_turn_is_allowed(class: Sample, given: [Int?]) -> Bool {
     if muscles.any(muscle => exercise.muscles.has(muscle)) { return false }
   }
 
-  needs =
-    given[turn - turn % clients..].filter_map(it => it).flat_map(at => class.exercises[at].needs)
-  class.stock.all(
-    stock => needs.sum(((count, gear)) => if gear == stock.gear { count } else { 0 }) <= stock.owned
-  )
+  var wants = List<Want>()
+  for client, at in given[turn - turn % clients..] {
+    other = class.exercises[at else continue]
+    load = class.clients[client].loads.get(other.name) else 0.0
+    for (count, gear) in other.needs { wants.push(Want { count, gear, load }) }
+  }
+
+  can_supply(class.stock, wants)
+}
+
+data Want { count: Int, gear: Text, load: F64 }
+
+// Tries each size for each want. Bars are left empty, since that leaves the most for others.
+fn can_supply(stock: [Stock], wants: [Want]) -> Bool {
+  want = wants.first() else return true
+  for at, size in stock {
+    if size.gear != want.gear or size.weight > want.load or size.owned < want.count { continue }
+    var left = copy stock
+    left[at].owned -= want.count
+    if can_supply(left, wants[1..]) { return true }
+  }
+
+  false
 }
 
 fn cost_of(plan: Plan) -> Int {
@@ -141,16 +160,37 @@ fn cost_of(plan: Plan) -> Int {
 
 const orders: List<List<Int>> = [[0, 1, 2], [0, 2, 1], [1, 0, 2], [1, 2, 0], [2, 0, 1], [2, 1, 0]]
 
-test "a small class gets no more rests and alternatives than the best of all plans" {
-  class = sample(each(0..40), 3, 2, has_weights: false)
+fn least_of_all_plans(class: Sample) -> Int {
   var least = Int.max_value(), given = List<Int?>()
   for order in orders {
     for starts in orders {
-      least = min(least, least_cost(class, order, starts[..2], edit given))
+      least = min(least, least_cost(class, order, starts[..class.clients.size], edit given))
     }
   }
 
-  expect cost_of(planned(class.file())) == least
+  least
+}
+
+test "a small class gets no more rests and alternatives than the best of all plans" {
+  class = sample(each(0..40), 3, 2, has_weights: false)
+  expect cost_of(planned(class.file())) == least_of_all_plans(class)
+}
+
+test "a small class with weights gets no more rests than the best of all plans" {
+  class = sample(each(0..60), 3, 2, has_weights: true)
+  expect rests_of(class.file()) == least_of_all_plans(class) / 100
+}
+
+test "a class with just enough equipment for one perfect plan gets no compromise" {
+  set_time_limit(120s)
+  seed = each(0..30)
+  class = read_class(planted(seed, 4 + seed % 3, 4 + seed % 3 - seed % 2).file())
+  expect compromises(arrange(class, steps_for(class))) is none
+}
+
+test "nobody rests in a full class that has just enough equipment" {
+  set_time_limit(120s)
+  expect rests_of(planted(each(0..4), 8, 8).file()) == 0
 }
 
 fn rests_of(file: Str) -> Int { exercises_of(planned(file)).count(it => it is none) }
