@@ -12,9 +12,18 @@ pub data Piece {
   side: List<Size> = [],  // the plates on each side of a bar, so that the two sides can't differ
 }
 
+// Some plates for each side of the bar that's at `stop`. `bar` is a position in a round's pieces.
+pub data Plates { bar: Size, stop: Size?, side: List<Size> }
+
+// Carries `count` pieces that can't be told apart from the one at the position `like`.
+pub data Trip { like: Size, count: Size, from: Size?, to: Size? }
+
+// One line of the changes between rounds.
+pub type Step = take_off(Plates) | carry(Trip) | put_on(Plates)
+
 // `exercises` has one for each client, or none for a rest. `pieces` has the same pieces in the same
 // order in every round.
-pub data Round { exercises: List<Size?>, pieces: List<Piece> }
+pub data Round { exercises: List<Size?>, pieces: List<Piece>, steps_after: List<Step> = [] }
 
 // `order` has the station at each stop, and `starts` has each client's first stop.
 pub data Plan { order: List<Size>, starts: List<Size>, rounds: List<Round> }
@@ -25,6 +34,12 @@ pub fn Plan.stop(self, client: Size, round: Size) -> Size {
 
 pub fn Piece.weight(self, equipment: Equipment) -> Weight {
   equipment.items[@item].weight + @side.sum(plate => equipment.items[plate].weight) * 2
+}
+
+// Two pieces can be told apart only if they differ in this. Bars are numbered, and nothing else is.
+pub fn identity(equipment: Equipment, pieces: [Piece], at: Size) -> (Size, Size?) {
+  item = pieces[at].item
+  (item, if equipment.role(item) == :bar { at } else { none })
 }
 
 // Counts the item wherever it's out of the pile, even on a bar that nobody is using.

@@ -7,6 +7,7 @@ import ./floor { lay_out }
 import ./moves { nudge, shake }
 import ./plan { Approved, Plan, Round, approve }
 import ./rotation { Choices, Draft, Rotation, deal, take_back_needless_compromises }
+import ./steps { steps_between }
 
 // These are in the units of `Floor.effort`, where moving a pair of plates is 20.
 const effort_per_percent_short = 2
@@ -122,10 +123,15 @@ fn anneal(
 fn finish(class: Class, choices: Choices, draft: Draft) -> Plan {
   rotation = deal(class, choices, draft)
   floor = lay_out(class, rotation)
-  rounds = List.filled_by(draft.order.size, round => Round {
+  var rounds = List.filled_by(draft.order.size, round => Round {
     exercises: rotation.turns[round].map(turn => turn.task.exercise),
     pieces: floor.pieces(round),
   })
+
+  for at in 0..rounds.size {
+    next = class.round_after(at) else break
+    rounds[at].steps_after = steps_between(class.equipment, rounds[at].pieces, rounds[next].pieces)
+  }
 
   Plan { order: draft.order, starts: draft.starts, rounds }
 }
