@@ -2,6 +2,7 @@
 // same. Nothing here depends on how the plan was found.
 import ./class { Class }
 import ./equipment { Equipment, Weight }
+import ./rehearsal { can_be_set_up, leads_to }
 
 // One bar, kettlebell, bench or hand-held plate, as it is during one round. A *stop* is a position
 // in the circuit, and a piece that's at none is in the pile.
@@ -36,21 +37,15 @@ pub fn Piece.weight(self, equipment: Equipment) -> Weight {
   equipment.items[@item].weight + @side.sum(plate => equipment.items[plate].weight) * 2
 }
 
-// Two pieces can be told apart only if they differ in this. Bars are numbered, and nothing else is.
-pub fn identity(equipment: Equipment, pieces: [Piece], at: Size) -> (Size, Size?) {
-  item = pieces[at].item
-  (item, if equipment.role(item) == :bar { at } else { none })
-}
-
 // Counts the item wherever it's out of the pile, even on a bar that nobody is using.
-fn Round.count_out(self, item: Size) -> Int {
-  @pieces.count(piece => piece.item == item and piece.stop is not none)
-    + 2 * @pieces.sum(piece => piece.side.count(plate => plate == item))
+pub fn count_out(pieces: [Piece], item: Size) -> Int {
+  pieces.count(piece => piece.item == item and piece.stop is not none)
+    + 2 * pieces.sum(piece => piece.side.count(plate => plate == item))
 }
 
 fn stays_within_stock(class: Class, plan: Plan) -> Bool {
   plan.rounds.all(round => {
-    every item, stock in class.equipment.items { round.count_out(item) <= stock.owned }
+    every item, stock in class.equipment.items { count_out(round.pieces, item) <= stock.owned }
   })
 }
 
@@ -137,6 +132,17 @@ fn equips_everyone(class: Class, plan: Plan) -> Bool {
   }
 }
 
+fn changes_match_the_cards(class: Class, plan: Plan) -> Bool {
+  for at, round in plan.rounds {
+    if at == 0 and not can_be_set_up(round, plan.order.size) { return false }
+    if at + 1 == plan.rounds.size and class.laps == 1 { break }
+    next = plan.rounds[(at + 1) % plan.rounds.size]
+    if not leads_to(class.equipment, round, next) { return false }
+  }
+
+  true
+}
+
 pub type BrokenRule =
   | skipped_station
   | too_much_equipment
@@ -145,6 +151,7 @@ pub type BrokenRule =
   | overload
   | repeated_muscle
   | wrong_equipment
+  | wrong_changes
 
 pub type Approved { pub readonly class: Class, pub readonly plan: Plan }
   claim visits_every_station(@class, @plan)
@@ -154,6 +161,7 @@ pub type Approved { pub readonly class: Class, pub readonly plan: Plan }
   claim overloads_nobody(@class, @plan)
   claim repeats_no_muscle(@class, @plan)
   claim equips_everyone(@class, @plan)
+  claim changes_match_the_cards(@class, @plan)
 
 pub fn approve(take class: Class, take plan: Plan) -> Approved {
   if not visits_every_station(class, plan) { fail BrokenRule.skipped_station }
@@ -163,6 +171,7 @@ pub fn approve(take class: Class, take plan: Plan) -> Approved {
   if not overloads_nobody(class, plan) { fail BrokenRule.overload }
   if not repeats_no_muscle(class, plan) { fail BrokenRule.repeated_muscle }
   if not equips_everyone(class, plan) { fail BrokenRule.wrong_equipment }
+  if not changes_match_the_cards(class, plan) { fail BrokenRule.wrong_changes }
   Approved { class, plan }
 }
 

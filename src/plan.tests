@@ -112,3 +112,69 @@ test "equipment that's missing, elsewhere, odd or extra is caught, and so is a w
 
   expect approve(read_class(file), plan) fails :wrong_equipment
 }
+
+const off_first: Step = :take_off(Plates { bar: 0, stop: 0, side: [plate] })
+const on_second: Step = :put_on(Plates { bar: 3, stop: 2, side: [plate] })
+const fetch_plate: Step = :carry(Trip { like: 4, count: 1, from: none, to: 2 })
+
+// After the first round, one pair of plates goes to a second bar, and the odd plate is fetched.
+fn plan_with(steps: [Step]) -> Plan {
+  var plan = good_plan()
+  for at, edit round in plan.rounds {
+    round.pieces.push(Piece { item: barbell, stop: 2, user: none })
+    round.pieces.push(Piece { item: plate, stop: if at > 0 { 2 } else { none }, user: none })
+    if at > 0 {
+      round.pieces[3].side = replace(edit round.pieces[0].side, [])
+    }
+  }
+
+  plan.rounds[0].steps_after = steps
+  plan
+}
+
+test "a step that's missing, extra, too early or about the wrong thing is caught" {
+  expect approve(read_class(file), plan_with([off_first, fetch_plate, on_second])) succeeds
+
+  steps: List<Step> = match each(0..11) {
+    0 => [fetch_plate, on_second]
+    1 => [off_first, on_second]
+    2 => [off_first, fetch_plate]
+    3 => [on_second, off_first, fetch_plate]
+    4 => [off_first, off_first, fetch_plate, on_second]
+    5 => [off_first, fetch_plate, fetch_plate, on_second]
+    6 => [:take_off(Plates { bar: 0, stop: 1, side: [plate] }), fetch_plate, on_second]
+    7 => [off_first, fetch_plate, :put_on(Plates { bar: 0, stop: 0, side: [plate] })]
+    8 => [off_first, :carry(Trip { like: 4, count: 1, from: none, to: 1 }), on_second]
+    9 => [off_first, :carry(Trip { like: 4, count: 2, from: none, to: 2 }), on_second]
+    else => [
+      fetch_plate,
+      :carry(Trip { like: 0, count: 1, from: 0, to: 2 }),
+      :carry(Trip { like: 3, count: 1, from: 2, to: 0 }),
+    ]
+  }
+
+  expect approve(read_class(file), plan_with(steps)) fails :wrong_changes
+}
+
+test "another lap needs the steps back to the first round" {
+  class = read_class(file.replace("[class]", "[class]\nlaps: 2"))
+  var plan = plan_with([off_first, fetch_plate, on_second])
+  expect approve(class, plan) fails :wrong_changes
+
+  plan.rounds[2].steps_after = [
+    :take_off(Plates { bar: 3, stop: 2, side: [plate] }),
+    :carry(Trip { like: 4, count: 1, from: 2, to: none }),
+    :put_on(Plates { bar: 0, stop: 0, side: [plate] }),
+  ]
+  expect approve(class, plan) succeeds
+}
+
+test "a piece that the set-up wouldn't list is caught" {
+  unlisted = each(
+    Piece { item: light_dumbbell, stop: 3, user: none },
+    Piece { item: barbell, stop: none, user: none, side: [plate] },
+  )
+  var plan = good_plan()
+  for edit round in plan.rounds { round.pieces.push(unlisted) }
+  expect approve(read_class(file.replace("3 x 10", "4 x 10")), plan) fails :wrong_changes
+}

@@ -1,6 +1,6 @@
 // Works out the steps that turn one round's equipment into the next round's.
 import ./equipment { Equipment }
-import ./plan { Piece, Plates, Step, Trip, identity }
+import ./plan { Piece, Plates, Step, Trip }
 
 // Returns what's left of `from` when each of `removed` is taken out once.
 fn without<T: Equal + Copy>(from: [T], removed: [T]) -> List<T> {
@@ -21,6 +21,12 @@ fn extra_plates(pieces: [Piece], others: [Piece]) -> List<Plates> {
   }
 
   extra
+}
+
+// Two pieces can be told apart only if they differ in this. Bars are numbered, and nothing else is.
+fn identity(equipment: Equipment, pieces: [Piece], at: Size) -> (Size, Size?) {
+  item = pieces[at].item
+  (item, if equipment.role(item) == :bar { at } else { none })
 }
 
 // Two pieces that can't be told apart, and would swap places, are left alone.

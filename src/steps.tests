@@ -1,4 +1,7 @@
+import random
 import ./equipment { Gear, Item }
+import ./plan { Round }
+import ./rehearsal { leads_to }
 
 const ten = 0
 const five = 1
@@ -43,4 +46,32 @@ test "two mats needn't swap places, but two bars do" {
 test "pieces that go the same way are carried together" {
   expect steps_between(gym(), placed(mat, [0, 1, 0]), placed(mat, [2, 1, 2]))
     == [:carry(Trip { like: 0, count: 2, from: 0, to: 2 })]
+}
+
+// Any way to spread the gym's equipment over three stations, and not just one that a search finds.
+fn scattered(edit rng: random.Rng) -> List<Piece> {
+  var pieces = placed(barbell, [Size(rng.below(3)), Size(rng.below(3))])
+  for item in [ten, five, mat] {
+    var left = gym().items[item].owned
+    for _ in 0..rng.below(3) {
+      if item == mat { break }
+      pieces[rng.below(2)].side.push(item)
+      left -= 2
+    }
+
+    for at in 0..3 {
+      is_out = at < left and rng.chance(0.7)
+      pieces.push(Piece { item, stop: if is_out { rng.below(3) } else { none }, user: none })
+    }
+  }
+
+  pieces
+}
+
+test "the steps lead from any layout to any other, with only what's owned" {
+  var rng = random.new(each(0..1000))
+  before = scattered(edit rng)
+  after = scattered(edit rng)
+  round = Round { exercises: [], pieces: before, steps_after: steps_between(gym(), before, after) }
+  expect leads_to(gym(), round, Round { exercises: [], pieces: after })
 }
