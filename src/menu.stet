@@ -8,15 +8,39 @@ pub data Kit { item: Size, count: Size, side: List<Size> = [] }
 
 pub data Use { item: Size, count: Int }
 
-// One way to spend a round. A rest has no exercise.
-pub data Task {
-  exercise: Size?,
-  kit: List<Kit> = [],
-  uses: List<Use> = [],  // all that the kit takes from the stock, with its plates
-  weight: Weight = 0,    // of each weighted piece
-  shortfall: Int = 0,    // the percentage by which that's under the client's load
-  compromise: Int = 0,   // how far this is from what the trainer asked for
+// How many of `item` it takes to make one piece, which is a `base` with `side` on each side.
+pub spec fn piece_takes(base: Int, side: [Size], item: Int) -> Int {
+  Int(base == item) + 2 * (side.get(item) else 0)
 }
+
+pub spec fn kit_takes(kit: [Kit], item: Int) -> Int {
+  claim result >= 0
+
+  kit.sum(pieces => pieces.count * piece_takes(pieces.item, pieces.side, item))
+}
+
+pub spec fn total_of(uses: [Use], item: Int) -> Int {
+  uses.sum(use => if use.item == item { use.count } else { 0 })
+}
+
+// Dealing compares each use with the stock by itself, which is only enough if no item has two.
+spec fn has_each_item_once(uses: [Use]) -> Bool {
+  every i, use in uses {
+    every j in 0..i { uses[j].item != use.item }
+  }
+}
+
+// One way to spend a round. A rest has no exercise.
+pub type Task {
+  pub readonly exercise: Size?,
+  pub readonly kit: List<Kit> = [],
+  pub readonly uses: List<Use> = [],  // all that the kit takes from the stock, with its plates
+  pub readonly weight: Weight = 0,    // of each weighted piece
+  pub readonly shortfall: Int = 0,    // the percentage by which that's under the client's load
+  pub readonly compromise: Int = 0,   // how far this is from what the trainer asked for
+}
+  claim every item: Size { total_of(@uses, item) == kit_takes(@kit, item) }
+  claim has_each_item_once(@uses)
 
 // The best task is first, and the last is a rest.
 pub type Menu = List<Task>
@@ -41,14 +65,39 @@ pub fn Task.improves_on(self, other: Task, class: Class) -> Bool {
     or (other.is_light(class) and @exercise == other.exercise and @weight > other.weight)
 }
 
+fn add_use(edit uses: List<Use>, item: Size, count: Int) {
+  proved require has_each_item_once(uses)
+  claim has_each_item_once(uses)
+  claim every other: Size {
+    total_of(uses, other) == total_of(old uses, other) + if other == item { count } else { 0 }
+  }
+
+  if uses.find_where(use => use.item == item) is some(at) {
+    uses[at].count += count
+  } else {
+    uses.push(Use { item, count })
+  }
+}
+
 fn uses_of(kit: [Kit]) -> List<Use> {
+  claim has_each_item_once(result)
+  claim every item: Size { total_of(result, item) == kit_takes(kit, item) }
+
   var uses = List<Use>()
-  for pieces in kit {
-    uses.push(Use { item: pieces.item, count: pieces.count })
+  for at, pieces in kit {
+    invariant has_each_item_once(uses)
+    invariant every item: Size { total_of(uses, item) == kit_takes(kit[..at], item) }
+
+    add_use(edit uses, pieces.item, pieces.count)
     for plate, count in pieces.side {
-      if count > 0 {
-        uses.push(Use { item: plate, count: 2 * count * pieces.count })
+      invariant has_each_item_once(uses)
+      invariant every item: Size {
+        total_of(uses, item)
+          == kit_takes(kit[..at], item)
+            + pieces.count * piece_takes(pieces.item, pieces.side[..plate], item)
       }
+
+      if count > 0 { add_use(edit uses, plate, 2 * count * pieces.count) }
     }
   }
 

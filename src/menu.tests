@@ -76,3 +76,8 @@ test "a load that's 30% short comes before every alternative, and one that's sho
   costs = menu_for(class, class.clients[ann], class.stations[0]).map(task => task.compromise)
   expect every at in 1..costs.size { costs[at - 1] < costs[at] }
 }
+
+test "a plate that's both held and on a bar is one use" {
+  expect uses_of([Kit { item: 2, count: 1, side: [1] }, Kit { item: 0, count: 1 }])
+    == [Use { item: 2, count: 1 }, Use { item: 0, count: 3 }]
+}

@@ -1,7 +1,8 @@
 // Turns any draft into a rotation that keeps the rules, by giving each client their wish where it
 // fits, and otherwise the best task that does. So the search is free to try any draft.
 import ./class { Class }
-import ./menu { Menu, Task, menu_for }
+import ./menu { Menu, Task, kit_takes, menu_for, total_of }
+import ./equipment { Equipment }
 
 // What's worked out once for a class. `menus` is by client and then station, and `clashes` says
 // which pairs of exercises share a muscle.
@@ -65,6 +66,9 @@ fn Rotation.exercise(self, round: Size?, client: Size) -> Size? {
 
 // `neighbors` are the client's exercises in the rounds before and after, where those are settled.
 fn Choices.pick(self, menu: Menu, wish: Size, spare: [Int], neighbors: (Size?, Size?)) -> Size {
+  claim result < menu.size
+    and every use in menu[result].uses { use.item < spare.size and use.count <= spare[use.item] }
+
   if @fits(menu[wish], spare, neighbors) { return wish }
   menu.find_where(task => @fits(task, spare, neighbors)) else panic("a rest always fits")
 }
@@ -82,8 +86,44 @@ spec fn alternate(choices: Choices, first: [Turn], second: [Turn]) -> Bool {
   }
 }
 
+pub spec fn handed_out(turns: [Turn], item: Int) -> Int {
+  turns.sum(turn => kit_takes(turn.task.kit, item))
+}
+
+// Says that the turns take no more of anything than is owned, and that `spare` is the rest.
+pub spec fn shares_out(equipment: Equipment, turns: [Turn], spare: [Int]) -> Bool {
+  spare.size == equipment.items.size and every item, stock in equipment.items {
+    spare[item] >= 0 and handed_out(turns, item) + spare[item] == stock.owned
+  }
+}
+
+pub spec fn is_affordable(equipment: Equipment, rotation: Rotation) -> Bool {
+  rotation.spare.size == rotation.turns.size
+    and every round, turns in rotation.turns { shares_out(equipment, turns, rotation.spare[round]) }
+}
+
+fn take_from(edit spare: List<Int>, task: Task) {
+  proved require every use in task.uses { use.item < spare.size and use.count <= spare[use.item] }
+  claim spare.size == (old spare).size
+  claim every item, had in old spare {
+    spare[item] == had - kit_takes(task.kit, item) and (had < 0 or spare[item] >= 0)
+  }
+
+  for at, use in task.uses {
+    invariant spare.size == (old spare).size
+    invariant every item, had in old spare {
+      spare[item] == had - total_of(task.uses[..at], item) and (had < 0 or spare[item] >= 0)
+    }
+
+    invariant every later in task.uses[at..] { later.count <= spare[later.item] }
+
+    spare[use.item] -= use.count
+  }
+}
+
 pub fn deal(class: Class, choices: Choices, draft: Draft) -> Rotation {
   from choices
+  claim result.turns.size == draft.order.size and is_affordable(class.equipment, result)
   claim every round in 1..result.turns.size {
     alternate(choices, result.turns[round - 1], result.turns[round])
   }
@@ -95,17 +135,21 @@ pub fn deal(class: Class, choices: Choices, draft: Draft) -> Rotation {
   stops = draft.order.size
   var rotation = Rotation { turns: [], spare: [], compromise: 0 }
   for round in 0..stops {
+    invariant rotation.turns.size == round and is_affordable(class.equipment, rotation)
+
     var spare = class.equipment.items.map(item => Int(item.owned)), turns = List<Turn>()
     turns.reserve(draft.starts.size)
     leads_to_first = class.round_after(round) == 0
     for client, start in draft.starts {
+      invariant shares_out(class.equipment, turns, spare)
+
       stop = (start + round) % stops
       station = draft.order[stop]
       menu = choices.menus[client][station]
       before = if round > 0 { rotation.exercise(round - 1, client) } else { none }
       after = if leads_to_first { rotation.exercise(0, client) } else { none }
       pick = choices.pick(menu, draft.wishes[client][station], spare, (before, after))
-      for use in menu[pick].uses { spare[use.item] -= use.count }
+      take_from(edit spare, menu[pick])
       rotation.compromise += menu[pick].compromise
       turns.push(Turn { stop, pick, task: menu[pick] })
     }
