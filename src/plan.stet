@@ -37,6 +37,13 @@ pub fn Piece.weight(self, equipment: Equipment) -> Weight {
   equipment.items[@item].weight + @side.sum(plate => equipment.items[plate].weight) * 2
 }
 
+pub spec fn out_of_pile(pieces: [Piece], item: Int) -> Int {
+  pieces.sum(
+    piece => Int(piece.item == item and piece.stop is not none)
+      + 2 * piece.side.count(plate => plate == item)
+  )
+}
+
 // Counts the item wherever it's out of the pile, even on a bar that nobody is using.
 pub fn count_out(pieces: [Piece], item: Size) -> Int {
   pieces.count(piece => piece.item == item and piece.stop is not none)

@@ -6,7 +6,7 @@ import ./class { Class }
 import ./floor { lay_out }
 import ./moves { nudge, shake }
 import ./plan { Approved, Plan, Round, approve }
-import ./rotation { Choices, Draft, Rotation, deal, take_back_needless_compromises }
+import ./rotation { Choices, Draft, Rotation, deal, is_affordable, take_back_needless_compromises }
 import ./steps { steps_between }
 
 // These are in the units of `Floor.effort`, where moving a pair of plates is 20.
@@ -54,6 +54,8 @@ fn score_of_tasks(rotation: Rotation) -> Score {
 }
 
 fn score_of(class: Class, rotation: Rotation) -> Score {
+  proved require is_affordable(class.equipment, rotation)
+
   score = score_of_tasks(rotation)
   Score { ..score, effort: score.effort + lay_out(class, rotation).effort(class) }
 }
