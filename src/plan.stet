@@ -46,11 +46,19 @@ pub spec fn out_of_pile(pieces: [Piece], item: Int) -> Int {
 
 // Counts the item wherever it's out of the pile, even on a bar that nobody is using.
 pub fn count_out(pieces: [Piece], item: Size) -> Int {
+  claim result == out_of_pile(pieces, item)
+
   pieces.count(piece => piece.item == item and piece.stop is not none)
     + 2 * pieces.sum(piece => piece.side.count(plate => plate == item))
 }
 
+pub spec fn is_owned(equipment: Equipment, pieces: [Piece]) -> Bool {
+  every item, stock in equipment.items { out_of_pile(pieces, item) <= stock.owned }
+}
+
 fn stays_within_stock(class: Class, plan: Plan) -> Bool {
+  claim result == every round in plan.rounds { is_owned(class.equipment, round.pieces) }
+
   plan.rounds.all(round => {
     every item, stock in class.equipment.items { count_out(round.pieces, item) <= stock.owned }
   })
@@ -171,6 +179,10 @@ pub type Approved { pub readonly class: Class, pub readonly plan: Plan }
   claim changes_match_the_cards(@class, @plan)
 
 pub fn approve(take class: Class, take plan: Plan) -> Approved {
+  claim if fails BrokenRule.too_much_equipment {
+    any round in plan.rounds { not is_owned(class.equipment, round.pieces) }
+  }
+
   if not visits_every_station(class, plan) { fail BrokenRule.skipped_station }
   if not stays_within_stock(class, plan) { fail BrokenRule.too_much_equipment }
   if not only_bars_have_plates(class, plan) { fail BrokenRule.misplaced_plate }

@@ -5,7 +5,7 @@ import random
 import ./class { Class }
 import ./floor { lay_out }
 import ./moves { nudge, shake }
-import ./plan { Approved, Plan, Round, approve }
+import ./plan { Approved, BrokenRule, Plan, Round, approve, is_owned }
 import ./rotation { Choices, Draft, Rotation, deal, is_affordable, take_back_needless_compromises }
 import ./steps { steps_between }
 
@@ -123,6 +123,9 @@ fn anneal(
 }
 
 fn finish(class: Class, choices: Choices, draft: Draft) -> Plan {
+  claim result.rounds.size == draft.order.size
+  claim every round in result.rounds { is_owned(class.equipment, round.pieces) }
+
   rotation = deal(class, choices, draft)
   floor = lay_out(class, rotation)
   var rounds = List.filled_by(draft.order.size, round => Round {
@@ -165,10 +168,17 @@ pub fn steps_for(class: Class) -> Int {
   min(class.stations.size * class.clients.size * steps_per_turn, max_work / work_per_step)
 }
 
+// Only a bug can lead here, and it's proved that the stock rule never does.
+fn broken(rule: BrokenRule) -> never {
+  proved require rule != :too_much_equipment
+
+  panic("a plan broke a rule: {rule.name}")
+}
+
 pub fn arrange(class: Class, steps: Int) -> Approved {
   var choices = Choices(class)
   var draft = best_draft(class, choices, steps).draft
   take_back_needless_compromises(class, edit choices, edit draft)
   plan = finish(class, choices, draft)
-  approve(class, plan) catch rule { panic("a plan broke a rule: {rule.name}") }
+  approve(class, plan) catch rule { broken(rule) }
 }
