@@ -85,7 +85,6 @@ fn Track.wait(
   is_plate = item < plate_sizes
   stays = not is_plate or spare_lots(spare[from..until], item, 1, 1) == 1
   for round in from..until {
-    invariant @is_paid_for(spare, old self, old spare, plate_sizes)
     invariant if is_plate and stays {
       every later in round..until { count_in(spare, later, item) >= 1 }
     }
@@ -99,7 +98,6 @@ fn Track.wait(
 
     kept = spare_lots(spare[from..until], plate, 2, wanted)
     for round in from..until {
-      invariant @is_paid_for(spare, old self, old spare, plate_sizes)
       invariant every later in round..until { count_in(spare, later, plate) >= 2 * kept }
 
       @set_plates(round, plate, kept)
@@ -144,25 +142,7 @@ fn Track.work(edit self, job: Job) {
   }
 
   @places[job.round] = Place { stop: job.stop, user: job.client }
-  for plate, count in job.side {
-    invariant @is_same_piece(old self)
-    invariant every round: Size {
-      @is_out(round) == (round == job.round or (old self).is_out(round))
-    }
-
-    invariant every round: Size {
-      every item: Size {
-        @plates(round, item)
-          == if round == job.round and item < plate {
-            job.side[item]
-          } else {
-            (old self).plates(round, item)
-          }
-      }
-    }
-
-    @set_plates(job.round, plate, count)
-  }
+  for plate, count in job.side { @set_plates(job.round, plate, count) }
 
   @free_from = job.round + 1
 }
@@ -189,10 +169,6 @@ fn Floor.bring_out(edit self, item: Size, width: Size) {
   places = List.filled(@spare.size, Place { stop: none, user: none })
   sides = List.filled(@spare.size * width, Size(0))
   track = Track { item, places, sides, width, free_from: 0 }
-  prove every round: Size {
-    every other: Size { track.holds(round, other) == 0 }
-  }
-
   @tracks[item].push(track)
 }
 
@@ -214,7 +190,6 @@ fn Floor.assign(edit self, job: Job, at: Size) {
 
   @tracks[job.item][at].wait_for(edit @spare, @plate_sizes, job)
   @tracks[job.item][at].work(job)
-  proof one_track_changes(old @tracks, @tracks, job.item, at)
 }
 
 // `at` is a position in an item's tracks, or just past them for a piece that isn't out yet.
@@ -271,10 +246,6 @@ fn jobs_of(round: Size, turns: [Turn]) -> List<Job> {
 
   var jobs = List<Job>()
   for client, turn in turns {
-    invariant every item: Size {
-      taken_by(jobs, round, item) == handed_out(turns[..client], item)
-    }
-
     for at, kit in turn.task.kit {
       invariant every item: Size {
         taken_by(jobs, round, item)
@@ -318,13 +289,6 @@ fn Floor.fill(
         <= stock.owned
     }
 
-    invariant every at: Size {
-      every plate in 0..@plate_sizes {
-        @tally(at, plate) + taken_by(left, at, plate)
-          <= (old self).tally(at, plate) + taken_by(jobs[..done], at, plate)
-      }
-    }
-
     offer = @best_offer(job, equipment.items[job.item].owned)
     if not pass.accepts(offer) {
       left.push(job)
@@ -352,12 +316,7 @@ fn Floor.serve(edit self, equipment: Equipment, round: Size, turns: [Turn]) {
   }
 
   var jobs = jobs_of(round, turns)
-  prove every at: Size {
-    every plate: Size { at == round or taken_by(jobs, at, plate) == 0 }
-  }
-
   for pass in Pass.all {
-    invariant @has_room_for(equipment, round, jobs) and @plate_sizes == old @plate_sizes
     invariant every at: Size {
       every plate in 0..@plate_sizes {
         @tally(at, plate) + taken_by(jobs, at, plate)
@@ -377,20 +336,13 @@ fn Floor.retire(edit self, item: Size, at: Size, laps: Size) {
   last = track.free_from - 1
   side = common(track.side(last), track.side(if laps > 1 { 0 } else { last }))
   track.wait(edit @spare, @plate_sizes, @spare.size, track.places[last].stop, side)
-  proof one_track_changes(old @tracks, @tracks, item, at)
 }
 
 fn Floor.finish(edit self, laps: Size) {
   claim @is_no_fuller_than(old self)
 
   for item in 0..@tracks.size {
-    invariant @is_no_fuller_than(old self)
-
-    for at in 0..@tracks[item].size {
-      invariant @is_no_fuller_than(old self)
-
-      @retire(item, at, laps)
-    }
+    for at in 0..@tracks[item].size { @retire(item, at, laps) }
   }
 }
 
@@ -467,10 +419,6 @@ pub fn Floor.pieces(self, round: Size) -> List<Piece> {
 
   var pieces = List<Piece>()
   for done, tracks in @tracks {
-    invariant every item: Size {
-      out_of_pile(pieces, item) == held(@tracks[..done], round, item)
-    }
-
     for at, track in tracks {
       invariant every item: Size {
         out_of_pile(pieces, item)

@@ -117,18 +117,6 @@ spec fn Floor.is_no_fuller_than(self, was: Floor) -> Bool {
     }
 }
 
-proof fn one_track_changes(was: [List<Track>], now: [List<Track>], of: Int, at: Int) {
-  require 0 <= of < was.size, now.size == was.size, 0 <= at < now[of].size
-  require identical(now, was.with_item_at(of, now[of])), at < was[of].size
-  require identical(now[of], was[of].with_item_at(at, now[of][at]))
-  claim every round: Size {
-    every item: Size {
-      held(now, round, item) - now[of][at].holds(round, item)
-        == held(was, round, item) - was[of][at].holds(round, item)
-    }
-  }
-}
-
 proof fn only_tracks_hold_pieces(tracks: [List<Track>], plate_sizes: Int, round: Int, item: Int) {
   require are_filed_by_item(tracks, plate_sizes), item >= plate_sizes, item >= 0
   claim held(tracks, round, item) <= if item < tracks.size { tracks[item].size } else { 0 }
@@ -136,6 +124,5 @@ proof fn only_tracks_hold_pieces(tracks: [List<Track>], plate_sizes: Int, round:
   if tracks.size > 0 {
     last = tracks.size - 1
     only_tracks_hold_pieces(tracks[..last], plate_sizes, round, item)
-    sum_bounds(tracks[last], track => track.holds(round, item), 0, Int(last == item))
   }
 }

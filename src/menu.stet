@@ -85,12 +85,10 @@ fn uses_of(kit: [Kit]) -> List<Use> {
 
   var uses = List<Use>()
   for at, pieces in kit {
-    invariant has_each_item_once(uses)
     invariant every item: Size { total_of(uses, item) == kit_takes(kit[..at], item) }
 
     add_use(edit uses, pieces.item, pieces.count)
     for plate, count in pieces.side {
-      invariant has_each_item_once(uses)
       invariant every item: Size {
         total_of(uses, item)
           == kit_takes(kit[..at], item)

@@ -110,12 +110,9 @@ fn take_from(edit spare: List<Int>, task: Task) {
   }
 
   for at, use in task.uses {
-    invariant spare.size == (old spare).size
     invariant every item, had in old spare {
       spare[item] == had - total_of(task.uses[..at], item) and (had < 0 or spare[item] >= 0)
     }
-
-    invariant every later in task.uses[at..] { later.count <= spare[later.item] }
 
     spare[use.item] -= use.count
   }
@@ -135,12 +132,11 @@ pub fn deal(class: Class, choices: Choices, draft: Draft) -> Rotation {
   stops = draft.order.size
   var rotation = Rotation { turns: [], spare: [], compromise: 0 }
   for round in 0..stops {
-    invariant rotation.turns.size == round and is_affordable(class.equipment, rotation)
-
     var spare = class.equipment.items.map(item => Int(item.owned)), turns = List<Turn>()
     turns.reserve(draft.starts.size)
     leads_to_first = class.round_after(round) == 0
     for client, start in draft.starts {
+      // Each client chooses from what those before them have left.
       invariant shares_out(class.equipment, turns, spare)
 
       stop = (start + round) % stops
