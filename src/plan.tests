@@ -81,6 +81,12 @@ test "a load that's too heavy, or was never set, is caught" {
   expect approve_with("Curl: 6", each("Curl: 5", "")) fails :overload
 }
 
+test "a weight in the hands of a client who rests is caught" {
+  var plan = good_plan()
+  plan.rounds[0].exercises = [none]
+  expect approve(read_class(file), plan) fails :overload
+}
+
 test "a repeated muscle is caught, even from one lap to the next" {
   expect approve_with("works: arms", "works: arms, legs") fails :repeated_muscle
   var class = read_class(file.replace("works: core", "works: core, legs"))
@@ -135,7 +141,7 @@ fn plan_with(steps: [Step]) -> Plan {
 test "a step that's missing, extra, too early or about the wrong thing is caught" {
   expect approve(read_class(file), plan_with([off_first, fetch_plate, on_second])) succeeds
 
-  steps: List<Step> = match each(0..11) {
+  steps: List<Step> = match each(0..13) {
     0 => [fetch_plate, on_second]
     1 => [off_first, on_second]
     2 => [off_first, fetch_plate]
@@ -146,6 +152,8 @@ test "a step that's missing, extra, too early or about the wrong thing is caught
     7 => [off_first, fetch_plate, :put_on(Plates { bar: 0, stop: 0, side: [plate] })]
     8 => [off_first, :carry(Trip { like: 4, count: 1, from: none, to: 1 }), on_second]
     9 => [off_first, :carry(Trip { like: 4, count: 2, from: none, to: 2 }), on_second]
+    10 => [off_first, fetch_plate, :put_on(Plates { bar: 3, stop: 0, side: [plate] })]
+    11 => [off_first, :carry(Trip { like: 5, count: 1, from: none, to: 2 }), on_second]
     else => [
       fetch_plate,
       :carry(Trip { like: 0, count: 1, from: 0, to: 2 }),
