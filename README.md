@@ -63,26 +63,44 @@ weighted exercise if you've set their load for it, so set loads for the alternat
 
 ## How sure it is
 
-**Checked on every run.** The finished plan is checked against these rules, and it's proved that a
-plan which fails can't become the value that the printing code takes. If one ever failed, the program
-would stop and print no plan.
-- No round has more of any plate or device out than you own, counting plates on idle bars.
-- No client has an excluded movement or more than their load.
-- No client works a muscle group in consecutive rounds, even from one lap to the next.
-- Each client visits every station, and has just what their exercise needs.
-
-A bar's two sides are always equal, because a plan holds only one list of plates for both.
-
 **Proved, for any class.**
-- Nothing that the search can choose from for a client is a movement or exercise that they avoid, and
+- No round of a plan has more of any plate or device out than you own. That counts both sides of every
+  bar, plates left on idle bars and pieces waiting at a station. The proof runs from what each
+  exercise takes, through handing out a round and leaving things where they are, to the finished
+  plan, so the stock check below never stops the program. Nor does it ever run out of free pieces
+  while it chooses which one a client gets.
+- Nothing that's listed for the search to give a client is a movement or exercise that they avoid, and
   no bar with its plates, or other weight, is heavier than their load. A rest is always a choice.
 - The step that hands out each round's exercises never gives a client two in a row that share a
   muscle group.
 
+The proofs start from the class as it was read, and end before anything is printed. Only the first
+reaches the finished plan. They don't rule out a crash for some other cause, or a plan that's all
+rests.
+
+A bar's two sides are always equal, because a plan holds only one list of plates for both.
+
+**Checked on every run.** The finished plan is checked against these rules, and it's proved that a
+plan which fails can't become the value that the printing code takes. If one ever failed, the program
+would stop and print no plan.
+- No round has more of any plate or device out than you own.
+- No client has an excluded movement or more than their load.
+- No client works a muscle group in consecutive rounds, even from one lap to the next.
+- Each client visits every station, and has just what their exercise needs.
+- Each change between rounds can be made in the order given, with only what you own, and together
+  they leave the equipment as the next round needs it.
+
 **Only tested.**
 - Reading the class file, and the printed text. For 400 random classes, a test follows the printed
-  set-up, changes and cards, and checks the rules again from those alone.
-- That the search's plans pass the check, and the reasons in the notes.
-- That the plan is a good one. The search is a heuristic, and may miss the best plan. On tiny classes
-  without weights, its rests and alternatives match those found by trying every plan. Saving changes
-  and staggering are tested on examples.
+  set-up, changes and cards, and checks the rules again from those alone, and each "(set N)".
+- That the search's plans pass the checks other than the stock's, and that the checks are right.
+- The notes. For 3,000 random classes, a test works out from the cards every rest, alternative and
+  light load, and its reason. It also checks that nobody rests, or has a light load, when the
+  equipment that the others leave would give them more.
+- That the plan is a good one. On tiny classes, its rests match those found by trying every plan, and
+  without weights so do its alternatives. Classes that own just enough for one perfect plan get no
+  compromise with up to 6 stations, and no rest with 8. Saving changes is only tested on examples.
+
+The search is a heuristic, and may miss the best plan. In a trial of 480 plans for 8 stations, 8
+clients and little equipment, 7 had one rest more than the fewest found for that class. Listing the
+sections in another order gives the search another try.
