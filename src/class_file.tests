@@ -90,3 +90,8 @@ test "a damaged file is read or refused" (position: u16, new_byte: u8?) {
   if new_byte is some(byte) { bytes[at] = byte } else { bytes.truncate(at) }
   _ = read_class(bytes.utf8_lossy()) catch _ { return }
 }
+
+test "a comment that's ended by Shift+Return doesn't hide what a client avoids" {
+  class = read_class(tuesday.replace("avoid: overhead", "# sore shoulder\u{2028}avoid: overhead"))
+  expect class.clients[0].avoids == ["overhead"]
+}
