@@ -5,6 +5,26 @@ test "comments, blank lines, extra spaces, CR LF and a byte-order mark are passe
   expect sections == [Section { line: 3, kind: "client", name: "Ann Lee", entries: [entry] }]
 }
 
+// Unicode's mandatory line breaks, which an editor may show as the end of a line.
+const line_ends: List<Text> = [
+  "\n",
+  "\r\n",
+  "\r",
+  "\u{b}",
+  "\u{c}",
+  "\u{85}",
+  "\u{2028}",
+  "\u{2029}",
+]
+
+test "a file is read the same however its lines end, with or without comments" {
+  first = line_ends[each(0..line_ends.size)]
+  second = line_ends[each(0..line_ends.size)]
+  comment = each("", " # a note")
+  file = "[client Ann]{comment}{first}avoid: jumping{comment}{second}Squat: 40{comment}{first}"
+  expect split(file) == split("[client Ann]\navoid: jumping\nSquat: 40")
+}
+
 test "a value is a list with commas between its parts" {
   expect split("[class]\nmuscles: legs,upper back , ")[0].entries[0].parts()
     == ["legs", "upper back"]
