@@ -35,5 +35,6 @@
 - The order of the plates on a sleeve is ignored, so one may have to come off to reach another.
 - An exercise has at most one kind of weighted equipment, and a pair of weights always matches.
 - A class of one station can't have a second lap, since that would repeat its muscles.
+- A line of the class file ends at any of Unicode's line breaks, such as a lone CR or U+2028.
 - Weights have up to three decimal places and are at most 10,000. Counts and laps are at most 10,000.
 - The same class file always gets the same plan. Listing its sections in another order may give another.

@@ -30,6 +30,24 @@ pub fn Section.allow_only(self, keys: [Str]) {
   }
 }
 
+// Editors show these as line ends too, so a comment has to stop at them, or it would hide the line
+// below.
+const other_line_ends: List<Text> = [
+  "\r\n",
+  "\r",
+  "\u{b}",
+  "\u{c}",
+  "\u{85}",
+  "\u{2028}",
+  "\u{2029}",
+]
+
+fn with_plain_line_ends(file: Str) -> Text {
+  var text = Text(file)
+  for line_end in other_line_ends { text = text.replace(line_end, "\n") }
+  text
+}
+
 // Drops a line's comment, and leaves single spaces between its words.
 fn tidy(text: Str, line: Int) -> Text {
   var spaced = ""
@@ -67,7 +85,7 @@ fn Section.add_entry(edit self, text: Str, line: Int) {
 
 pub fn split(file: Str) -> List<Section> {
   var sections = List<Section>()
-  for index, raw in file.trim_prefix("\u{feff}").lines() {
+  for index, raw in with_plain_line_ends(file.trim_prefix("\u{feff}")).lines() {
     line = index + 1
     text = tidy(raw, line)
     if text.is_empty() { continue }
