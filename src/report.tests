@@ -334,6 +334,34 @@ fn check_notes(class: Sample, plan: Str) {
   expect printed == expected
 }
 
+// Returns the stock that stays in the pile for the whole class.
+fn never_out(class: Sample, plan: Str) -> List<Stock> {
+  var gym = Gym(class, block(plan, "SET-UP").map(line => line[..]))
+  var stock = copy class.stock
+  for round in 0..class.stations {
+    if round > 0 {
+      for step in steps_before(plan, round) { gym.follow(step) }
+    }
+
+    for edit size in stock { size.owned = min(size.owned, gym.pile[kind_of(class, size)]) }
+  }
+
+  stock
+}
+
+// What never leaves the pile could be set up for one client before the class, with no change.
+fn check_loads(class: Sample, plan: Str) {
+  unused = never_out(class, plan)
+  for person in class.clients {
+    for row in card_rows(class, plan, person.name) {
+      exercise = class.exercises[row.exercise else continue]
+      load = person.loads.get(exercise.name) else continue
+      weight = heaviest(unused, exercise, load) else continue
+      expect row.weight >= weight
+    }
+  }
+}
+
 fn drawn_class(seed: Int) -> Sample { sample(seed, 1 + seed % 7, 1 + seed % 9, has_weights: true) }
 
 fn printed_plan(class: Sample, steps: Int) -> Text {
@@ -350,4 +378,11 @@ test "the notes give every rest, alternative and light load, each with its true 
   seed = each(0..3000)
   class = drawn_class(seed)
   check_notes(class, printed_plan(class, if seed < 400 { seed % 4 * 100 } else { seed % 4 * 10 }))
+}
+
+test "nobody's load is lighter than one that could be made from what never leaves the pile" {
+  seed = each(0..1000)
+  var class = drawn_class(seed)
+  for edit stock in class.stock { stock.owned *= 1 + seed % 5 }
+  check_loads(class, printed_plan(class, seed % 4 * 100))
 }
