@@ -25,6 +25,7 @@
   changes.
 - An alternative is preferred to a load that's more than 30% short and outside the leeway, but not to
   a nearer one. Any load, however light, is preferred to a rest.
+- A load within the leeway is made heavier wherever that adds nothing to the changes.
 - A load below the leeway is the heaviest that can be made from what the other clients leave.
 - A plan with rests is still a plan, and exits with 0. Its notes say REST in capitals.
 - Clients share a station only when they outnumber the stations. They're then spread evenly, and

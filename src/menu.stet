@@ -59,10 +59,13 @@ pub fn Task.is_much_too_light(self, class: Class) -> Bool {
   @is_light(class) and @shortfall > tolerated_shortfall
 }
 
+pub fn Task.is_heavier_than(self, other: Task) -> Bool {
+  @exercise == other.exercise and @weight > other.weight
+}
+
 // A light load is improved by any heavier one, even if both are short by the same whole percentage.
 pub fn Task.improves_on(self, other: Task, class: Class) -> Bool {
-  @compromise < other.compromise
-    or (other.is_light(class) and @exercise == other.exercise and @weight > other.weight)
+  @compromise < other.compromise or (other.is_light(class) and @is_heavier_than(other))
 }
 
 fn add_use(edit uses: List<Use>, item: Size, count: Int) {

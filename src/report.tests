@@ -244,6 +244,8 @@ fn heaviest(stock: [Stock], exercise: SampleExercise, load: F64) -> F64? {
       if plate.gear != "plate" or gear is not "barbell" | "handle" { continue }
       for _ in 0..plate.owned / (2 * count) {
         weights += weights.map(weight => weight + 2.0 * plate.weight)
+        weights.sort_by(weight => weight)
+        weights.dedup()
       }
     }
 
@@ -380,8 +382,10 @@ test "the notes give every rest, alternative and light load, each with its true 
   check_notes(class, printed_plan(class, if seed < 400 { seed % 4 * 100 } else { seed % 4 * 10 }))
 }
 
+// The floor is laid out greedily, so on rare occasions one more piece does lead to more changes,
+// and the lighter load stays. Seed 7018 is such a class.
 test "nobody's load is lighter than one that could be made from what never leaves the pile" {
-  seed = each(0..1000)
+  seed = each(0..2000)
   var class = drawn_class(seed)
   for edit stock in class.stock { stock.owned *= 1 + seed % 5 }
   check_loads(class, printed_plan(class, seed % 4 * 100))

@@ -73,8 +73,12 @@ fn Choices.pick(self, menu: Menu, wish: Size, spare: [Int], neighbors: (Size?, S
   menu.find_where(task => @fits(task, spare, neighbors)) else panic("a rest always fits")
 }
 
-fn Choices.fits(self, task: Task, spare: [Int], neighbors: (Size?, Size?)) -> Bool {
+fn is_in_stock(task: Task, spare: [Int]) -> Bool {
   task.uses.all(use => use.count <= spare[use.item])
+}
+
+fn Choices.fits(self, task: Task, spare: [Int], neighbors: (Size?, Size?)) -> Bool {
+  is_in_stock(task, spare)
     and not @clash(task.exercise, neighbors.0)
     and not @clash(task.exercise, neighbors.1)
 }
@@ -182,8 +186,21 @@ fn upgrade(
   )
 }
 
+// Returns the positions in the menu of heavier loads for one turn's exercise, that take nothing
+// from any other turn.
+pub fn Rotation.heavier_picks(self, menu: Menu, round: Size, client: Size) -> List<Size> {
+  current = @turns[round][client].task
+  spare = @left_for(round, client)
+  var picks = List<Size>()
+  for pick, task in menu {
+    if task.is_heavier_than(current) and is_in_stock(task, spare) { picks.push(pick) }
+  }
+
+  picks
+}
+
 // Has everyone wish for what they have, so that an upgrade for one leaves the others as they are.
-fn Draft.pin(edit self, rotation: Rotation) {
+pub fn Draft.pin(edit self, rotation: Rotation) {
   for turns in rotation.turns {
     for client, turn in turns { @wishes[client][@order[turn.stop]] = turn.pick }
   }
@@ -206,7 +223,16 @@ fn improve(class: Class, choices: Choices, edit draft: Draft) -> Bool {
   false
 }
 
-data Addition { client: Size, station: Size, task: Task }
+pub data Addition { client: Size, station: Size, task: Task }
+
+// Each goes just before the task that it improves on, which is still the client's wish.
+pub fn add_to_menus(edit choices: Choices, edit draft: Draft, additions: [Addition]) {
+  for addition in additions {
+    edit wish = draft.wishes[addition.client][addition.station]
+    choices.menus[addition.client][addition.station].insert(wish, addition.task)
+    wish += 1
+  }
+}
 
 // A menu has only a few of a bar's lighter loadings, so the plates that the others leave may make a
 // better one than it offers.
@@ -237,12 +263,6 @@ pub fn take_back_needless_compromises(class: Class, edit choices: Choices, edit 
     if improve(class, choices, edit draft) { continue }
     additions = missing_tasks(class, choices, draft)
     if additions.is_empty() { return }
-
-    // Each goes just before the task that it improves on, which is still the client's wish.
-    for addition in additions {
-      edit wish = draft.wishes[addition.client][addition.station]
-      choices.menus[addition.client][addition.station].insert(wish, addition.task)
-      wish += 1
-    }
+    add_to_menus(edit choices, edit draft, additions)
   }
 }

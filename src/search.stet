@@ -4,6 +4,7 @@
 import random
 import ./class { Class }
 import ./floor { lay_out }
+import ./leeway { restore_loads }
 import ./moves { nudge, shake }
 import ./plan { Approved, BrokenRule, Plan, Round, approve, is_owned }
 import ./rotation { Choices, Draft, Rotation, deal, is_affordable, take_back_needless_compromises }
@@ -178,7 +179,13 @@ fn broken(rule: BrokenRule) -> never {
 pub fn arrange(class: Class, steps: Int) -> Approved {
   var choices = Choices(class)
   var draft = best_draft(class, choices, steps).draft
-  take_back_needless_compromises(class, edit choices, edit draft)
+
+  // A client who gets a heavier load frees a lighter one, which somebody else may be missing.
+  loop {
+    take_back_needless_compromises(class, edit choices, edit draft)
+    if not restore_loads(class, edit choices, edit draft) { break }
+  }
+
   plan = finish(class, choices, draft)
   approve(class, plan) catch rule { broken(rule) }
 }

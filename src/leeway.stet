@@ -1,0 +1,71 @@
+// The leeway is only for saving changes, but a search may end with a lighter load that saves none.
+import ./class { Class }
+import ./floor { lay_out }
+import ./menu { menu_for }
+import ./plan { count_out }
+import ./rotation { Addition, Choices, Draft, deal, add_to_menus }
+
+// Returns the class with only the weights that stay in the pile for the whole lap.
+fn with_unused_weights(class: Class, choices: Choices, draft: Draft) -> Class {
+  floor = lay_out(class, deal(class, choices, draft))
+  var unused = copy class
+  for round in 0..draft.order.size {
+    pieces = floor.pieces(round)
+    for item, edit stock in unused.equipment.items {
+      if class.equipment.role(item) == :device { continue }
+      stock.owned = min(stock.owned, class.equipment.items[item].owned - count_out(pieces, item))
+    }
+  }
+
+  unused
+}
+
+// A menu has only a few of a bar's loadings, so it may lack a heavier one that could be set up
+// before the class from what nobody uses.
+fn unlisted_loads(class: Class, choices: Choices, draft: Draft) -> List<Addition> {
+  unused = with_unused_weights(class, choices, draft)
+  var additions = List<Addition>()
+  for turns in deal(class, choices, draft).turns {
+    for client, turn in turns {
+      if turn.task.shortfall == 0 { continue }
+      station = draft.order[turn.stop]
+      menu = menu_for(unused, class.clients[client], class.stations[station])
+      task = menu.first_where(task => task.is_heavier_than(turn.task)) else continue
+      if not choices.menus[client][station].has(task) {
+        additions.push(Addition { client, station, task })
+      }
+    }
+  }
+
+  additions
+}
+
+// Gives each client a heavier load wherever that adds no effort to the changes, and takes nothing
+// from anyone else. Returns false if there was none to give.
+pub fn restore_loads(class: Class, edit choices: Choices, edit draft: Draft) -> Bool {
+  draft.pin(deal(class, choices, draft))
+  add_to_menus(edit choices, edit draft, unlisted_loads(class, choices, draft))
+
+  var rotation = deal(class, choices, draft)
+  var effort = lay_out(class, rotation).effort(class), is_changed = false
+  for round in 0..draft.order.size {
+    for client in 0..draft.starts.size {
+      station = draft.order[rotation.turns[round][client].stop]
+      for pick in rotation.heavier_picks(choices.menus[client][station], round, client) {
+        var trial = draft
+        trial.wishes[client][station] = pick
+        dealt = deal(class, choices, trial)
+        trial_effort = lay_out(class, dealt).effort(class)
+        if trial_effort > effort { continue }
+
+        draft = trial
+        rotation = dealt
+        effort = trial_effort
+        is_changed = true
+        break
+      }
+    }
+  }
+
+  is_changed
+}
