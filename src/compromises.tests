@@ -74,3 +74,14 @@ test "a weight is nearer even if it's by less than a percent" {
     "  Ben, round 1: Squat is light, at 150 kg (heavier weights are in use)",
   ]
 }
+
+test "an alternative that's a little light comes before half of the load" {
+  text = file
+    .replace("[exercise Lunge]", "[exercise Lunge]\nneeds: kettlebell")
+    .replace("Swing: 16", "Swing: 32\nLunge: 18")
+  expect compromises(arrange(read_class(text), 0))?.lines() == [
+    "NOTES",
+    "  Ann, round 1: Lunge in place of Swing (the weights are much too light)",
+    "  Ann, round 1: Lunge is light, at 16 kg (no weight is nearer)",
+  ]
+}
