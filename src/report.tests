@@ -316,6 +316,13 @@ fn notes_on(class: Sample, cards: [List<CardRow>], client: Int, round: Int) -> L
     notes.push("{exercise.name} is light, at {row.weight} {class.unit} ({why})")
   }
 
+  // A load that's much too light is the last resort before a rest.
+  if is_short_by_more_than(max(class.leeway, 30), row.weight, load) {
+    for at in class.offered_at(row.station) {
+      expect obstacle(class, cards, client, round, at) is not none
+    }
+  }
+
   notes
 }
 
