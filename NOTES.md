@@ -23,8 +23,9 @@
 - A load is rounded down to what the equipment can make. The card shows the set load beside it.
 - Avoiding rests comes first, then avoiding alternatives and loads below the leeway, and then saving
   changes.
-- An alternative is preferred to a load that's more than 30% short and outside the leeway, but not to
-  a nearer one. Any load, however light, is preferred to a rest.
+- An alternative is preferred to a load that's more than 30% short and outside the leeway, unless its
+  own load is that short too. It isn't preferred to a nearer one. Any load, however light, is
+  preferred to a rest.
 - A load within the leeway is made heavier wherever that adds nothing to the changes.
 - A load below the leeway is the heaviest that can be made from what the other clients leave.
 - A plan with rests is still a plan, and exits with 0. Its notes say REST in capitals.

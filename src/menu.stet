@@ -49,7 +49,8 @@ pub type Menu = List<Task>
 // alternative costs just more than a load that's `tolerated_shortfall` percent short.
 const too_light = 10
 const tolerated_shortfall = 30
-const alternative = too_light + tolerated_shortfall + 1
+const worst_tolerated = too_light + tolerated_shortfall
+const alternative = worst_tolerated + 1
 const each_later_alternative = 2
 const rest = 1000
 
@@ -197,7 +198,8 @@ pub fn menu_for(class: Class, client: Client, station: Station) -> Menu {
   // There's always something to give, since a rest needs no equipment and works no muscle.
   claim result.last() is some(last) and last.exercise is none and last.uses.is_empty()
 
-  // However many alternatives there are, the last comes before a load that's much too light.
+  // However many alternatives there are, the last comes before a load that's much too light, even
+  // if its own load is as short as is tolerated.
   all_alternatives = station.alternatives.size * each_later_alternative
   var menu = List<Task>()
   for rank, exercise in [station.exercise] + station.alternatives {
@@ -207,7 +209,7 @@ pub fn menu_for(class: Class, client: Client, station: Station) -> Menu {
         compromise += alternative + (rank - 1) * each_later_alternative
       }
 
-      if task.is_much_too_light(class) { compromise += all_alternatives }
+      if task.is_much_too_light(class) { compromise += all_alternatives + worst_tolerated }
       menu.push(Task { ..task, compromise })
     }
   }

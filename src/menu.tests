@@ -29,8 +29,8 @@ test "the set load comes first, an alternative before a much lighter load, and a
     "Kettlebell swing 12",
     "Goblet squat 16",
     "Glute bridge 0",
-    "Kettlebell swing 8",
     "Goblet squat 12",
+    "Kettlebell swing 8",
     "Goblet squat 8",
     "Rest 0",
   ]
