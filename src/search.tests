@@ -226,3 +226,19 @@ test "nobody gets the 23 kg kettlebell while a 24 lies in the pile" {
   equipment = read_class(file).equipment
   expect planned(file).rounds[0].pieces.count(piece => piece.weight(equipment) == 23) == 0
 }
+
+test "a station with 50 cones makes nobody rest" {
+  var file = "[class]\nlaps: 2\nmuscles: legs, arms\n[equipment]\ncone: 50\nrower: 1\n"
+  for at in 0..8 {
+    file.add("[station Legs {at}]\nworks: legs\n")
+    if at < 2 { file.add("needs: {["rower", "50 x cone"][at]}\n") }
+  }
+
+  for at in 0..8 {
+    file.add("[station Arms {at}]\nworks: arms\n")
+    if at == 0 { file.add("needs: rower\n") }
+    file.add("[client C{at}]\n")
+  }
+
+  expect rests_of(file) == 0
+}
