@@ -227,18 +227,27 @@ test "nobody gets the 23 kg kettlebell while a 24 lies in the pile" {
   expect planned(file).rounds[0].pieces.count(piece => piece.weight(equipment) == 23) == 0
 }
 
+// Nobody has to rest, but only if the muscles alternate, and the clients are staggered so that the
+// rower is always in use and never wanted twice. The stretch isn't offered at any station.
+fn tight_class(clients: Int, needs_cones: Str, cones: Int) -> Text {
+  var file = "[class]\nlaps: 2\nmuscles: legs, arms, back\n[equipment]\ncone: {cones}\nrower: 1\n"
+  for half in ["Legs", "Arms"] {
+    for at in 0..clients {
+      file.add("[station {half} {at}]\nworks: {half}\n")
+      if at == 0 { file.add("needs: rower\n") }
+    }
+  }
+
+  file.add("[exercise Stretch]\nworks: back\n")
+  for at in 0..clients { file.add("[client C{at}]\n") }
+  file.replace("{needs_cones}]", "{needs_cones}]\nneeds: {cones} x cone")
+}
+
 test "a station with 50 cones makes nobody rest" {
-  var file = "[class]\nlaps: 2\nmuscles: legs, arms\n[equipment]\ncone: 50\nrower: 1\n"
-  for at in 0..8 {
-    file.add("[station Legs {at}]\nworks: legs\n")
-    if at < 2 { file.add("needs: {["rower", "50 x cone"][at]}\n") }
-  }
+  expect rests_of(tight_class(8, "Legs 1", 50)) == 0
+}
 
-  for at in 0..8 {
-    file.add("[station Arms {at}]\nworks: arms\n")
-    if at == 0 { file.add("needs: rower\n") }
-    file.add("[client C{at}]\n")
-  }
-
-  expect rests_of(file) == 0
+test "nor does any other heap of things, wherever it's needed" {
+  set_time_limit(120s)
+  expect rests_of(tight_class(each(6, 10), each("Arms 3", "Stretch"), each(20, 60))) == 0
 }
