@@ -2,7 +2,7 @@
 // changes, by simulated annealing. Its random numbers are seeded, so the same class always gets the
 // same plan.
 import random
-import ./class { Class }
+import ./class { Class, Station }
 import ./floor { lay_out }
 import ./leeway { restore_loads }
 import ./moves { nudge, shake }
@@ -159,13 +159,25 @@ fn best_draft(class: Class, choices: Choices, steps: Int) -> Candidate {
   best
 }
 
+// The most pieces that one client may be given at the station. A turn with fewer than two still
+// takes about as much work as a pair of dumbbells.
+fn pieces_at(class: Class, station: Station) -> Int {
+  var most = 2
+  for exercise in [station.exercise] + station.alternatives {
+    most = max(most, class.exercises[exercise].needs.sum(need => need.count))
+  }
+
+  most
+}
+
 pub fn steps_for(class: Class) -> Int {
-  most_pieces = class.exercises.map(exercise => exercise.needs.sum(need => need.count)).max()
-    else panic("a class has a station")
-  pieces = class.clients.size * max(most_pieces, 1)
+  by_station = class.stations.map(station => pieces_at(class, station))
+  most = by_station.max() else panic("a class has a station")
+  in_a_lap = class.clients.size * by_station.sum()
+  in_a_round = max(in_a_lap / class.stations.size, most)
 
   // Each piece is chosen from among the others, which comes to dominate in a large class.
-  work_per_step = class.stations.size * pieces * (1 + pieces / 50)
+  work_per_step = in_a_lap * (1 + in_a_round / 50)
   min(class.stations.size * class.clients.size * steps_per_turn, max_work / work_per_step)
 }
 
