@@ -8,7 +8,14 @@
   exercise nor an alternative rests for that round, and the plan says why. No rule is ever bent.
 - **May a load be lighter than it's set?** The spec only forbids heavier. It may be a little lighter
   to save a change of plates, and much lighter only when the equipment is short.
-- **Does every plate fit every bar?** It's assumed to, and a sleeve is assumed never to be full.
+- **Does every plate fit every bar?** It's assumed to, and a sleeve is assumed never to be full. So a
+  plan may put 20 kg plates on a dumbbell handle, or fifteen small plates on each side.
+- **Does the order of the plates on a sleeve matter?** It's ignored, so one may have to come off to
+  reach another, and that isn't counted as a change.
+- **Is `needs: dumbbells` a pair?** It's read as one dumbbell, so two clients may each get half of a
+  pair. It could be refused instead, unless it has a count.
+- **Are `bumper plates` plates?** Only `plates` go on a bar, and anything else is a fixed weight. The
+  bars then stay empty, and the notes say that the loads are light.
 
 ## Rules that must always hold
 1. No round uses more of any plate or device than I own, counting plates left on idle bars.
@@ -34,7 +41,6 @@
 - Every lap is the same, so the cards and changes cover one lap, and the way back to its first round.
 - A spare bar may be loaded before the class to save changes. Equipment stays at its station until
   it's needed elsewhere.
-- The order of the plates on a sleeve is ignored, so one may have to come off to reach another.
 - An exercise has at most one kind of weighted equipment, and a pair of weights always matches.
 - A class of one station can't have a second lap, since that would repeat its muscles.
 - A line of the class file ends at any of Unicode's line breaks, such as a lone CR or U+2028.

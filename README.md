@@ -46,13 +46,13 @@ sections may come in any order, case doesn't matter, and `#` begins a comment.
 | | `laps: 3` | How many times the clients go around. The default is 1. |
 | | `unit: lb` | The unit of every weight. The default is kg. |
 | | `leeway: 5%` | How much lighter a load may be just to save a change. The default is 10%. |
-| `[equipment]` | `plates: 4 x 10, 2 x 2.5` | Counts are of single pieces, and not of pairs. |
+| `[equipment]` | `plates: 4 x 10, 2 x 2.5` | Counts are of single pieces, and not of pairs. Only what's called `plates` goes on a bar. |
 | | `barbell: 1 x 20, takes plates` | A bar or a dumbbell handle, and what it weighs empty. |
 | | `kettlebell: 1 x 12, 2 x 16` | Anything with a fixed weight. |
 | | `bench: 1` | Anything else. |
 | `[station NAME]` | `works: legs, glutes` | Its muscle groups, the main one first. |
 | | `movements: squat` | What it involves that a client might avoid. |
-| | `needs: 2 x dumbbell, bench` | Equipment for one client. `plate` is a plate held by hand. |
+| | `needs: 2 x dumbbell, bench` | Equipment for one client. Without a count it's one piece, even as `dumbbells`. `plate` is a plate held by hand. |
 | | `alternatives: Lunge, Wall sit` | Best first. Without this line, each `[exercise]` that works its main muscle. |
 | `[exercise NAME]` | `works`, `movements`, `needs` | An exercise that's only used as an alternative. |
 | `[client NAME]` | `avoid: overhead, Plank` | Movements and exercises that they must not be given. |
@@ -69,14 +69,14 @@ weighted exercise if you've set their load for it, so set loads for the alternat
   exercise takes, through handing out a round and leaving things where they are, to the finished
   plan, so the stock check below never stops the program. Nor does it ever run out of free pieces
   while it chooses which one a client gets.
-- Nothing that's listed for the search to give a client is a movement or exercise that they avoid, and
-  no bar with its plates, or other weight, is heavier than their load. A rest is always a choice.
+- The step that lists a client's choices at a station never lists a movement or exercise that they
+  avoid, or a weight above their load, counting a bar with its plates. It always lists a rest.
 - The step that hands out each round's exercises never gives a client two in a row that share a
   muscle group.
 
-The proofs start from the class as it was read, and end before anything is printed. Only the first
-reaches the finished plan. They don't rule out a crash for some other cause, or a plan that's all
-rests.
+The proofs start from the class as it was read, and end before anything is printed. They don't rule
+out a crash for some other cause, or a plan that's all rests. Only the stock rule is proved of the
+finished plan, and the others are checked on every run.
 
 A bar's two sides are always equal, because a plan holds only one list of plates for both.
 
@@ -96,11 +96,16 @@ would stop and print no plan.
 - That the search's plans pass the checks other than the stock's, and that the checks are right.
 - The notes. For 3,000 random classes, a test works out from the cards every rest, alternative and
   light load, and its reason. It also checks that nobody rests, or has a light load, when the
-  equipment that the others leave would give them more.
+  equipment that the others leave would give them more, and that a load that's much too light is a
+  last resort.
+- That a load is only lightened to save changes. In 2,000 random classes, no load is lighter than one
+  that could be made from what never leaves the pile. In a rare class one is, because the program
+  would lay out the heavier load with more changes.
 - That the plan is a good one. On tiny classes, its rests match those found by trying every plan, and
   without weights so do its alternatives. Classes that own just enough for one perfect plan get no
   compromise with up to 6 stations, and no rest with 8. Saving changes is only tested on examples.
 
 The search is a heuristic, and may miss the best plan. In a trial of 480 plans for 8 stations, 8
-clients and little equipment, 7 had one rest more than the fewest found for that class. Listing the
-sections in another order gives the search another try.
+clients and little equipment, 7 had one rest more than the fewest found for that class. The number
+of changes varies more, as from 24 to 33 lines for one such class. Listing the sections in another
+order gives the search another try.
