@@ -1,17 +1,6 @@
 # Notes
 
 ## Open questions about the spec
-- **Whose muscles?** "The same muscle group is never worked in consecutive rounds" is read for each
-  client, since in a circuit somebody is at the leg station in nearly every round. The last round of
-  one lap and the first of the next count as consecutive.
-- **What if nothing fits?** The spec doesn't say. A client who can be given neither a station's
-  exercise nor an alternative rests for that round, and the plan says why. No rule is ever bent.
-- **May a load be lighter than it's set?** The spec only forbids heavier. It may be a little lighter
-  to save a change of plates, and much lighter only when the equipment is short.
-- **Does every plate fit every bar?** It's assumed to, and a sleeve is assumed never to be full. So a
-  plan may put 20 kg plates on a dumbbell handle, or fifteen small plates on each side.
-- **Does the order of the plates on a sleeve matter?** It's ignored, so one may have to come off to
-  reach another, and that isn't counted as a change.
 - **Is `needs: dumbbells` a pair?** It's read as one dumbbell, so two clients may each get half of a
   pair. It could be refused instead, unless it has a count.
 - **Are `bumper plates` plates?** Only `plates` go on a bar, and anything else is a fixed weight. The
@@ -22,11 +11,17 @@
 2. Every bar is loaded equally on both sides.
 3. No client is given a movement that they have to avoid.
 4. No client is given more than the load that I set for them.
-5. No client works the same muscle group in two consecutive rounds.
+5. No client works the same muscle group in two consecutive rounds. The rule is for each client, and
+   the last round of one lap and the first of the next count as consecutive.
 6. Every client visits every station once a lap, and finds there what their exercise needs.
 7. If I follow the printed set-up and changes, the equipment is what the cards say it is.
 
 ## Other rules that a user would notice
+- A client who can be given neither a station's exercise nor an alternative rests for that round, and
+  the plan says why. No rule is ever bent.
+- A load may be lighter within the leeway to save a change of plates, and below it only when the
+  equipment is short.
+- For now every plate fits every bar, and the order of plates on a sleeve is ignored.
 - A load is rounded down to what the equipment can make. The card shows the set load beside it.
 - Avoiding rests comes first, then avoiding alternatives and loads below the leeway, and then saving
   changes.

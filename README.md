@@ -61,6 +61,13 @@ sections may come in any order, case doesn't matter, and `#` begins a comment.
 A misspelled muscle, movement or exercise is refused, with its line. A client is only given a
 weighted exercise if you've set their load for it, so set loads for the alternatives too.
 
+## Limits
+
+- Every plate is taken to fit every bar, and a sleeve is never full. So a plan may put 20 kg plates on
+  a dumbbell handle, or fifteen small plates on each side.
+- The order of the plates on a sleeve is ignored. One may have to come off to reach another, and that
+  isn't listed or counted as a change.
+
 ## How sure it is
 
 **Proved, for any class.**
