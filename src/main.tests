@@ -40,3 +40,30 @@ test "a reader that goes away ends the tool with 141" with scenarios {
     expect process.wait_for_exit(1m) == 141
   })
 }
+
+test "two clients aren't each given half of the one pair of dumbbells" with scenarios {
+  file = """
+    [class Monday]
+    muscles: arms, shoulders
+    [equipment]
+    dumbbells: 2 x 6
+    [station Curl]
+    works: arms
+    needs: dumbbells
+    [station Press]
+    works: shoulders
+    needs: dumbbells
+    [client Ann]
+    Curl: 6
+    Press: 6
+    [client Ben]
+    Curl: 6
+    Press: 6
+    """
+  with_tool(() => {
+    expect run_command("-", input: file) == CommandResult {
+      exit_code: 1,
+      stderr: "circuit: line 7: 'dumbbells' needs a count, as in '2 x dumbbells' or '1 x dumbbells'\n",
+    }
+  })
+}
