@@ -95,3 +95,34 @@ test "a comment that's ended by Shift+Return doesn't hide what a client avoids" 
   class = read_class(tuesday.replace("avoid: overhead", "# sore shoulder\u{2028}avoid: overhead"))
   expect class.clients[0].avoids == ["overhead"]
 }
+
+const singulars: List<Text> = ["dumbbell", "leg press", "LEG PRESS", "Cross", "steps box", "X"]
+const plurals: List<Text> = ["dumbbells", "CONES", "ringS", "press ups", "leg presses", "S"]
+
+test "a need is as many pieces as its count, and only a singular may leave the count out" {
+  name = (singulars + plurals)[each(0..singulars.size + plurals.size)]
+  (written, count) = each(("", 1), ("1 x ", 1), ("2x", 2), ("3 × ", 3))
+  owned = each(name, name.lower_ascii().trim_suffix("s") + "s", "{name}s")
+  needs = each("{written}{name}", "mat, {written}{name}", "{written}{name} , 2 x mats # pair")
+  file = """
+    [{each("station", "exercise")} Curl]
+    needs: {needs}
+    works: arms
+    [equipment]
+    {owned}: {each("4", "4 x 6", "4 x 2, takes plates")}
+    mat: 2
+    [class]
+    muscles: arms
+    [station Push-up]
+    works: arms
+    [client Ann]
+    """
+  if written.is_empty() and plurals.has(name) {
+    expect read_class(file) fails Mistake {
+      line: 2,
+      message: "'{name}' needs a count, as in '2 x {name}' or '1 x {name}'",
+    }
+  } else {
+    expect read_class(file).exercises[0].needs.has(Need { gear: 0, count })
+  }
+}
