@@ -1,8 +1,6 @@
 # Notes
 
 ## Open questions about the spec
-- **Is `needs: dumbbells` a pair?** It's read as one dumbbell, so two clients may each get half of a
-  pair. It could be refused instead, unless it has a count.
 - **Are `bumper plates` plates?** Only `plates` go on a bar, and anything else is a fixed weight. The
   bars then stay empty, and the notes say that the loads are light.
 
@@ -15,6 +13,8 @@
    the last round of one lap and the first of the next count as consecutive.
 6. Every client visits every station once a lap, and finds there what their exercise needs.
 7. If I follow the printed set-up and changes, the equipment is what the cards say it is.
+8. A plural with no count is never taken for one piece. In a `needs` line, a name with no count that
+   ends in "s" but not in "ss" is refused, in any capitals and however `[equipment]` spells it.
 
 ## Other rules that a user would notice
 - A client who can be given neither a station's exercise nor an alternative rests for that round, and

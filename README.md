@@ -52,7 +52,7 @@ sections may come in any order, case doesn't matter, and `#` begins a comment.
 | | `bench: 1` | Anything else. |
 | `[station NAME]` | `works: legs, glutes` | Its muscle groups, the main one first. |
 | | `movements: squat` | What it involves that a client might avoid. |
-| | `needs: 2 x dumbbell, bench` | Equipment for one client. Without a count it's one piece, even as `dumbbells`. `plate` is a plate held by hand. |
+| | `needs: 2 x dumbbell, bench` | Equipment for one client. Without a count it's one piece. A name that ends in "s" but not "ss" must have a count, as in `2 x dumbbells` or `1 x rings`. `plate` is a plate held by hand. |
 | | `alternatives: Lunge, Wall sit` | Best first. Without this line, each `[exercise]` that works its main muscle. |
 | `[exercise NAME]` | `works`, `movements`, `needs` | An exercise that's only used as an alternative. |
 | `[client NAME]` | `avoid: overhead, Plank` | Movements and exercises that they must not be given. |

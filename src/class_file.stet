@@ -1,5 +1,6 @@
 // Reads a class file. Every name has to be declared, so that a misspelling is refused, and can't
 // let an excluded movement or a repeated muscle through.
+import unicode
 import ./class { Class, Client, Exercise, Need, Station }
 import ./equipment { Equipment, Weight, read_count, read_equipment, read_weight, split_count }
 import ./sections { Entry, Mistake, Section, same_name }
@@ -78,11 +79,22 @@ fn read_leeway(settings: Section) -> Size {
   fail entry.mistake("the leeway is a whole percentage from 0% to 100%")
 }
 
+// "dumbbells" may mean one or a pair, and a guess could leave two clients with half a pair each.
+fn implied_count(entry: Entry, name: Str, equipment: Equipment) -> Text {
+  key = unicode.name_key(name)
+  if key.ends_with("s") and not key.ends_with("ss") {
+    example = if equipment.find_gear(name) is none { "dumbbells" } else { name }
+    fail entry.mistake("'{name}' needs a count, as in '2 x {example}' or '1 x {example}'")
+  }
+
+  "1"
+}
+
 fn read_needs(section: Section, equipment: Equipment) -> List<Need> {
   entry = section.find("needs") else return []
   var needs = List<Need>()
   for part in entry.parts() {
-    (digits, name) = split_count(part) else ("1", part)
+    (digits, name) = split_count(part) else (implied_count(entry, part, equipment), part)
     gear = equipment.find_gear(name) else fail entry.mistake("'{name}' isn't in [equipment]")
     count = read_count(entry, digits)
     if count == 0 {

@@ -48,7 +48,9 @@ const slips: List<(Text, Text, Text)> = [
   ("works: back", "works: bak", "'bak' isn't one of the muscles"),
   ("works: back", "", "say which muscles it works"),
   ("needs: barbell, bench", "needs: barbell, rack", "'rack' isn't in [equipment]"),
-  ("needs: barbell, bench", "needs: barbell, plates", "only one of these may have a weight"),
+  ("needs: barbell, bench", "needs: barbell, plates", "'plates' needs a count, as in '2 x plates'"),
+  ("needs: barbell, bench", "needs: 2 mats", "'2 mats' needs a count, as in '2 x dumbbells'"),
+  ("needs: barbell, bench", "needs: barbell, 2 x plates", "only one of these may have a weight"),
   ("needs: barbell, bench", "needs: bench, bench", "'bench' is listed twice"),
   ("needs: barbell, bench", "needs: 0 x barbell", "an exercise needs at least 1"),
   ("squat, Glute bridge", "squat, Bridge", "'Bridge' isn't a station or an exercise"),

@@ -67,3 +67,37 @@ test "two clients aren't each given half of the one pair of dumbbells" with scen
     }
   })
 }
+
+const monday = "[class Monday]\nmuscles: arms, shoulders, legs\n[equipment]\n"
+
+test "a plural with no count is refused in capitals, and in an alternative" with scenarios {
+  file = "{monday}cone: 8\nmat: 1\n[station Wall sit]\nworks: legs\n"
+    + "[exercise Shuttle run]\nworks: legs\nneeds: mat, CONES\n[client Ann]\n"
+  with_tool(() => {
+    expect run_command("-", input: file) == CommandResult {
+      exit_code: 1,
+      stderr: "circuit: line 10: 'CONES' needs a count, as in '2 x CONES' or '1 x CONES'\n",
+    }
+  })
+}
+
+// Each is the equipment, what the one station needs, Ann's load, and the end of her card's row.
+const plain_needs: List<(Text, Text, Text, Text)> = [
+  ("dumbbells: 2 x 6", "2 x dumbbells", "Row: 6", "6 kg each  2 x 6 kg dumbbells"),
+  ("dumbbells: 2 x 6\nrings: 1", "dumbbell, 1 x rings", "Row: 6", "6 kg  6 kg dumbbells, rings"),
+  (
+    "leg press: 1\nvibration plate: 1",
+    "leg press, vibration plate",
+    "",
+    "-     leg press, vibration plate",
+  ),
+]
+
+test "names that can only be read one way are planned as they're written" with scenarios {
+  (equipment, needs, load, row) = plain_needs[each(0..plain_needs.size)]
+  file = "{monday}{equipment}\n[station Row]\nworks: arms\nneeds: {needs}\n[client Ann]\n{load}\n"
+  with_tool(() => {
+    result = run_command("-", input: file)
+    expect result.exit_code == 0 and result.stdout.ends_with("  1      1        Row       {row}\n")
+  })
+}
