@@ -101,3 +101,26 @@ test "names that can only be read one way are planned as they're written" with s
     expect result.exit_code == 0 and result.stdout.ends_with("  1      1        Row       {row}\n")
   })
 }
+
+const bumper_squats = """
+  [class Monday]
+  muscles: legs
+  [equipment]
+  bumper plates: 2 x 20, 2 x 10
+  plates: 2 x 2.5
+  barbell: 1 x 20, takes plates
+  [station Squat]
+  works: legs
+  needs: barbell
+  [client Ann]
+  Squat: 65
+  """
+
+test "bumper plates aren't left in the pile while Ann squats 25 kg of her 65" with scenarios {
+  with_tool(() => {
+    expect run_command("-", input: bumper_squats) == CommandResult {
+      exit_code: 1,
+      stderr: "circuit: line 4: 'bumper plates' wouldn't go on a bar; list them under 'plates'\n",
+    }
+  })
+}
