@@ -50,3 +50,26 @@ test "a line that could be misread is refused" {
 test "the same gear can't be listed twice" {
   expect equipment_of("plate: 2 x 5\nplates: 2 x 10") fails Mistake { line: 3, .. }
 }
+
+test "weights that are named as plates either go on a bar or are refused" {
+  kind = each("", "bumper ", "Micro", "10 kg ", "plate ", "Änderungs-")
+  name = kind + each("plate", "plates", "Plate", "PLATES", "plateS")
+  sizes = each("2 x 20", "2X0.5 kg, 0 × 10", "takes plates, 1 x 20")
+  lines = "mat: 1\n{name} : {sizes}"
+  if not kind.is_empty() {
+    expect equipment_of(lines) fails Mistake {
+      line: 3,
+      message: "'{name}' wouldn't go on a bar; list them under 'plates'",
+    }
+  } else if sizes.contains("takes plates") {
+    expect equipment_of(lines) fails Mistake { line: 3, message: "a plate can't take plates" }
+  } else {
+    expect equipment_of(lines).gear[1].role == :plate
+  }
+}
+
+test "a line with only a count is a device, and weights under any other name are fixed" {
+  expect equipment_of("{each("vibration plate", "Slide PLATES")}: 1").gear[0].role == :device
+  name = each("bumpers", "plate loaded sled", "plates (bumper)", "platter")
+  expect equipment_of("{name}: 2 x 20").gear[0].role == :weight
+}
