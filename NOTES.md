@@ -1,8 +1,7 @@
 # Notes
 
 ## Open questions about the spec
-- **Are `bumper plates` plates?** Only `plates` go on a bar, and anything else is a fixed weight. The
-  bars then stay empty, and the notes say that the loads are light.
+None.
 
 ## Rules that must always hold
 1. No round uses more of any plate or device than I own, counting plates left on idle bars.
@@ -36,6 +35,8 @@
 - Every lap is the same, so the cards and changes cover one lap, and the way back to its first round.
 - A spare bar may be loaded before the class to save changes. Equipment stays at its station until
   it's needed elsewhere.
+- An `[equipment]` line that gives weights is refused if its name ends in "plate" or "plates", in any
+  capitals, unless that word is its whole name. With only a count, it's a device.
 - An exercise has at most one kind of weighted equipment, and a pair of weights always matches.
 - A class of one station can't have a second lap, since that would repeat its muscles.
 - A line of the class file ends at any of Unicode's line breaks, such as a lone CR or U+2028.

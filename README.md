@@ -46,10 +46,10 @@ sections may come in any order, case doesn't matter, and `#` begins a comment.
 | | `laps: 3` | How many times the clients go around. The default is 1. |
 | | `unit: lb` | The unit of every weight. The default is kg. |
 | | `leeway: 5%` | How much lighter a load may be just to save a change. The default is 10%. |
-| `[equipment]` | `plates: 4 x 10, 2 x 2.5` | Counts are of single pieces, and not of pairs. Only what's called `plates` goes on a bar. |
+| `[equipment]` | `plates: 4 x 10, 2 x 2.5` | Counts are of single pieces, and not of pairs. List every plate here, since a name such as `bumper plates` is refused. |
 | | `barbell: 1 x 20, takes plates` | A bar or a dumbbell handle, and what it weighs empty. |
 | | `kettlebell: 1 x 12, 2 x 16` | Anything with a fixed weight. |
-| | `bench: 1` | Anything else. |
+| | `bench: 1` | Anything else, even a `vibration plate`. |
 | `[station NAME]` | `works: legs, glutes` | Its muscle groups, the main one first. |
 | | `movements: squat` | What it involves that a client might avoid. |
 | | `needs: 2 x dumbbell, bench` | Equipment for one client. Without a count it's one piece. A name that ends in "s" but not "ss" must have a count, as in `2 x dumbbells` or `1 x rings`. `plate` is a plate held by hand. |
@@ -63,6 +63,8 @@ weighted exercise if you've set their load for it, so set loads for the alternat
 
 ## Limits
 
+- Only what's listed as `plates` goes on a bar. Plates under a name that doesn't end in "plate" or
+  "plates", such as `bumpers`, are taken for fixed weights with no warning, and stay off the bars.
 - Every plate is taken to fit every bar, and a sleeve is never full. So a plan may put 20 kg plates on
   a dumbbell handle, or fifteen small plates on each side.
 - The order of the plates on a sleeve is ignored. One may have to come off to reach another, and that

@@ -1,4 +1,5 @@
 // What the trainer owns, and how it's read from the [equipment] section.
+import unicode
 import ./sections { Entry, Section, same_name }
 
 pub type Weight = Decimal(3)
@@ -89,6 +90,10 @@ fn Equipment.add(edit self, entry: Entry, unit: Str) {
     @items.push(Item { gear: @gear.size, weight: 0, owned: read_count(entry, sizes[0]) })
     @gear.push(Gear { name: entry.key, role: :device })
     return
+  }
+
+  if not is_plate and unicode.name_key(entry.key).trim_suffix("s").ends_with("plate") {
+    fail entry.mistake("'{entry.key}' wouldn't go on a bar; list them under 'plates'")
   }
 
   role: Role = if is_plate { :plate } else if takes_plates { :bar } else { :weight }

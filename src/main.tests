@@ -124,3 +124,21 @@ test "bumper plates aren't left in the pile while Ann squats 25 kg of her 65" wi
     }
   })
 }
+
+test "listed under plates, they make her whole load" with scenarios {
+  file = bumper_squats.replace("bumper plates: 2 x 20, 2 x 10\nplates:", "Plates: 2 x 20, 2 x 10,")
+  with_tool(() => {
+    expect run_command("-", input: file).stdout
+      .ends_with("Squat     65 kg  20 kg barbell with 20 + 2.5 on each side\n")
+  })
+}
+
+test "a name that ends in plate is refused even if no exercise needs a bar" with scenarios {
+  file = "{monday}plates: 2 x 10\nMicroPlate: 2 x 0.5\n[station Sit]\nworks: legs\n[client Ann]\n"
+  with_tool(() => {
+    expect run_command("-", input: file) == CommandResult {
+      exit_code: 1,
+      stderr: "circuit: line 5: 'MicroPlate' wouldn't go on a bar; list them under 'plates'\n",
+    }
+  })
+}
