@@ -251,3 +251,20 @@ test "nor does any other heap of things, wherever it's needed" {
   set_time_limit(120s)
   expect rests_of(tight_class(each(6, 10), each("Arms 3", "Stretch"), each(20, 60))) == 0
 }
+
+const saturday: Str = embed "../examples/saturday.txt"
+
+fn notes_of(file: Str) -> List<Text> {
+  class = read_class(file)
+  notes = compromises(arrange(class, steps_for(class))) else return []
+  notes.lines()[1..].map(line => Text(line))
+}
+
+fn is_for_avoiding(note: Str) -> Bool { note.contains("(avoids ") }
+
+test "the Saturday class has only the seven notes for what its clients avoid" {
+  set_time_limit(120s)
+  notes = notes_of(saturday)
+  expect notes.filter(note => not is_for_avoiding(note)) == []
+  expect notes.size == 7
+}
