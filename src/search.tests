@@ -1,6 +1,7 @@
 import ./class_file { read_class }
 import ./compromises { compromises }
 import ./samples { Sample, Stock, planted, sample }
+import /test/saturdays { has_perfect_plan, like_saturday, saturday, shuffled }
 
 fn planned(file: Str) -> Plan {
   class = read_class(file)
@@ -252,8 +253,6 @@ test "nor does any other heap of things, wherever it's needed" {
   expect rests_of(tight_class(each(6, 10), each("Arms 3", "Stretch"), each(20, 60))) == 0
 }
 
-const saturday: Str = embed "../examples/saturday.txt"
-
 fn notes_of(file: Str) -> List<Text> {
   class = read_class(file)
   notes = compromises(arrange(class, steps_for(class))) else return []
@@ -267,4 +266,25 @@ test "the Saturday class has only the seven notes for what its clients avoid" {
   notes = notes_of(saturday)
   expect notes.filter(note => not is_for_avoiding(note)) == []
   expect notes.size == 7
+}
+
+test "so it does with its sections shuffled" {
+  set_time_limit(120s)
+  notes = notes_of(shuffled(saturday, each(0..6)))
+  expect notes.size == 7 and notes.all(note => is_for_avoiding(note))
+}
+
+test "a class like Saturday's gets a perfect plan if trying every plan finds one" {
+  set_time_limit(120s)
+  file = like_saturday(each(0..24))
+  if has_perfect_plan(read_class(file)) {
+    expect notes_of(file).filter(note => not is_for_avoiding(note)) == []
+  }
+}
+
+// Somebody is always at Twist, and Eve needs a second mat for her Glute bridge.
+test "the model finds a perfect plan for Saturday, but not with one mat" {
+  set_time_limit(120s)
+  expect has_perfect_plan(read_class(saturday))
+  expect not has_perfect_plan(read_class(saturday.replace("mat: 3", "mat: 1")))
 }
