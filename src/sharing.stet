@@ -1,0 +1,93 @@
+// Shares out one round's equipment with the least compromise. In `deal`, the clients choose in
+// turn, so one may take plates that they could do without, and that a later one can't.
+import ./equipment { Equipment }
+import ./menu { Task }
+import ./rotation { Choices }
+
+// There can be exponentially many ways, so a hard round gets the best of those that were tried.
+const max_disputes = 300
+
+// `picks` has a position in each client's menu. `excess` is the compromise beyond that of their
+// first choices.
+pub data Share { picks: List<Size>, excess: Int }
+
+data Option { pick: Size, task: read Task, excess: Int }
+
+fn Option.takes(self, item: Size) -> Int {
+  @task.uses.sum(use => if use.item == item { use.count } else { 0 })
+}
+
+// `options` has what each client may still be given, best first. `spare` is what would be left if
+// they all had the first of those, and is negative for an item that's in dispute.
+data Sharing { options: List<List<Option>>, spare: List<Int>, best: Share?, disputes: Int }
+
+// Returns the options that the client had before.
+fn Sharing.offer(edit self, client: Size, take options: List<Option>) -> List<Option> {
+  for use in @options[client][0].task.uses { @spare[use.item] += use.count }
+  for use in options[0].task.uses { @spare[use.item] -= use.count }
+  replace(edit @options[client], options)
+}
+
+fn Sharing.would_improve(self, excess: Int) -> Bool {
+  best = @best else return true
+  excess < best.excess
+}
+
+// `loss` is the least that it would add to the excess for the client to take fewer than `wanted`.
+data Rival { client: Size, wanted: Int, loss: Int }
+
+// Returns the clients who could do with less of the item, those who'd lose least first.
+fn Sharing.rivals(self, item: Size) -> List<Rival> {
+  var rivals = List<Rival>()
+  for client, options in @options {
+    wanted = options[0].takes(item)
+    if wanted == 0 { continue }
+    next = options.first_where(option => option.takes(item) < wanted) else continue
+    rivals.push(Rival { client, wanted, loss: next.excess - options[0].excess })
+  }
+
+  rivals.sort_by(rival => rival.loss)
+  rivals
+}
+
+// When an item is in dispute, somebody has to take less of it, so this tries each rival in turn.
+// Those before them then keep what they wanted, so that no way is tried twice.
+fn Sharing.settle(edit self) {
+  excess = @options.sum(options => options[0].excess)
+  item = @spare.find_where(count => count < 0) else {
+    @best = Share { picks: @options.map(options => options[0].pick), excess }
+    return
+  }
+
+  @disputes += 1
+  var narrowed = List<(Size, List<Option>)>()
+  for rival in @rivals(item) {
+    if @disputes > max_disputes or not @would_improve(excess + rival.loss) { break }
+    fewer = @options[rival.client].filter(option => option.takes(item) < rival.wanted)
+    all = @offer(rival.client, fewer)
+    @settle()
+    _ = @offer(rival.client, all.filter(option => option.takes(item) >= rival.wanted))
+    narrowed.push((rival.client, all))
+  }
+
+  for (client, all) in take narrowed { _ = @offer(client, all) }
+}
+
+// `stations` has each client's station. Returns none if the round was too hard to share out at
+// all, and either way how many disputes it tried to settle. Muscles are left to `deal`.
+pub fn best_share(equipment: Equipment, choices: Choices, stations: [Size]) -> (Share?, Int) {
+  var options = List<List<Option>>(), spare = equipment.items.map(item => Int(item.owned))
+  for client, station in stations {
+    menu = choices.menus[client][station]
+    for use in menu[0].uses { spare[use.item] -= use.count }
+    options.push(List.filled_by(menu.size, pick => Option {
+      pick,
+      task: menu[pick],
+      excess: menu[pick].compromise - menu[0].compromise,
+    }))
+  }
+
+  var sharing = Sharing { options, spare, best: none, disputes: 0 }
+  sharing.settle()
+  (sharing.best, sharing.disputes)
+}
