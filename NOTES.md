@@ -14,6 +14,7 @@ None.
 7. If I follow the printed set-up and changes, the equipment is what the cards say it is.
 8. A plural with no count is never taken for one piece. In a `needs` line, a name with no count that
    ends in "s" but not in "ss" is refused, in any capitals and however `[equipment]` spells it.
+9. The same class file always gets the same plan.
 
 ## Other rules that a user would notice
 - A client who can be given neither a station's exercise nor an alternative rests for that round, and
@@ -23,7 +24,7 @@ None.
 - For now every plate fits every bar, and the order of plates on a sleeve is ignored.
 - A load is rounded down to what the equipment can make. The card shows the set load beside it.
 - Avoiding rests comes first, then avoiding alternatives and loads below the leeway, and then saving
-  changes.
+  changes. A plan with less of those compromises is chosen however many more changes it has.
 - An alternative is preferred to a load that's more than 30% short and outside the leeway, unless its
   own load is that short too. It isn't preferred to a nearer one. Any load, however light, is
   preferred to a rest.
@@ -41,4 +42,5 @@ None.
 - A class of one station can't have a second lap, since that would repeat its muscles.
 - A line of the class file ends at any of Unicode's line breaks, such as a lone CR or U+2028.
 - Weights have up to three decimal places and are at most 10,000. Counts and laps are at most 10,000.
-- The same class file always gets the same plan. Listing its sections in another order may give another.
+- Listing a class file's sections in another order may give another plan.
+- A class of 8 stations and 8 clients is planned in a few seconds.

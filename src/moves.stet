@@ -61,6 +61,16 @@ pub fn nudge(edit draft: Draft, choices: Choices, edit rng: random.Rng) {
   }
 }
 
+// Changes who meets whom at which stations, and leaves the wishes alone.
+pub fn rearrange(edit draft: Draft, edit rng: random.Rng) {
+  match rng.below(6) {
+    0 => swap_stations(edit draft, edit rng)
+    1 => move_station(edit draft, edit rng)
+    2 => reverse_stations(edit draft, edit rng)
+    else => move_client(edit draft, edit rng)
+  }
+}
+
 fn wish_for_anything(
   edit draft: Draft,
   choices: Choices,

@@ -5,9 +5,10 @@ import random
 import ./class { Class, Station }
 import ./floor { lay_out }
 import ./leeway { restore_loads }
-import ./moves { nudge, shake }
+import ./moves { nudge, rearrange, shake }
 import ./plan { Approved, BrokenRule, Plan, Round, approve, is_owned }
 import ./rotation { Choices, Draft, Rotation, deal, is_affordable, take_back_needless_compromises }
+import ./sharing { Shares }
 import ./steps { steps_between }
 
 // These are in the units of `Floor.effort`, where moving a pair of plates is 20.
@@ -18,7 +19,8 @@ const effort_per_compromise = 10
 data Cooling { first: F64, last: F64 }
 
 const effort_cooling = Cooling { first: 80.0, last: 3.0 }
-const rest_cooling = Cooling { first: 0.26, last: 0.12 }  // in rests
+const rest_cooling = Cooling { first: 0.26, last: 0.12 }        // in rests
+const compromise_cooling = Cooling { first: 20.0, last: 10.0 }  // as in `Task.compromise`
 
 // Draws how much worse a draft may be at this step, and still be accepted.
 fn Cooling.allowance(self, step: Int, steps: Int, edit rng: random.Rng) -> F64 {
@@ -27,6 +29,11 @@ fn Cooling.allowance(self, step: Int, steps: Int, edit rng: random.Rng) -> F64 {
 
 const restarts = 8
 const steps_per_turn = 4000
+
+// For each step of the main search, `lessen_compromise` may do this much work. A unit is about one
+// dispute over an item.
+const sharing_work_per_step = 8
+const work_per_draft = 6
 
 // Keeps the search to a few seconds however large the class is. A unit is about one piece of
 // equipment being placed once.
@@ -95,12 +102,14 @@ fn find_start(class: Class, choices: Choices, steps: Int, edit rng: random.Rng) 
   best
 }
 
+// It never visits a draft with more compromise than `ceiling`.
 fn anneal(
   class: Class,
   choices: Choices,
   start: Draft,
   steps: Int,
   edit rng: random.Rng,
+  ceiling: Int = Int.max_value(),
 ) -> Candidate {
   var current = Candidate(class, choices, start)
   var best = current
@@ -112,6 +121,7 @@ fn anneal(
 
     limit = F64(current.score.energy()) + effort_cooling.allowance(step, steps, edit rng)
     rotation = deal(class, choices, draft)
+    if rotation.compromise > ceiling { continue }
     if F64(score_of_tasks(rotation).energy()) > limit { continue }
     score = score_of(class, rotation)
     if F64(score.energy()) > limit { continue }
@@ -121,6 +131,41 @@ fn anneal(
   }
 
   best
+}
+
+// `anneal` trades compromise for effort, and tries a new order with the wishes that suited the old
+// one, so it can miss the few orders and starts in which the equipment goes around. This ignores
+// effort, and shares out each round afresh. Returns none if it finds nothing better than `start`.
+fn lessen_compromise(
+  class: Class,
+  choices: Choices,
+  start: Candidate,
+  budget: Int,
+  edit rng: random.Rng,
+) -> Candidate? {
+  unavoidable = choices.menus.sum(menus => menus.sum(menu => menu[0].compromise))
+  var shares = Shares(), drafts = 0
+  var current = start.draft, compromise = start.score.compromise
+  var best: Candidate? = none, to_beat = (start.score.rests, start.score.compromise)
+  loop {
+    work = shares.work + drafts * work_per_draft
+    if work >= budget or to_beat.1 == unavoidable { return best }
+    drafts += 1
+    var draft = current
+    rearrange(edit draft, edit rng)
+
+    limit = F64(compromise) + compromise_cooling.allowance(work, budget, edit rng)
+    if not shares.grant(class.equipment, choices, edit draft, limit - F64(unavoidable)) { continue }
+    rotation = deal(class, choices, draft)
+    if F64(rotation.compromise) > limit { continue }
+
+    current = draft
+    compromise = rotation.compromise
+    if (rests_in(rotation), compromise) < to_beat {
+      to_beat = (rests_in(rotation), compromise)
+      best = Candidate(class, choices, current)
+    }
+  }
 }
 
 fn finish(class: Class, choices: Choices, draft: Draft) -> Plan {
@@ -156,7 +201,9 @@ fn best_draft(class: Class, choices: Choices, steps: Int) -> Candidate {
     if other.score < best.score { best = other }
   }
 
-  best
+  better = lessen_compromise(class, choices, best, steps * sharing_work_per_step, edit rng)
+    else return best
+  anneal(class, choices, better.draft, steps / 4, edit rng, ceiling: better.score.compromise)
 }
 
 // The most pieces that one client may be given at the station. A turn with fewer than two still

@@ -288,3 +288,16 @@ test "the model finds a perfect plan for Saturday, but not with one mat" {
   expect has_perfect_plan(read_class(saturday))
   expect not has_perfect_plan(read_class(saturday.replace("mat: 3", "mat: 1")))
 }
+
+test "a draft is only given up for one with fewer rests or less compromise" {
+  seed = each(0..200)
+  class = read_class(sample(seed, 1 + seed % 7, 1 + seed % 9, has_weights: true).file())
+  choices = Choices(class)
+  var rng = random.new(seed)
+  start = anneal(class, choices, Draft(class), seed % 4 * 100, edit rng)
+  better = lessen_compromise(class, choices, start, 2000, edit rng) else return
+  kept = anneal(class, choices, better.draft, 200, edit rng, ceiling: better.score.compromise)
+  for found in [better.score, kept.score] {
+    expect (found.rests, found.compromise) < (start.score.rests, start.score.compromise)
+  }
+}

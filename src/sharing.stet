@@ -2,14 +2,17 @@
 // turn, so one may take plates that they could do without, and that a later one can't.
 import ./equipment { Equipment }
 import ./menu { Task }
-import ./rotation { Choices }
+import ./rotation { Choices, Draft }
 
 // There can be exponentially many ways, so a hard round gets the best of those that were tried.
 const max_disputes = 300
 
+// Setting a round up and remembering it takes about as much work as this many disputes.
+const work_per_round = 8
+
 // `picks` has a position in each client's menu. `excess` is the compromise beyond that of their
 // first choices.
-pub data Share { picks: List<Size>, excess: Int }
+data Share { picks: List<Size>, excess: Int }
 
 data Option { pick: Size, task: read Task, excess: Int }
 
@@ -75,7 +78,7 @@ fn Sharing.settle(edit self) {
 
 // `stations` has each client's station. Returns none if the round was too hard to share out at
 // all, and either way how many disputes it tried to settle. Muscles are left to `deal`.
-pub fn best_share(equipment: Equipment, choices: Choices, stations: [Size]) -> (Share?, Int) {
+fn best_share(equipment: Equipment, choices: Choices, stations: [Size]) -> (Share?, Int) {
   var options = List<List<Option>>(), spare = equipment.items.map(item => Int(item.owned))
   for client, station in stations {
     menu = choices.menus[client][station]
@@ -90,4 +93,37 @@ pub fn best_share(equipment: Equipment, choices: Choices, stations: [Size]) -> (
   var sharing = Sharing { options, spare, best: none, disputes: 0 }
   sharing.settle()
   (sharing.best, sharing.disputes)
+}
+
+// The rounds that have been shared out, by their clients' stations. A search meets each many times.
+pub type Shares { known: Map<List<Size>, Share?>, pub readonly work: Int }
+
+pub fn Shares.new() -> Shares { Shares { known: Map(), work: 0 } }
+
+// Has everyone wish for their share of each round. Returns false, with only some of the wishes set,
+// if a round can't be shared out or the excess would come to more than `max_excess`.
+pub fn Shares.grant(
+  edit self,
+  equipment: Equipment,
+  choices: Choices,
+  edit draft: Draft,
+  max_excess: F64,
+) -> Bool {
+  stops = draft.order.size
+  var excess = 0
+  for round in 0..stops {
+    stations = draft.starts.map(start => draft.order[(start + round) % stops])
+    known = @known.get_or_insert_by(stations, () => {
+      (found, disputes) = best_share(equipment, choices, stations)
+      @work += work_per_round + disputes
+      found
+    })
+
+    share = known else return false
+    excess += share.excess
+    if F64(excess) > max_excess { return false }
+    for client, pick in share.picks { draft.wishes[client][stations[client]] = pick }
+  }
+
+  true
 }

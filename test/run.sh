@@ -33,6 +33,12 @@ tight_class 16 > full.txt
 if grep -A 20 '^NOTES' plan; then exit 1; fi
 "$PROGRAM" - < full.txt | cmp - plan
 
+# So does one that needs the search for less compromise.
+saturday="$(dirname "$0")/../examples/saturday.txt"
+"$PROGRAM" "$saturday" > plan
+if grep 'in use' plan; then exit 1; fi
+"$PROGRAM" "$saturday" | cmp - plan
+
 # A class that's far larger than any real one is still planned.
 tight_class 100 | "$PROGRAM" - > plan
 [ "$(grep -c '^CARD FOR' plan)" = 50 ]
