@@ -100,8 +100,10 @@ would stop and print no plan.
   they leave the equipment as the next round needs it.
 
 **Only tested.**
-- Reading the class file, and the printed text. For 400 random classes, a test follows the printed
-  set-up, changes and cards, and checks the rules again from those alone, and each "(set N)".
+- Reading the class file, including that a plural with no count and a name such as `bumper plates`
+  are refused.
+- The printed text. For 400 random classes, a test follows the printed set-up, changes and cards, and
+  checks the rules again from those alone, and each "(set N)".
 - That the search's plans pass the checks other than the stock's, and that the checks are right.
 - The notes. For 3,000 random classes, a test works out from the cards every rest, alternative and
   light load, and its reason. It also checks that nobody rests, or has a light load, when the
@@ -112,9 +114,18 @@ would stop and print no plan.
   would lay out the heavier load with more changes.
 - That the plan is a good one. On tiny classes, its rests match those found by trying every plan, and
   without weights so do its alternatives. Classes that own just enough for one perfect plan get no
-  compromise with up to 6 stations, and no rest with 8. Saving changes is only tested on examples.
+  compromise with up to 6 stations, and no rest with 8. The Saturday class, and some drawn like it,
+  get no needless compromise. Saving changes is only tested on examples.
+- That the same class file always gets the same plan.
 
-The search is a heuristic, and may miss the best plan. In a trial of 480 plans for 8 stations, 8
-clients and little equipment, 7 had one rest more than the fewest found for that class. The number
-of changes varies more, as from 24 to 33 lines for one such class. Listing the sections in another
-order gives the search another try.
+**How often the search misses.** It's a heuristic, and may miss the best plan. Call a plan perfect if
+every load is within the leeway, and its only notes are for what clients avoid.
+[slow/misses.stet](slow/misses.stet) drew 1,000 classes with the stations and equipment of
+[saturday.txt](examples/saturday.txt), and six to eight clients with similar loads. Trying every plan
+shows that 535 of them have a perfect one. The search missed it in 6, about 1%, and each of those got
+one light load. Saturday itself got a perfect plan in all of 200 shuffles. Such a class takes one to
+three seconds. Larger classes haven't been measured against every plan, and may be missed more often.
+
+In an earlier trial of 480 plans for 8 stations, 8 clients and little equipment, 7 had one rest more
+than the fewest found for that class. The number of changes varied more, as from 24 to 33 lines for
+one such class. Listing the sections in another order gives the search another try.
