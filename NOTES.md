@@ -4,8 +4,9 @@
 None.
 
 ## Rules that must always hold
-1. No round uses more of any plate or device than I own, counting plates left on idle bars.
-2. Every bar is loaded equally on both sides.
+1. No round uses more of any device, or of any kind and weight of plate, than I own, counting plates
+   left on idle bars.
+2. Every bar is loaded equally on both sides, in kind as well as weight.
 3. No client is given a movement that they have to avoid.
 4. No client is given more than the load that I set for them.
 5. No client works the same muscle group in two consecutive rounds. The rule is for each client, and
@@ -15,32 +16,43 @@ None.
 8. A plural with no count is never taken for one piece. In a `needs` line, a name with no count that
    ends in "s" but not in "ss" is refused, in any capitals and however `[equipment]` spells it.
 9. The same class file always gets the same plan.
+10. No bar ever has a plate that doesn't fit it, or more plates than its sleeve holds, even while it's
+    idle or being changed. A plate fits if the bar's line `takes` its kind, and it isn't above the
+    line's `none over`.
+11. Every change can be done as written: plates only come off and go on at the outside end.
 
 ## Other rules that a user would notice
 - A client who can be given neither a station's exercise nor an alternative rests for that round, and
   the plan says why. No rule is ever bent.
 - A load may be lighter within the leeway to save a change of plates, and below it only when the
   equipment is short.
-- For now every plate fits every bar, and the order of plates on a sleeve is ignored.
-- A load is rounded down to what the equipment can make. The card shows the set load beside it.
+- Plates sit heaviest first from the inside out, and equal weights in the order of their `[equipment]`
+  lines. "Take" lines list them outermost first, and everything else from the inside out.
+- Every pair of plates that moves counts as a change, even one that only comes off to reach another.
+- A load is rounded down to what fits the bar and can be made. The card shows the set load beside it.
 - Avoiding rests comes first, then avoiding alternatives and loads below the leeway, and then saving
   changes. A plan with less of those compromises is chosen however many more changes it has.
 - An alternative is preferred to a load that's more than 30% short and outside the leeway, unless its
   own load is that short too. It isn't preferred to a nearer one. Any load, however light, is
   preferred to a rest.
 - A load within the leeway is made heavier wherever that adds nothing to the changes.
-- A load below the leeway is the heaviest that can be made from what the other clients leave.
+- A load below the leeway is the heaviest that fits from what the other clients leave. If nothing
+  heavier would ever fit, its note says "no weight is nearer".
 - A plan with rests is still a plan, and exits with 0. Its notes say REST in capitals.
 - Clients share a station only when they outnumber the stations. They're then spread evenly, and
   each has their own equipment.
 - Every lap is the same, so the cards and changes cover one lap, and the way back to its first round.
 - A spare bar may be loaded before the class to save changes. Equipment stays at its station until
   it's needed elsewhere.
-- An `[equipment]` line that gives weights is refused if its name ends in "plate" or "plates", in any
-  capitals, unless that word is its whole name. With only a count, it's a device.
-- An exercise has at most one kind of weighted equipment, and a pair of weights always matches.
+- An `[equipment]` line that gives weights is a kind of plate if its name ends in "plate" or "plates",
+  in any capitals. With only a count, it's a device. Each kind is separate stock.
+- A named kind that no bar takes and no exercise needs is refused, and so is a `takes` that names no
+  listed kind. `takes plates` is always allowed.
+- `a side` and `none over` may each come once on a line, and only on one with a `takes`.
+- An exercise has at most one kind of weighted equipment, and a pair of weights always matches, down
+  to the kinds of its plates.
 - A class of one station can't have a second lap, since that would repeat its muscles.
 - A line of the class file ends at any of Unicode's line breaks, such as a lone CR or U+2028.
 - Weights have up to three decimal places and are at most 10,000. Counts and laps are at most 10,000.
 - Listing a class file's sections in another order may give another plan.
-- A class of 8 stations and 8 clients is planned in a few seconds.
+- A class of 8 stations and 8 clients is planned in a few seconds, even with three kinds of plates.
