@@ -142,3 +142,60 @@ test "a name that ends in plate is refused even if no exercise needs a bar" with
     }
   })
 }
+
+const plain_monday = "[class Monday]\nmuscles: legs, back, chest, core\n"
+
+// Expects that the class gets a plan, and that this is all of it below the heading.
+fn expect_plan(file: Str, plan: Str) {
+  with_tool(() => {
+    result = run_command("-", input: plain_monday + file)
+    expect result.exit_code == 0 and result.stderr == ""
+    expect result.stdout.cut_text("\n\n").1 == "{plan}\n"
+  })
+}
+
+test "to change an inner plate, those outside it come off and go back on" with scenarios {
+  file = """
+    leeway: 0%
+    laps: 2
+    [equipment]
+    plates: 2 x 20, 2 x 10, 2 x 5, 2 x 2.5
+    barbell: 1 x 20, takes plates
+    [station Squat]
+    works: legs
+    needs: barbell
+    [station Row]
+    works: back
+    needs: barbell
+    [client Ann]
+    Squat: 85
+    Row: 75
+    """
+  plan = """
+    STATIONS
+      Station  Exercise  Works  Starts here
+      1        Squat     legs   Ann
+      2        Row       back   -
+
+    SET-UP
+      Station 1: 20 kg barbell with 20 + 10 + 2.5 on each side
+      Station 2: nothing
+
+    CHANGES
+      Before round 2:
+        Take 2.5 + 10 off each side of 20 kg barbell at station 1
+        Carry 20 kg barbell from station 1 to station 2
+        Put 5 + 2.5 on each side of 20 kg barbell at station 2
+      Before the next lap:
+        Take 2.5 + 5 off each side of 20 kg barbell at station 2
+        Carry 20 kg barbell from station 2 to station 1
+        Put 10 + 2.5 on each side of 20 kg barbell at station 1
+
+    CARD FOR Ann
+      Round  Station  Exercise  Load   Equipment
+      1      1        Squat     85 kg  20 kg barbell with 20 + 10 + 2.5 on each side
+      2      2        Row       75 kg  20 kg barbell with 20 + 5 + 2.5 on each side
+      Go around 2 times.
+    """
+  expect_plan(file, plan)
+}

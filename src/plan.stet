@@ -5,15 +5,17 @@ import ./equipment { Equipment, Weight }
 import ./rehearsal { can_be_set_up, leads_to }
 
 // One bar, kettlebell, bench or hand-held plate, as it is during one round. A *stop* is a position
-// in the circuit, and a piece that's at none is in the pile.
+// in the circuit, and a piece that's at none is in the pile. A bar has one list of plates, so that
+// its two sides can't differ.
 pub data Piece {
   item: Size,
   stop: Size?,
   user: Size?,
-  side: List<Size> = [],  // the plates on each side of a bar, so that the two sides can't differ
+  side: List<Size> = [],  // the plates on each side of a bar, from the inside out
 }
 
-// Some plates for each side of the bar that's at `stop`. `bar` is a position in a round's pieces.
+// Some plates for each side of the bar that's at `stop`, in the order that they come off or go on.
+// `bar` is a position in a round's pieces.
 pub data Plates { bar: Size, stop: Size?, side: List<Size> }
 
 // Carries `count` pieces that can't be told apart from the one at the position `like`.

@@ -177,6 +177,34 @@ test "another lap needs the steps back to the first round" {
   expect approve(class, plan) succeeds
 }
 
+test "a plate that's taken from behind another, or put on in the wrong order, is caught" {
+  class = read_class(file.replace("3 x 10", "2 x 10, 2 x 5").replace("Squat: 40", "Squat: 50"))
+  (ten, five) = (Size(0), Size(1))
+  var plan = good_plan()
+  for edit round in plan.rounds {
+    for edit piece in round.pieces { piece.item += 1 }
+    round.pieces[0].side = [ten, five]
+  }
+
+  choices: List<(List<Size>, List<Size>, Bool)> = [
+    ([five, ten], [ten, five], true),
+    ([five], [five], true),
+    ([ten], [ten], false),
+    ([ten, five], [ten, five], false),
+    ([five, ten], [five, ten], false),
+  ]
+  (off, on, is_possible) = choices[each(0..choices.size)]
+  plan.rounds[0].steps_after = [
+    :take_off(Plates { bar: 0, stop: 0, side: off }),
+    :put_on(Plates { bar: 0, stop: 0, side: on }),
+  ]
+  if is_possible {
+    expect approve(class, plan) succeeds
+  } else {
+    expect approve(class, plan) fails :wrong_changes
+  }
+}
+
 test "a piece that the set-up wouldn't list is caught" {
   unlisted = each(
     Piece { item: light_dumbbell, stop: 3, user: none },

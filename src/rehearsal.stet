@@ -28,7 +28,10 @@ fn Room.owns_enough(self, equipment: Equipment, item: Size) -> Bool {
 fn Room.take_off(edit self, equipment: Equipment, plates: Plates) -> Bool {
   if not @has_bar(equipment, plates) { return false }
   edit side = @pieces[plates.bar].side
-  for plate in plates.side { _ = side.remove(side.find(plate) else return false) }
+  for plate in plates.side {
+    if side.pop() != plate { return false }
+  }
+
   true
 }
 
@@ -60,12 +63,7 @@ fn Room.sights(self, equipment: Equipment) -> Map<Sight, Int> {
   var counts = Map<Sight, Int>()
   for at, piece in @pieces {
     position: Size? = if equipment.role(piece.item) == :bar { at } else { none }
-    counts.increment(Sight {
-      item: piece.item,
-      position,
-      stop: piece.stop,
-      side: piece.side.sorted(),
-    })
+    counts.increment(Sight { item: piece.item, position, stop: piece.stop, side: piece.side })
   }
 
   counts

@@ -4,7 +4,8 @@ import ./class_file { read_class }
 import ./samples { Sample, SampleExercise, Stock, sample }
 import ./search { arrange }
 
-// `name` is as printed, such as "20 kg barbell #2". `side` has the plates on each side, in order.
+// `name` is as printed, such as "20 kg barbell #2". `side` has the plates on each side, from
+// the inside out.
 data Thing { name: Text, side: List<F64> }
 
 // `pile` counts things by their names without any number, such as "20 kg barbell".
@@ -17,6 +18,10 @@ fn between(text: Str, start: Str, end: Str) -> Text {
 fn float(text: Str) -> F64 { text.to_float() else panic("'{text}' isn't a number") }
 fn whole(text: Str) -> Int { text.to_int() else panic("'{text}' isn't a whole number") }
 fn plates(text: Str) -> List<F64> { text.split_text(" + ").map(plate => float(plate)) }
+
+fn is_heaviest_first(side: [F64]) -> Bool {
+  every at in 1..side.size { side[at - 1] >= side[at] }
+}
 
 fn things(text: Str) -> List<Thing> {
   var found = List<Thing>()
@@ -34,10 +39,8 @@ fn things(text: Str) -> List<Thing> {
       List<F64>()
     }
 
-    found.grow_by(count, Thing {
-      name: one.cut_text(" with ").0,
-      side: side.sorted_by(plate => plate),
-    })
+    expect is_heaviest_first(side)
+    found.grow_by(count, Thing { name: one.cut_text(" with ").0, side })
   }
 
   found
@@ -120,11 +123,12 @@ fn Gym.follow(edit self, step: Str) {
   } else {
     for plate in plates(between(step, "Take ", " off ")) {
       @fetch("{plate} {@unit} plate", -2)
-      _ = side.remove(side.find(plate) else panic("that plate isn't on the bar"))
+      expect side.pop() == plate
     }
   }
 
-  @stations[stop][at].side = side.sorted_by(plate => plate)
+  expect is_heaviest_first(side)
+  @stations[stop][at].side = side
 }
 
 // Has a client follow one row of their card, taking their equipment from `free`.

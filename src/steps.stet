@@ -12,15 +12,16 @@ fn without<T: Equal + Copy>(from: [T], removed: [T]) -> List<T> {
   left
 }
 
-// Returns the plates that each bar has in `pieces`, and doesn't have in `others`.
-fn extra_plates(pieces: [Piece], others: [Piece]) -> List<Plates> {
-  var extra = List<Plates>()
+// Returns the plates that each bar has in `pieces`, from the first that differs in `others`
+// outward.
+fn outer_plates(pieces: [Piece], others: [Piece]) -> List<Plates> {
+  var outer = List<Plates>()
   for bar, piece in pieces {
-    side = without(piece.side, others[bar].side)
-    if not side.is_empty() { extra.push(Plates { bar, stop: piece.stop, side }) }
+    side = piece.side[piece.side.common_prefix(others[bar].side).size..]
+    if not side.is_empty() { outer.push(Plates { bar, stop: piece.stop, side }) }
   }
 
-  extra
+  outer
 }
 
 // Two pieces can be told apart only if they differ in this. Bars are numbered, and nothing else is.
@@ -48,7 +49,8 @@ fn trips(equipment: Equipment, before: [Piece], after: [Piece]) -> List<Trip> {
 
 // Plates come off before any go on, so the steps can be followed in order.
 pub fn steps_between(equipment: Equipment, before: [Piece], after: [Piece]) -> List<Step> {
-  extra_plates(before, after).map(plates => Step.take_off(plates))
+  outer_plates(before, after)
+      .map(plates => Step.take_off(Plates { ..plates, side: plates.side.reversed() }))
     + trips(equipment, before, after).map(trip => Step.carry(trip))
-    + extra_plates(after, before).map(plates => Step.put_on(plates))
+    + outer_plates(after, before).map(plates => Step.put_on(plates))
 }

@@ -32,9 +32,18 @@ test "plates come off where a bar was, and go on where it has been carried" {
   before = [Piece { item: barbell, stop: 0, user: none, side: [ten, five] }]
   after = [Piece { item: barbell, stop: 1, user: none, side: [five, five] }]
   expect steps_between(gym(), before, after) == [
-    :take_off(Plates { bar: 0, stop: 0, side: [ten] }),
+    :take_off(Plates { bar: 0, stop: 0, side: [five, ten] }),
     :carry(Trip { like: 0, count: 1, from: 0, to: 1 }),
-    :put_on(Plates { bar: 0, stop: 1, side: [five] }),
+    :put_on(Plates { bar: 0, stop: 1, side: [five, five] }),
+  ]
+}
+
+test "the plates inside a change stay on, and those outside it come off and go back on" {
+  before = [Piece { item: barbell, stop: 0, user: none, side: [ten, five] }]
+  after = [Piece { item: barbell, stop: 0, user: none, side: [ten, ten, five] }]
+  expect steps_between(gym(), before, after) == [
+    :take_off(Plates { bar: 0, stop: 0, side: [five] }),
+    :put_on(Plates { bar: 0, stop: 0, side: [ten, five] }),
   ]
 }
 
