@@ -45,10 +45,12 @@ fn spare_lots(rounds: [List<Int>], plate: Size, lot: Int, wanted: Int) -> Int {
 }
 
 // Counts the pairs of plates that come off or go on, for a bar that waits through `idle` rounds.
+// Plates sit in the order of their items, so once one moves, so do all those of later items.
 fn pairs_moved(idle: [List<Int>], from: [Size], to: [Size]) -> Int {
   var pairs = 0
   for plate, had in from {
-    pairs += had + to[plate] - 2 * spare_lots(idle, plate, 2, min(had, to[plate]))
+    kept = if pairs > 0 { 0 } else { spare_lots(idle, plate, 2, min(had, to[plate])) }
+    pairs += had + to[plate] - 2 * kept
   }
 
   pairs
@@ -67,8 +69,8 @@ fn Track.set_plates(edit self, round: Size, plate: Size, count: Size) {
   @sides[round * @width + plate] = count
 }
 
-// Leaves a piece at `stop` until the round `until`. A bar keeps the plates of `side` that nobody
-// else needs meanwhile, and a hand-held plate that somebody needs goes back to the pile.
+// Leaves a piece at `stop` until the round `until`. A bar keeps `side` as far out as the first
+// plate that somebody else needs meanwhile. A hand-held plate that's needed goes back to the pile.
 fn Track.wait(
   edit self,
   edit spare: List<List<Int>>,
@@ -103,6 +105,8 @@ fn Track.wait(
       @set_plates(round, plate, kept)
       spend(edit spare, round, plate, 2 * kept)
     }
+
+    if kept < wanted { break }
   }
 }
 
@@ -117,7 +121,11 @@ fn spend(edit spare: List<List<Int>>, round: Size, plate: Size, count: Int) {
   spare[round][plate] -= count
 }
 
-fn common(a: [Size], b: [Size]) -> List<Size> { List.filled_by(a.size, at => min(a[at], b[at])) }
+// Returns the inner plates that can stay on a bar while it goes from one loading to the other.
+fn common(a: [Size], b: [Size]) -> List<Size> {
+  same = a.common_prefix(b).size
+  List.filled_by(a.size, at => if at <= same { min(a[at], b[at]) } else { 0 })
+}
 
 // A piece that hasn't been out yet is set up for its first job before the class begins.
 fn Track.wait_for(edit self, edit spare: List<List<Int>>, plate_sizes: Size, job: Job) {
@@ -338,10 +346,12 @@ fn Floor.retire(edit self, item: Size, at: Size, laps: Size) {
   track.wait(edit @spare, @plate_sizes, @spare.size, track.places[last].stop, side)
 }
 
+// Bars go before hand-held plates, since it's less work to carry a plate back to the pile than to
+// strip a bar down to it.
 fn Floor.finish(edit self, laps: Size) {
   claim @is_no_fuller_than(old self)
 
-  for item in 0..@tracks.size {
+  for item in reverse 0..@tracks.size {
     for at in 0..@tracks[item].size { @retire(item, at, laps) }
   }
 }

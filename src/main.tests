@@ -199,3 +199,43 @@ test "to change an inner plate, those outside it come off and go back on" with s
     """
   expect_plan(file, plan)
 }
+
+test "a plate that would have to come off anyway isn't chosen to save a change" with scenarios {
+  file = """
+    leeway: 0%
+    [equipment]
+    plates: 2 x 10, 2 x 5, 4 x 2.5
+    barbell: 1 x 20, takes plates
+    [station Row]
+    works: back
+    needs: barbell
+    [station Squat]
+    works: legs
+    needs: barbell
+    [client Ann]
+    Row: 30
+    Squat: 60
+    """
+  plan = """
+    STATIONS
+      Station  Exercise  Works  Starts here
+      1        Row       back   Ann
+      2        Squat     legs   -
+
+    SET-UP
+      Station 1: 20 kg barbell with 5 on each side
+      Station 2: nothing
+
+    CHANGES
+      Before round 2:
+        Take 5 off each side of 20 kg barbell at station 1
+        Carry 20 kg barbell from station 1 to station 2
+        Put 10 + 5 + 2.5 + 2.5 on each side of 20 kg barbell at station 2
+
+    CARD FOR Ann
+      Round  Station  Exercise  Load   Equipment
+      1      1        Row       30 kg  20 kg barbell with 5 on each side
+      2      2        Squat     60 kg  20 kg barbell with 10 + 5 + 2.5 + 2.5 on each side
+    """
+  expect_plan(file, plan)
+}

@@ -394,7 +394,7 @@ test "the notes give every rest, alternative and light load, each with its true 
 }
 
 // The floor is laid out greedily, so on rare occasions one more piece does lead to more changes,
-// and the lighter load stays. Seed 7018 is such a class.
+// and the lighter load stays. Seed 7069 is such a class.
 test "nobody's load is lighter than one that could be made from what never leaves the pile" {
   seed = each(0..2000)
   var class = drawn_class(seed)
