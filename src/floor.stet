@@ -409,6 +409,12 @@ pub fn Floor.effort(self, class: Class) -> Int {
   effort
 }
 
+pub fn Floor.changes_plates(self) -> Bool {
+  @tracks.any(tracks => tracks.any(track => {
+    any round in 1..@spare.size { track.side(round) != track.side(0) }
+  }))
+}
+
 fn Track.piece(self, round: Size) -> Piece {
   claim every item: Size { out_of_pile([result], item) == @holds(round, item) }
 

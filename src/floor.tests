@@ -29,13 +29,17 @@ const ten = 0
 const five = 1
 const barbell = 2
 
-data Laid { rounds: List<List<Piece>>, effort: Int }
+data Laid { rounds: List<List<Piece>>, effort: Int, changes_plates: Bool }
 
 fn laid(text: Str) -> Laid {
   class = read_class(text)
   choices = Choices(class)
   floor = lay_out(class, deal(class, choices, Draft(class)))
-  Laid { rounds: List.filled_by(4, round => floor.pieces(round)), effort: floor.effort(class) }
+  Laid {
+    rounds: List.filled_by(4, round => floor.pieces(round)),
+    effort: floor.effort(class),
+    changes_plates: floor.changes_plates(),
+  }
 }
 
 fn Laid.sides(self) -> List<List<Size>> {
@@ -50,7 +54,7 @@ test "an idle bar keeps its plates" {
   result = laid(file)
   expect result.sides() == [[ten], [ten], [ten, five], [ten, five]]
   expect result.rounds.map(pieces => pieces[0].user) == [0, none, 1, none]
-  expect result.effort == plate_pair_effort
+  expect result.effort == plate_pair_effort and result.changes_plates
 }
 
 test "going back to the first round counts when there's another lap" {
@@ -64,7 +68,7 @@ test "a second bar is loaded before the class, if there are plates for it" {
   expect laid(two_bars).rounds[0].size == 1
   result = laid(two_bars.replace("2 x 10", "4 x 10"))
   expect result.rounds[0].map(piece => piece.side) == [[ten], [ten, five]]
-  expect result.effort == 0
+  expect result.effort == 0 and not result.changes_plates
 }
 
 test "an idle bar gives up plates that somebody needs, and they go back afterward" {

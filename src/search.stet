@@ -30,10 +30,13 @@ fn Cooling.allowance(self, step: Int, steps: Int, edit rng: random.Rng) -> F64 {
 const restarts = 8
 const steps_per_turn = 4000
 
-// For each step of the main search, `lessen_compromise` may do this much work. A unit is about one
+// For each step of the main search, `search_orders` may do this much work. A unit is about one
 // dispute over an item.
 const sharing_work_per_step = 8
 const work_per_draft = 6
+
+// For this many steps of the main search, it may lay out one draft that ties on compromise.
+const steps_per_tie = 32
 
 // Keeps the search to a few seconds however large the class is. A unit is about one piece of
 // equipment being placed once.
@@ -134,22 +137,27 @@ fn anneal(
 }
 
 // `anneal` trades compromise for effort, and tries a new order with the wishes that suited the old
-// one, so it can miss the few orders and starts in which the equipment goes around. This ignores
-// effort, and shares out each round afresh. Returns none if it finds nothing better than `start`.
-fn lessen_compromise(
+// one, so it can miss the few orders and starts in which the equipment goes around. This shares out
+// each round afresh, and wanders by compromise alone. Orders that tie on that can differ widely in
+// the plates that they move, so if `start` moves any, it compares those too. Returns the best that
+// it meets, or none if they all have more compromise than `start`.
+fn search_orders(
   class: Class,
   choices: Choices,
   start: Candidate,
-  budget: Int,
+  steps: Int,
   edit rng: random.Rng,
 ) -> Candidate? {
+  budget = steps * sharing_work_per_step
+  changes_plates = lay_out(class, deal(class, choices, start.draft)).changes_plates()
+  var ties_left = if changes_plates { steps / steps_per_tie } else { 0 }
   unavoidable = choices.menus.sum(menus => menus.sum(menu => menu[0].compromise))
   var shares = Shares(), drafts = 0
   var current = start.draft, compromise = start.score.compromise
   var best: Candidate? = none, to_beat = (start.score.rests, start.score.compromise)
   loop {
     work = shares.work + drafts * work_per_draft
-    if work >= budget or to_beat.1 == unavoidable { return best }
+    if work >= budget or (to_beat.1 == unavoidable and ties_left == 0) { return best }
     drafts += 1
     var draft = current
     rearrange(edit draft, edit rng)
@@ -159,11 +167,18 @@ fn lessen_compromise(
     rotation = deal(class, choices, draft)
     if F64(rotation.compromise) > limit { continue }
 
+    is_new = draft != current
     current = draft
     compromise = rotation.compromise
-    if (rests_in(rotation), compromise) < to_beat {
-      to_beat = (rests_in(rotation), compromise)
+    found = (rests_in(rotation), compromise)
+    if found < to_beat {
+      to_beat = found
       best = Candidate(class, choices, current)
+    } else if found == to_beat and is_new and ties_left > 0 {
+      ties_left -= 1
+      score = score_of(class, rotation)
+      if best is some(other) and other.score <= score { continue }
+      best = Candidate { draft: current, score }
     }
   }
 }
@@ -201,9 +216,9 @@ fn best_draft(class: Class, choices: Choices, steps: Int) -> Candidate {
     if other.score < best.score { best = other }
   }
 
-  better = lessen_compromise(class, choices, best, steps * sharing_work_per_step, edit rng)
-    else return best
-  anneal(class, choices, better.draft, steps / 4, edit rng, ceiling: better.score.compromise)
+  rival = search_orders(class, choices, best, steps, edit rng) else return best
+  other = anneal(class, choices, rival.draft, steps / 4, edit rng, ceiling: rival.score.compromise)
+  if other.score < best.score { other } else { best }
 }
 
 // The most pieces that one client may be given at the station. A turn with fewer than two still

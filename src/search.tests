@@ -253,32 +253,45 @@ test "nor does any other heap of things, wherever it's needed" {
   expect rests_of(tight_class(each(6, 10), each("Arms 3", "Stretch"), each(20, 60))) == 0
 }
 
-fn notes_of(file: Str) -> List<Text> {
+fn arranged(file: Str) -> Approved {
   class = read_class(file)
-  notes = compromises(arrange(class, steps_for(class))) else return []
+  arrange(class, steps_for(class))
+}
+
+fn notes_of(approved: Approved) -> List<Text> {
+  notes = compromises(approved) else return []
   notes.lines()[1..].map(line => Text(line))
+}
+
+fn pairs_moved(approved: Approved) -> Int {
+  steps = approved.plan.rounds.flat_map(round => round.steps_after)
+  steps.sum(step => if step is :take_off(plates) | :put_on(plates) { plates.side.size } else { 0 })
 }
 
 fn is_for_avoiding(note: Str) -> Bool { note.contains("(avoids ") }
 
-test "the Saturday class has only the seven notes for what its clients avoid" {
+test "Saturday has only the seven notes for what its clients avoid, and moves under 82 pairs" {
   set_time_limit(120s)
-  notes = notes_of(saturday)
+  approved = arranged(saturday)
+  notes = notes_of(approved)
   expect notes.filter(note => not is_for_avoiding(note)) == []
   expect notes.size == 7
+  expect pairs_moved(approved) < 82
 }
 
 test "so it does with its sections shuffled" {
   set_time_limit(120s)
-  notes = notes_of(shuffled(saturday, each(0..6)))
+  approved = arranged(shuffled(saturday, each(0..6)))
+  notes = notes_of(approved)
   expect notes.size == 7 and notes.all(note => is_for_avoiding(note))
+  expect pairs_moved(approved) < 82
 }
 
 test "a class like Saturday's gets a perfect plan if trying every plan finds one" {
   set_time_limit(120s)
   file = like_saturday(each(0..24))
   if has_perfect_plan(read_class(file)) {
-    expect notes_of(file).filter(note => not is_for_avoiding(note)) == []
+    expect notes_of(arranged(file)).filter(note => not is_for_avoiding(note)) == []
   }
 }
 
@@ -289,15 +302,18 @@ test "the model finds a perfect plan for Saturday, but not with one mat" {
   expect not has_perfect_plan(read_class(saturday.replace("mat: 3", "mat: 1")))
 }
 
-test "a draft is only given up for one with fewer rests or less compromise" {
+test "a rival draft has fewer rests or less compromise, or ties with one that changes plates" {
   seed = each(0..200)
   class = read_class(sample(seed, 1 + seed % 7, 1 + seed % 9, has_weights: true).file())
   choices = Choices(class)
   var rng = random.new(seed)
   start = anneal(class, choices, Draft(class), seed % 4 * 100, edit rng)
-  better = lessen_compromise(class, choices, start, 2000, edit rng) else return
+  better = search_orders(class, choices, start, 250, edit rng) else return
   kept = anneal(class, choices, better.draft, 200, edit rng, ceiling: better.score.compromise)
-  for found in [better.score, kept.score] {
-    expect (found.rests, found.compromise) < (start.score.rests, start.score.compromise)
+  may_tie = lay_out(class, deal(class, choices, start.draft)).changes_plates()
+  to_beat = (start.score.rests, start.score.compromise)
+  for score in [better.score, kept.score] {
+    found = (score.rests, score.compromise)
+    expect found < to_beat or (may_tie and found == to_beat)
   }
 }
