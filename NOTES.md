@@ -48,6 +48,8 @@ None.
   in any capitals. With only a count, it's a device. Each kind is separate stock.
 - A named kind that no bar takes and no exercise needs is refused, and so is a `takes` that names no
   listed kind. `takes plates` is always allowed.
+- Two kinds that would print alike on a bar, such as `micro plates` and `microplates`, are refused as
+  listed twice.
 - `a side` and `none over` may each come once on a line, and only on one with a `takes`.
 - An exercise has at most one kind of weighted equipment, and a pair of weights always matches, down
   to the kinds of its plates.

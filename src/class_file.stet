@@ -177,6 +177,18 @@ fn read_client(section: Section, words: Vocabulary, class: Class) -> Client {
   Client { name: section.name, avoids, loads }
 }
 
+// Otherwise a forgotten `takes` would leave the plates in the pile with no warning. `owned` has the
+// line that each gear was read from.
+fn check_kinds_are_used(owned: [Entry], equipment: Equipment, exercises: [Exercise]) {
+  for at, gear in equipment.gear {
+    if gear.role != :plate or gear.plate_kind().is_empty() { continue }
+    if equipment.gear.any(bar => bar.sleeve.kinds.has(at)) { continue }
+    if exercises.any(exercise => exercise.needs.any(need => need.gear == at)) { continue }
+    name = owned[at].key
+    fail owned[at].mistake("no bar takes '{name}'; add 'takes {name}' to a bar's line")
+  }
+}
+
 fn required(file: [Section], kind: Str) -> Section {
   file.first_where(section => section.kind == kind)
     else fail Mistake { line: none, message: "the file has no [{kind}] section" }
@@ -202,6 +214,7 @@ pub fn read_class(text: Str) -> Class {
   written = file.filter(section => section.kind is "station" | "exercise")
   check_names_differ(written)
   exercises = written.map(section => read_exercise(section, words, equipment))
+  check_kinds_are_used(owned, equipment, exercises)
   var stations = List<Station>()
   for at, section in written {
     if section.kind == "station" { stations.push(read_station(at, written, exercises)) }

@@ -128,3 +128,15 @@ test "a need is as many pieces as its count, and only a singular may leave the c
     expect read_class(file).exercises[0].needs.has(Need { gear: 0, count })
   }
 }
+
+test "a named kind may be needed by an alternative alone, and 'plate' doesn't name it" {
+  file = tuesday.replace("[equipment]", "[equipment]\nbumper plates: 2 x 10")
+    + "[exercise Halo]\nworks: core\nneeds: "
+  expect read_class(file + each("Bumper plate", "2 x bumper plates")).exercises
+      .last()?.needs[0].gear
+    == 0
+  expect read_class(file + "plate") fails Mistake {
+    message: "no bar takes 'bumper plates'; add 'takes bumper plates' to a bar's line",
+    ..,
+  }
+}

@@ -14,16 +14,28 @@ pub type Role =
   | weight  // has a fixed weight, as a kettlebell does
   | device  // has no weight to speak of, as a bench or a rope does
 
-// A kind of equipment, such as "kettlebell".
-pub data Gear { name: Text, role: Role }
+// What may go on each side of a bar. `kinds` has the positions of plates in `Equipment.gear`.
+pub data Sleeve { kinds: List<Size> = [] }
+
+// A kind of equipment, such as "kettlebell". The name of a kind of plate ends in "plate", and
+// that's all of the plain kind's name. Only a bar's sleeve takes anything.
+pub data Gear { name: Text, role: Role, sleeve: Sleeve = Sleeve {} }
 
 // One size of one gear, such as the 12 kg kettlebells. `gear` is a position in `Equipment.gear`.
 pub data Item { gear: Size, weight: Weight, owned: Size }
 
-// The plates come first in `items`, heaviest first.
+// `gear` is in the order of its lines. The plates come first in `items`, in the order that they sit
+// on a bar: heaviest first, and equal weights by their lines.
 pub data Equipment { gear: List<Gear>, items: List<Item> }
 
 pub fn Equipment.role(self, item: Size) -> Role { @gear[@items[item].gear].role }
+
+pub fn Equipment.sleeve(self, item: Size) -> read Sleeve { @gear[@items[item].gear].sleeve }
+
+pub fn Sleeve.takes(self, plate: Item) -> Bool { @kinds.has(plate.gear) }
+
+// Gives "bumper" for bumper plates, and "" for plain ones.
+pub fn Gear.plate_kind(self) -> Str { @name.trim_suffix("plate").trim() }
 
 pub fn Equipment.plate_sizes(self) -> Size { @items.count(item => @gear[item.gear].role == :plate) }
 
@@ -76,36 +88,83 @@ fn Equipment.add_sizes(edit self, entry: Entry, sizes: [Text], unit: Str) {
   }
 }
 
+// Gives "Bumper plate" for "Bumper PLATES", and none for a name that doesn't end that way.
+fn plate_name(name: Str) -> Text? {
+  if not unicode.name_key(name).trim_suffix("s").ends_with("plate") { return none }
+  "{name[..try name.lower_ascii().find_last('p')]}plate"
+}
+
+// A line's parts, by what they say. `takes` has what follows that word.
+data Line { sizes: List<Text> = [], takes: List<Text> = [] }
+
+fn Line.new(entry: Entry) -> Line {
+  var line = Line {}
+  for part in entry.parts() {
+    (word, rest) = part.cut(' ')
+    if same_name(word, "takes") { line.takes.push(rest else "") } else { line.sizes.push(part) }
+  }
+
+  line
+}
+
 fn Equipment.add(edit self, entry: Entry, unit: Str) {
   if @find_gear(entry.key) is not none { fail entry.mistake("'{entry.key}' is listed twice") }
-  takes_plates = entry.parts().any(part => same_name(part, "takes plates"))
-  sizes = entry.parts().filter(part => not same_name(part, "takes plates"))
+  line = Line(entry)
+  takes_plates = not line.takes.is_empty()
+  sizes = line.sizes
   if sizes.is_empty() {
     fail entry.mistake("expected how many there are, such as '2' or '2 x 10'")
   }
 
-  is_plate = same_gear(entry.key, "plate")
-  if is_plate and takes_plates { fail entry.mistake("a plate can't take plates") }
-  if not is_plate and not takes_plates and sizes.size == 1 and split_count(sizes[0]) is none {
+  is_only_a_count = not takes_plates and sizes.size == 1 and split_count(sizes[0]) is none
+  if is_only_a_count and not same_gear(entry.key, "plate") {
     @items.push(Item { gear: @gear.size, weight: 0, owned: read_count(entry, sizes[0]) })
     @gear.push(Gear { name: entry.key, role: :device })
     return
   }
 
-  if not is_plate and unicode.name_key(entry.key).trim_suffix("s").ends_with("plate") {
-    fail entry.mistake("'{entry.key}' wouldn't go on a bar; list them under 'plates'")
+  if plate_name(entry.key) is some(name) {
+    if takes_plates { fail entry.mistake("a plate can't take plates") }
+    @add_kind(entry, Gear { name, role: :plate })
+  } else {
+    @gear.push(Gear { name: entry.key, role: if takes_plates { :bar } else { :weight } })
   }
 
-  role: Role = if is_plate { :plate } else if takes_plates { :bar } else { :weight }
-  @gear.push(Gear { name: if is_plate { "plate" } else { entry.key }, role })
   @add_sizes(entry, sizes, unit)
+}
+
+// "micro plates" and "microplates" would both print as "0.5 micro" on a bar.
+fn Equipment.add_kind(edit self, entry: Entry, kind: Gear) {
+  if @gear.any(gear => gear.role == :plate and same_name(gear.plate_kind(), kind.plate_kind())) {
+    fail entry.mistake("'{entry.key}' is listed twice")
+  }
+
+  @gear.push(kind)
+}
+
+fn Equipment.read_sleeve(self, entry: Entry) -> Sleeve {
+  var sleeve = Sleeve {}
+  for name in Line(entry).takes {
+    if @gear.find_where(gear => gear.role == :plate and same_gear(gear.name, name)) is some(kind) {
+      sleeve.kinds.push_unique(kind)
+    } else if not same_gear(name, "plate") {
+      fail entry.mistake("'{name}' isn't a kind of plate in [equipment]")
+    }
+  }
+
+  sleeve
 }
 
 pub fn read_equipment(entries: [Entry], unit: Str) -> Equipment {
   var equipment = Equipment { gear: [], items: [] }
   for entry in entries { equipment.add(entry, unit) }
-  items = equipment.items.sorted_by(
-    item => (equipment.gear[item.gear].role != :plate, item.gear, -item.weight.units)
-  )
+
+  // A bar may come before the plates that it takes.
+  for at, entry in entries { equipment.gear[at].sleeve = equipment.read_sleeve(entry) }
+  items = equipment.items.sorted_by(item => {
+    group = if equipment.gear[item.gear].role == :plate { -1 } else { item.gear }
+    (group, -item.weight.units, item.gear)
+  })
+
   Equipment { gear: equipment.gear, items }
 }

@@ -51,21 +51,42 @@ test "the same gear can't be listed twice" {
   expect equipment_of("plate: 2 x 5\nplates: 2 x 10") fails Mistake { line: 3, .. }
 }
 
-test "weights that are named as plates either go on a bar or are refused" {
+test "weights that are named as plates are a kind, which only goes on a bar that takes it" {
   kind = each("", "bumper ", "Micro", "10 kg ", "plate ", "Änderungs-")
   name = kind + each("plate", "plates", "Plate", "PLATES", "plateS")
   sizes = each("2 x 20", "2X0.5 kg, 0 × 10", "takes plates, 1 x 20")
-  lines = "mat: 1\n{name} : {sizes}"
-  if not kind.is_empty() {
-    expect equipment_of(lines) fails Mistake {
-      line: 3,
-      message: "'{name}' wouldn't go on a bar; list them under 'plates'",
-    }
-  } else if sizes.contains("takes plates") {
+  takes = "{each("takes", "TAKES")} {kind.upper_ascii()}{each("plate", "Plates")}"
+  lines = "bar: 1 x 20, {takes}\n{name} : {sizes}\nhandle: takes plates, 2 x 2\nrod: {takes}, 1 x 5"
+  if sizes.contains("takes plates") {
     expect equipment_of(lines) fails Mistake { line: 3, message: "a plate can't take plates" }
-  } else {
-    expect equipment_of(lines).gear[1].role == :plate
+    return
   }
+
+  gear = equipment_of(lines).gear
+  expect gear[1] == Gear { name: "{kind}plate", role: :plate }
+  expect gear[1].plate_kind() == kind.trim()
+  expect gear[0].sleeve.kinds == [1] and gear[3].sleeve.kinds == [1]
+  expect gear[2].role == :bar and gear[2].sleeve.kinds.has(1) == kind.is_empty()
+}
+
+test "plates of every kind are listed heaviest first, and equal weights by their lines" {
+  equipment = equipment_of("mat: 1\nsteel plates: 2 x 5, 2 x 10\nplates: 2 x 10, 2 x 20, 2 x 1")
+  expect equipment.items.map(item => (item.gear, item.weight))
+    == [(2, 20), (1, 10), (2, 10), (1, 5), (2, 1), (0, 0)]
+}
+
+test "a bar can't take what isn't a listed kind" {
+  name = each("small plates", "bumper", "vibration plate", "kettlebell", "bar", "")
+  lines = "bumper plates: 2 x 5\nvibration plate: 1\nkettlebell: 1 x 8\nbar: 1 x 20, takes {name}"
+  expect equipment_of(lines) fails Mistake {
+    line: 5,
+    message: "'{name}' isn't a kind of plate in [equipment]",
+  }
+}
+
+test "nor can a kind be listed twice, or under two names that would print alike" {
+  again = each("Micro plate", "microplates")
+  expect equipment_of("micro plates: 2 x 1\n{again}: 2 x 0.5") fails Mistake { line: 3, .. }
 }
 
 test "a line with only a count is a device, and weights under any other name are fixed" {

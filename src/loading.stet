@@ -1,5 +1,5 @@
 // The ways to load a bar from the plates that the trainer owns.
-import ./equipment { Equipment, Weight }
+import ./equipment { Equipment, Sleeve, Weight }
 
 // `side` counts the plates of each size on each side, and `weight` is that of both sides together.
 pub data Loading { side: List<Size>, weight: Weight }
@@ -49,13 +49,15 @@ fn thin(loadings: [Loading], room: Weight, bands: Int, ways: Int) -> List<Loadin
   kept.values().flat_map(band => band)
 }
 
-fn all_weights(equipment: Equipment, bars: Size, room: Weight) -> List<Loading> {
+fn all_weights(equipment: Equipment, sleeve: Sleeve, bars: Size, room: Weight) -> List<Loading> {
   require bars >= 1, room >= 0
   claim every loading in result { is_sound(equipment, loading) and loading.weight <= room }
 
   sizes = equipment.plate_sizes()
   var found: List<Loading> = [Loading { side: List.filled(sizes, 0), weight: 0 }]
   for plate, item in equipment.items[..sizes] {
+    if not sleeve.takes(item) { continue }
+
     // Bundles of 1, 2, 4 and so on make up every count, in few passes.
     var left = item.owned / (2 * bars), bundle = 1
     while left > 0 {
@@ -71,15 +73,15 @@ fn all_weights(equipment: Equipment, bars: Size, room: Weight) -> List<Loading> 
   found
 }
 
-// Returns a short list of loadings that weigh at most `room`, and that `bars` bars can have at
-// once. It always has the empty bar.
-pub fn loadings(equipment: Equipment, bars: Size, room: Weight) -> List<Loading> {
+// Returns a short list of loadings that fit the sleeve and weigh at most `room`, and that `bars`
+// bars can have at once. It always has the empty bar.
+pub fn loadings(equipment: Equipment, sleeve: Sleeve, bars: Size, room: Weight) -> List<Loading> {
   require bars >= 1, room >= 0
   claim every loading in result {
     loading.weight.units == plates_weigh(equipment, loading.side) and loading.weight <= room
   }
 
-  found = all_weights(equipment, bars, room)
+  found = all_weights(equipment, sleeve, bars, room)
   var weights = found.map(loading => loading.weight).sorted()
   weights.dedup()
   cutoff = weights.last_items(heaviest_weights)[0]

@@ -5,34 +5,36 @@ fn plates(sizes: [(Size, Weight)]) -> Equipment {
   Equipment { gear: [Gear { name: "plate", role: :plate }], items }
 }
 
+const open = Sleeve { kinds: [0] }
+
 fn sides_weighing(found: [Loading], weight: Weight) -> List<List<Size>> {
   found.filter(loading => loading.weight == weight).map(loading => loading.side).sorted()
 }
 
 test "a weight can be made in several ways, and an odd plate is left over" {
-  found = loadings(plates([(3, 10), (4, 5), (4, 2.5)]), 1, 20)
+  found = loadings(plates([(3, 10), (4, 5), (4, 2.5)]), open, 1, 20)
   expect sides_weighing(found, 20) == [[0, 1, 2], [0, 2, 0], [1, 0, 0]]
-  expect sides_weighing(loadings(plates([(3, 10)]), 1, 100), 40).is_empty()
+  expect sides_weighing(loadings(plates([(3, 10)]), open, 1, 100), 40).is_empty()
 }
 
 test "two bars share the plates" {
-  found = loadings(plates([(6, 2.5)]), 2, 100)
+  found = loadings(plates([(6, 2.5)]), open, 2, 100)
   expect found.map(loading => loading.weight).sorted() == [0, 5]
 }
 
 test "the heaviest plates aren't always the way to the heaviest load" {
-  expect sides_weighing(loadings(plates([(2, 15), (4, 10)]), 1, 40), 40) == [[0, 2]]
+  expect sides_weighing(loadings(plates([(2, 15), (4, 10)]), open, 1, 40), 40) == [[0, 2]]
 }
 
 test "a huge pile gives a short list" {
-  found = loadings(plates([(10_000, 20), (10_000, 1.001), (10_000, 0.007)]), 1, 10_000)
+  found = loadings(plates([(10_000, 20), (10_000, 1.001), (10_000, 0.007)]), open, 1, 10_000)
   expect found.size <= 56 and found.any(loading => loading.weight >= 9_990)
 }
 
 type Few = Int where 0 <= it <= 9
 
 test "the heaviest and the lightest match trying every loading" (a: Few, b: Few, c: Few, room: u8) {
-  found = loadings(plates([(a, 15), (b, 10), (c, 1.5)]), 1, Weight(room))
+  found = loadings(plates([(a, 15), (b, 10), (c, 1.5)]), open, 1, Weight(room))
   var heaviest = 0
   for i in 0..=a / 2 {
     for j in 0..=b / 2 {

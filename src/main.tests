@@ -120,7 +120,7 @@ test "bumper plates aren't left in the pile while Ann squats 25 kg of her 65" wi
   with_tool(() => {
     expect run_command("-", input: bumper_squats) == CommandResult {
       exit_code: 1,
-      stderr: "circuit: line 4: 'bumper plates' wouldn't go on a bar; list them under 'plates'\n",
+      stderr: "circuit: line 4: no bar takes 'bumper plates'; add 'takes bumper plates' to a bar's line\n",
     }
   })
 }
@@ -133,12 +133,12 @@ test "listed under plates, they make her whole load" with scenarios {
   })
 }
 
-test "a name that ends in plate is refused even if no exercise needs a bar" with scenarios {
+test "a kind that nothing uses is refused even if no exercise needs a bar" with scenarios {
   file = "{monday}plates: 2 x 10\nMicroPlate: 2 x 0.5\n[station Sit]\nworks: legs\n[client Ann]\n"
   with_tool(() => {
     expect run_command("-", input: file) == CommandResult {
       exit_code: 1,
-      stderr: "circuit: line 5: 'MicroPlate' wouldn't go on a bar; list them under 'plates'\n",
+      stderr: "circuit: line 5: no bar takes 'MicroPlate'; add 'takes MicroPlate' to a bar's line\n",
     }
   })
 }
@@ -238,4 +238,118 @@ test "a plate that would have to come off anyway isn't chosen to save a change" 
       2      2        Squat     60 kg  20 kg barbell with 10 + 5 + 2.5 + 2.5 on each side
     """
   expect_plan(file, plan)
+}
+
+test "a bar is only loaded with the kinds that it takes" with scenarios {
+  file = """
+    [equipment]
+    bumper plates: 2 x 20
+    plates: 2 x 2.5
+    small plates: 4 x 5
+    barbell: 1 x 20, takes bumper plates, takes plates
+    handle: 2 x 2, takes small plates
+    [station Squat]
+    works: legs
+    needs: barbell
+    [client Ann]
+    Squat: 75
+    """
+  plan = """
+    STATIONS
+      Station  Exercise  Works  Starts here
+      1        Squat     legs   Ann
+
+    NOTES
+      Ann, round 1: Squat is light, at 65 kg (no weight is nearer)
+
+    SET-UP
+      Station 1: 20 kg barbell with 20 bumper + 2.5 on each side
+
+    CHANGES
+      None
+
+    CARD FOR Ann
+      Round  Station  Exercise  Load            Equipment
+      1      1        Squat     65 kg (set 75)  20 kg barbell with 20 bumper + 2.5 on each side
+    """
+  expect_plan(file, plan)
+}
+
+test "kinds are separate stock, and equal weights sit in the order of their lines" with scenarios {
+  file = """
+    [equipment]
+    barbell: 1 x 20, takes plates, TAKES BUMPER PLATE
+    Bumper plates: 2 x 10, 1 x 5
+    plates: 2 x 15, 2 x 10, 1 x 5
+    [station Squat]
+    works: legs
+    needs: barbell
+    [client Ann]
+    Squat: 100
+    """
+  plan = """
+    STATIONS
+      Station  Exercise  Works  Starts here
+      1        Squat     legs   Ann
+
+    SET-UP
+      Station 1: 20 kg barbell with 15 + 10 Bumper + 10 on each side
+
+    CHANGES
+      None
+
+    CARD FOR Ann
+      Round  Station  Exercise  Load             Equipment
+      1      1        Squat     90 kg (set 100)  20 kg barbell with 15 + 10 Bumper + 10 on each side
+    """
+  expect_plan(file, plan)
+}
+
+test "a named kind can be held by hand" with scenarios {
+  file = """
+    [equipment]
+    plates: 2 x 11
+    bumper plates: 1 x 10, 1 x 5
+    [station Twist]
+    works: core
+    needs: bumper plate
+    [client Ann]
+    Twist: 11
+    """
+  plan = """
+    STATIONS
+      Station  Exercise  Works  Starts here
+      1        Twist     core   Ann
+
+    SET-UP
+      Station 1: 10 kg bumper plate
+
+    CHANGES
+      None
+
+    CARD FOR Ann
+      Round  Station  Exercise  Load            Equipment
+      1      1        Twist     10 kg (set 11)  10 kg bumper plate
+    """
+  expect_plan(file, plan)
+}
+
+test "a bar that takes an unlisted kind is refused" with scenarios {
+  file = """
+    [equipment]
+    bumper plates: 2 x 20
+    barbell: 1 x 20, takes bumper plates
+    handle: 2 x 2, takes small plates
+    [station Squat]
+    works: legs
+    needs: barbell
+    [client Ann]
+    Squat: 60
+    """
+  with_tool(() => {
+    expect run_command("-", input: plain_monday + file) == CommandResult {
+      exit_code: 1,
+      stderr: "circuit: line 6: 'small plates' isn't a kind of plate in [equipment]\n",
+    }
+  })
 }

@@ -143,7 +143,7 @@ fn weighted_kits(equipment: Equipment, need: Need, load: Weight) -> List<(Kit, W
   for item, stock in equipment.items {
     if stock.gear != need.gear or stock.weight > load { continue }
     if equipment.role(item) == :bar {
-      for loading in loadings(equipment, need.count, load - stock.weight) {
+      for loading in loadings(equipment, equipment.sleeve(item), need.count, load - stock.weight) {
         kit = Kit { item, count: need.count, side: loading.side }
         kits.push((kit, stock.weight + loading.weight))
       }

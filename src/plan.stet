@@ -66,14 +66,24 @@ fn stays_within_stock(class: Class, plan: Plan) -> Bool {
   })
 }
 
-fn only_bars_have_plates(class: Class, plan: Plan) -> Bool {
-  plan.rounds.all(round => {
-    round.pieces.all(piece => {
-      piece.side.all(plate => {
-        class.equipment.role(piece.item) == :bar and class.equipment.role(plate) == :plate
-      })
-    })
-  })
+// Says that only a bar has plates, that they all fit it, and that they sit in their proper order.
+pub fn Piece.is_well_loaded(self, equipment: Equipment) -> Bool {
+  sleeve = equipment.sleeve(@item)
+  for at, plate in @side {
+    if equipment.role(@item) != :bar or equipment.role(plate) != :plate { return false }
+    outer = equipment.items[plate]
+    if not sleeve.kinds.has(outer.gear) { return false }
+    if at == 0 { continue }
+    inner = equipment.items[@side[at - 1]]
+    if inner.weight < outer.weight { return false }
+    if inner.weight == outer.weight and inner.gear > outer.gear { return false }
+  }
+
+  true
+}
+
+fn loads_bars_properly(class: Class, plan: Plan) -> Bool {
+  plan.rounds.all(round => round.pieces.all(piece => piece.is_well_loaded(class.equipment)))
 }
 
 fn has_no_excluded_movement(class: Class, plan: Plan) -> Bool {
@@ -173,7 +183,7 @@ pub type BrokenRule =
 pub type Approved { pub readonly class: Class, pub readonly plan: Plan }
   claim visits_every_station(@class, @plan)
   claim stays_within_stock(@class, @plan)
-  claim only_bars_have_plates(@class, @plan)
+  claim loads_bars_properly(@class, @plan)
   claim has_no_excluded_movement(@class, @plan)
   claim overloads_nobody(@class, @plan)
   claim repeats_no_muscle(@class, @plan)
@@ -187,7 +197,7 @@ pub fn approve(take class: Class, take plan: Plan) -> Approved {
 
   if not visits_every_station(class, plan) { fail BrokenRule.skipped_station }
   if not stays_within_stock(class, plan) { fail BrokenRule.too_much_equipment }
-  if not only_bars_have_plates(class, plan) { fail BrokenRule.misplaced_plate }
+  if not loads_bars_properly(class, plan) { fail BrokenRule.misplaced_plate }
   if not has_no_excluded_movement(class, plan) { fail BrokenRule.excluded_movement }
   if not overloads_nobody(class, plan) { fail BrokenRule.overload }
   if not repeats_no_muscle(class, plan) { fail BrokenRule.repeated_muscle }

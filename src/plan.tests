@@ -69,6 +69,35 @@ test "only plates go on only bars" {
   expect approve_with(", takes plates", "") fails :misplaced_plate
 }
 
+// Items 0 and 1 are then the 10 kg plates of each kind, and item 2 is the plain 5.
+fn approve_loading(bar: Str, side: [Size]) -> Approved {
+  text = file
+    .replace("3 x 10", "4 x 10, 2 x 5\nbumper plates: 2 x 10")
+    .replace("takes plates", "{bar}\nrod: 1 x 5, takes bumper plates")
+    .replace("Squat: 40", "Squat: 100")
+  var plan = good_plan()
+  for edit round in plan.rounds {
+    for edit piece in round.pieces {
+      piece.item += if piece.item == barbell { 2 } else { 3 }
+    }
+
+    round.pieces[0].side = side
+  }
+
+  approve(read_class(text), plan)
+}
+
+const takes_both = "takes plates, takes bumper plates"
+
+test "a plate of a kind that the bar doesn't take is caught" {
+  expect approve_loading(takes_both, [0, 1, 2]) succeeds
+  expect approve_loading(each("takes plates", "takes bumper plates"), [0, 1]) fails :misplaced_plate
+}
+
+test "so are plates that sit in the wrong order" {
+  expect approve_loading(takes_both, each([Size(2), 0], [Size(1), 0])) fails :misplaced_plate
+}
+
 test "an avoided movement or exercise is caught" {
   expect approve_with(
     "Curl: 6",

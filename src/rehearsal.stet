@@ -38,7 +38,8 @@ fn Room.take_off(edit self, equipment: Equipment, plates: Plates) -> Bool {
 fn Room.put_on(edit self, equipment: Equipment, plates: Plates) -> Bool {
   if not @has_bar(equipment, plates) { return false }
   @pieces[plates.bar].side.extend(plates.side)
-  Set.of(plates.side).all(plate => @owns_enough(equipment, plate))
+  @pieces[plates.bar].is_well_loaded(equipment)
+    and Set.of(plates.side).all(plate => @owns_enough(equipment, plate))
 }
 
 fn Room.carry(edit self, equipment: Equipment, trip: Trip) -> Bool {

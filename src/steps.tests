@@ -1,5 +1,5 @@
 import random
-import ./equipment { Gear, Item }
+import ./equipment { Gear, Item, Sleeve }
 import ./plan { Round }
 import ./rehearsal { leads_to }
 
@@ -12,7 +12,7 @@ fn gym() -> Equipment {
   Equipment {
     gear: [
       Gear { name: "plate", role: :plate },
-      Gear { name: "barbell", role: :bar },
+      Gear { name: "barbell", role: :bar, sleeve: Sleeve { kinds: [0] } },
       Gear { name: "mat", role: :device },
     ],
     items: [

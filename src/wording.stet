@@ -8,9 +8,15 @@ pub fn number(weight: Weight) -> Text { weight.text().without_trailing_zeros() }
 
 pub fn with_unit(class: Class, weight: Weight) -> Text { "{number(weight)} {class.unit}" }
 
-// Gives "10 + 10 + 2.5".
+fn plate_on_bar(class: Class, plate: Size) -> Text {
+  stock = class.equipment.items[plate]
+  kind = class.equipment.gear[stock.gear].plate_kind()
+  if kind.is_empty() { number(stock.weight) } else { "{number(stock.weight)} {kind}" }
+}
+
+// Gives "20 bumper + 10 + 2.5".
 pub fn plate_list(class: Class, plates: [Size]) -> Text {
-  plates.map(plate => number(class.equipment.items[plate].weight)).join(" + ")
+  plates.map(plate => plate_on_bar(class, plate)).join(" + ")
 }
 
 // Gives "16 kg kettlebell" or "bench".
