@@ -15,7 +15,7 @@ pub type Role =
   | device  // has no weight to speak of, as a bench or a rope does
 
 // What may go on each side of a bar. `kinds` has the positions of plates in `Equipment.gear`.
-pub data Sleeve { kinds: List<Size> = [] }
+pub data Sleeve { kinds: List<Size> = [], most_plates: Size? = none, heaviest: Weight? = none }
 
 // A kind of equipment, such as "kettlebell". The name of a kind of plate ends in "plate", and
 // that's all of the plain kind's name. Only a bar's sleeve takes anything.
@@ -32,7 +32,13 @@ pub fn Equipment.role(self, item: Size) -> Role { @gear[@items[item].gear].role 
 
 pub fn Equipment.sleeve(self, item: Size) -> read Sleeve { @gear[@items[item].gear].sleeve }
 
-pub fn Sleeve.takes(self, plate: Item) -> Bool { @kinds.has(plate.gear) }
+pub fn Sleeve.takes(self, plate: Item) -> Bool {
+  @kinds.has(plate.gear) and not (@heaviest is some(limit) and plate.weight > limit)
+}
+
+pub fn Sleeve.holds(self, plates: Int) -> Bool {
+  not (@most_plates is some(most) and plates > most)
+}
 
 // Gives "bumper" for bumper plates, and "" for plain ones.
 pub fn Gear.plate_kind(self) -> Str { @name.trim_suffix("plate").trim() }
@@ -94,14 +100,34 @@ fn plate_name(name: Str) -> Text? {
   "{name[..try name.lower_ascii().find_last('p')]}plate"
 }
 
-// A line's parts, by what they say. `takes` has what follows that word.
-data Line { sizes: List<Text> = [], takes: List<Text> = [] }
+// A line's parts, by what they say, and without the words that their fields are named for.
+data Line {
+  sizes: List<Text> = [],
+  takes: List<Text> = [],
+  a_side: List<Text> = [],
+  none_over: List<Text> = [],
+}
 
 fn Line.new(entry: Entry) -> Line {
   var line = Line {}
   for part in entry.parts() {
     (word, rest) = part.cut(' ')
-    if same_name(word, "takes") { line.takes.push(rest else "") } else { line.sizes.push(part) }
+    if same_name(word, "takes") {
+      line.takes.push(rest else "")
+    } else if part.lower_ascii().strip_suffix("a side") is some(count) {
+      line.a_side.push(part[..count.size].trim())
+    } else if part.lower_ascii().strip_prefix("none over") is some(weight) {
+      line.none_over.push(part[part.size - weight.size..].trim())
+    } else {
+      line.sizes.push(part)
+    }
+  }
+
+  for (words, limits) in [("a side", line.a_side.size), ("none over", line.none_over.size)] {
+    if limits > 1 { fail entry.mistake("'{words}' is given twice") }
+    if limits > 0 and line.takes.is_empty() {
+      fail entry.mistake("'{words}' is only for a bar, whose line says which plates it takes")
+    }
   }
 
   line
@@ -142,9 +168,17 @@ fn Equipment.add_kind(edit self, entry: Entry, kind: Gear) {
   @gear.push(kind)
 }
 
-fn Equipment.read_sleeve(self, entry: Entry) -> Sleeve {
+fn read_most_plates(entry: Entry, text: Str) -> Size {
+  if text.to_int() is some(count) and 1 <= count <= max_count { return count }
+  fail entry.mistake("'a side' needs a whole number from 1 to 10000, as in '3 a side'")
+}
+
+fn Equipment.read_sleeve(self, entry: Entry, unit: Str) -> Sleeve {
+  line = Line(entry)
   var sleeve = Sleeve {}
-  for name in Line(entry).takes {
+  if line.a_side.first() is some(text) { sleeve.most_plates = read_most_plates(entry, text) }
+  if line.none_over.first() is some(text) { sleeve.heaviest = read_weight(entry, text, unit) }
+  for name in line.takes {
     if @gear.find_where(gear => gear.role == :plate and same_gear(gear.name, name)) is some(kind) {
       sleeve.kinds.push_unique(kind)
     } else if not same_gear(name, "plate") {
@@ -160,7 +194,10 @@ pub fn read_equipment(entries: [Entry], unit: Str) -> Equipment {
   for entry in entries { equipment.add(entry, unit) }
 
   // A bar may come before the plates that it takes.
-  for at, entry in entries { equipment.gear[at].sleeve = equipment.read_sleeve(entry) }
+  for at, entry in entries {
+    equipment.gear[at].sleeve = equipment.read_sleeve(entry, unit)
+  }
+
   items = equipment.items.sorted_by(item => {
     group = if equipment.gear[item.gear].role == :plate { -1 } else { item.gear }
     (group, -item.weight.units, item.gear)

@@ -94,3 +94,50 @@ test "a line with only a count is a device, and weights under any other name are
   name = each("bumpers", "plate loaded sled", "plates (bumper)", "platter")
   expect equipment_of("{name}: 2 x 20").gear[0].role == :weight
 }
+
+test "a sleeve's limits may come anywhere on the line, in any capitals" {
+  line = each(
+    "2 x 2, 1 x 3, takes plates, 3 a side, none over 2.5",
+    "None Over 2.5 KG, 2 x 2, 3 A SIDE, 1 x 3, takes plates",
+  )
+  equipment = equipment_of("plates: 2 x 5\nhandle: {line}")
+  for bar in [1, 2] {
+    expect equipment.sleeve(bar) == Sleeve { kinds: [0], most_plates: 3, heaviest: 2.5 }
+  }
+
+  expect equipment_of("bar: 1 x 5, takes plates, {each(1, 10_000)} a side") succeeds
+}
+
+const not_a_count = "'a side' needs a whole number from 1 to 10000"
+
+// Each is a line, and the start of the message that it should get.
+const wrong_limits: List<(Text, Text)> = [
+  ("bar: 1 x 5, takes plates, 3 a side, 3 a side", "'a side' is given twice"),
+  ("bar: 1 x 5, takes plates, none over 5, none over 4", "'none over' is given twice"),
+  ("bar: 1 x 5, 3 a side", "'a side' is only for a bar"),
+  ("bench: 1, 3 a side", "'a side' is only for a bar"),
+  ("bench: none over 5", "'none over' is only for a bar"),
+  ("plates: 2 x 5, none over 5", "'none over' is only for a bar"),
+  ("bar: takes plates, 3 a side", "expected how many there are"),
+  ("bar: 1 x 5, takes plates, 0 a side", not_a_count),
+  ("bar: 1 x 5, takes plates, -1 a side", not_a_count),
+  ("bar: 1 x 5, takes plates, 10001 a side", not_a_count),
+  ("bar: 1 x 5, takes plates, 2.5 a side", not_a_count),
+  ("bar: 1 x 5, takes plates, 2 x 5 a side", not_a_count),
+  ("bar: 1 x 5, takes plates, a side", not_a_count),
+  ("bar: 1 x 5, takes plates, none over", "'' isn't a weight"),
+  ("bar: 1 x 5, takes plates, none over 5 lb", "'5 lb' isn't a weight in kg"),
+  ("bar: 1 x 5, takes plates, none over 1.0625", "'1.0625' isn't a weight"),
+  ("bar: 1 x 5, takes plates, none over 0", "a weight has to be above 0"),
+  ("bar: 1 x 5, takes plates, none over 10001", "a weight has to be above 0"),
+]
+
+test "a limit that's repeated, misplaced or unreadable is refused, with its line" {
+  (line, message) = wrong_limits[each(0..wrong_limits.size)]
+  _ = equipment_of("mat: 1\n{line}\nrope: 1") catch mistake {
+    expect mistake.line == 3 and mistake.message.starts_with(message)
+    return
+  }
+
+  expect false
+}

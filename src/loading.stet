@@ -35,7 +35,8 @@ fn Loading.with_more(self, equipment: Equipment, plate: Size, count: Size) -> Lo
   Loading { side, weight: @weight + equipment.items[plate].weight * (2 * count) }
 }
 
-// Divides the weights up to `room` into bands, and keeps the loadings with fewest plates in each.
+// Divides the weights up to `room` into bands, and keeps the loadings with fewest plates in each,
+// which also leave the most space on a sleeve.
 fn thin(loadings: [Loading], room: Weight, bands: Int, ways: Int) -> List<Loading> {
   claim every loading in result { loadings.has(loading) }
 
@@ -63,7 +64,9 @@ fn all_weights(equipment: Equipment, sleeve: Sleeve, bars: Size, room: Weight) -
     while left > 0 {
       count = min(bundle, left)
       heavier = found.map(loading => loading.with_more(equipment, plate, count))
-      found.append(heavier.filter(loading => loading.weight <= room))
+      found.append(
+        heavier.filter(loading => loading.weight <= room and sleeve.holds(loading.side.sum()))
+      )
       found = thin(found, room, resolution, ways_per_weight)
       left -= count
       bundle *= 2

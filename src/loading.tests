@@ -54,3 +54,29 @@ test "the heaviest and the lightest match trying every loading" (a: Few, b: Few,
     expect found.count(other => other.side == loading.side) == 1
   }
 }
+
+test "on a short sleeve, the heaviest matches trying every loading that fits" (
+  a: Few,
+  b: Few,
+  c: Few,
+  most: Few,
+  room: u8,
+) {
+  limit = each(15, 10)
+  sleeve = Sleeve { kinds: [0], most_plates: most + 1, heaviest: Weight(limit) }
+  found = loadings(plates([(a, 15), (b, 10), (c, 1.5)]), sleeve, 1, Weight(room))
+  var fitting = List<List<Size>>(), heaviest = 0
+  for i in 0..=if limit == 15 { a / 2 } else { 0 } {
+    for j in 0..=b / 2 {
+      for k in 0..=c / 2 {
+        weight = 30 * i + 20 * j + 3 * k
+        if weight > room or i + j + k > most + 1 { continue }
+        fitting.push([i, j, k])
+        heaviest = max(heaviest, weight)
+      }
+    }
+  }
+
+  expect found.all(loading => fitting.has(loading.side))
+  expect found.map(loading => loading.weight).max() == Weight(heaviest)
+}

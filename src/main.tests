@@ -353,3 +353,69 @@ test "a bar that takes an unlisted kind is refused" with scenarios {
     }
   })
 }
+
+test "a load is rounded down to what a sleeve holds" with scenarios {
+  file = """
+    [equipment]
+    plates: 4 x 10, 4 x 5, 4 x 2.5, 4 x 1.25
+    handle: 2 x 2, takes plates, 2 a side, none over 5
+    [station Row]
+    works: back
+    needs: 2 x handle
+    [client Ann]
+    Row: 22
+    """
+  plan = """
+    STATIONS
+      Station  Exercise  Works  Starts here
+      1        Row       back   Ann
+
+    NOTES
+      Ann, round 1: Row is light, at 17 kg (no weight is nearer)
+
+    SET-UP
+      Station 1: 2 kg handle #1 with 5 + 2.5 on each side, 2 kg handle #2 with 5 + 2.5 on each side
+
+    CHANGES
+      None
+
+    CARD FOR Ann
+      Round  Station  Exercise  Load                 Equipment
+      1      1        Row       17 kg each (set 22)  2 kg handle #1 with 5 + 2.5 on each side, 2 kg handle #2 with 5 + 2.5 on each side
+    """
+  expect_plan(file, plan)
+}
+
+test "a sleeve that's much too short leads to an alternative" with scenarios {
+  file = """
+    [equipment]
+    plates: 8 x 5
+    handle: 2 x 2, 1 a side, takes plates
+    [station Bench]
+    works: chest
+    needs: 2 x handle
+    [exercise Push-up]
+    works: chest
+    [client Ann]
+    Bench: 22
+    """
+  plan = """
+    STATIONS
+      Station  Exercise  Works  Starts here
+      1        Bench     chest  Ann
+
+    NOTES
+      Ann, round 1: Push-up in place of Bench (the weights are much too light)
+
+    SET-UP
+      Station 1: nothing
+
+    CHANGES
+      None
+
+    CARD FOR Ann
+      Round  Station  Exercise  Load  Equipment
+      1      1        Push-up   -     -
+    """
+  expect_plan(file, plan)
+}

@@ -69,10 +69,12 @@ fn stays_within_stock(class: Class, plan: Plan) -> Bool {
 // Says that only a bar has plates, that they all fit it, and that they sit in their proper order.
 pub fn Piece.is_well_loaded(self, equipment: Equipment) -> Bool {
   sleeve = equipment.sleeve(@item)
+  if sleeve.most_plates is some(most) and @side.size > most { return false }
   for at, plate in @side {
     if equipment.role(@item) != :bar or equipment.role(plate) != :plate { return false }
     outer = equipment.items[plate]
     if not sleeve.kinds.has(outer.gear) { return false }
+    if sleeve.heaviest is some(limit) and outer.weight > limit { return false }
     if at == 0 { continue }
     inner = equipment.items[@side[at - 1]]
     if inner.weight < outer.weight { return false }

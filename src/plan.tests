@@ -94,7 +94,25 @@ test "a plate of a kind that the bar doesn't take is caught" {
   expect approve_loading(each("takes plates", "takes bumper plates"), [0, 1]) fails :misplaced_plate
 }
 
-test "so are plates that sit in the wrong order" {
+test "so is a plate that's too heavy for the bar, or one too many" {
+  expect approve_loading("{takes_both}, 3 a side, none over 10", [0, 1, 2]) succeeds
+  limit = each("2 a side", "none over 9.999")
+  expect approve_loading("{takes_both}, {limit}", [0, 1, 2]) fails :misplaced_plate
+}
+
+test "a sleeve can't be overfilled even in the middle of a change" {
+  class =
+    read_class(file.replace("3 x 10", "4 x 10").replace("takes plates", "takes plates, 2 a side"))
+  var plan = good_plan()
+  plan.rounds[0].steps_after = [:put_on(Plates { bar: 0, stop: 0, side: [plate] }), off_first]
+  expect approve(class, plan) succeeds
+
+  var short = copy class
+  short.equipment.gear[1].sleeve.most_plates = 1
+  expect approve(short, plan) fails :wrong_changes
+}
+
+test "plates that sit in the wrong order are caught" {
   expect approve_loading(takes_both, each([Size(2), 0], [Size(1), 0])) fails :misplaced_plate
 }
 
