@@ -117,7 +117,8 @@ test "a device is only carried when there aren't enough to go around" {
 
 test "the effort counts just the pairs of plates that the steps move" {
   seed = each(0..500)
-  class = read_class(sample(seed, 2 + seed % 6, 1 + seed % 5, has_weights: true).file())
+  plain = sample(seed, 2 + seed % 6, 1 + seed % 5, has_weights: true)
+  class = read_class(each(plain, plain.with_kinds(seed)).file())
   choices = Choices(class)
   floor = lay_out(class, deal(class, choices, Draft(class)))
   var effort = 0

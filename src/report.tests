@@ -4,12 +4,15 @@ import ./class_file { read_class }
 import ./samples { Sample, SampleExercise, Stock, sample }
 import ./search { arrange }
 
+// `gear` is its kind, such as "bumper plate".
+data Plate { weight: F64, gear: Text }
+
 // `name` is as printed, such as "20 kg barbell #2". `side` has the plates on each side, from
 // the inside out.
-data Thing { name: Text, side: List<F64> }
+data Thing { name: Text, side: List<Plate> }
 
 // `pile` counts things by their names without any number, such as "20 kg barbell".
-data Gym { unit: Text, pile: Map<Text, Int>, stations: List<List<Thing>> }
+data Gym { class: Sample, pile: Map<Text, Int>, stations: List<List<Thing>> }
 
 fn between(text: Str, start: Str, end: Str) -> Text {
   (text.cut_text(start).1 else panic("no '{start}' in '{text}'")).cut_text(end).0
@@ -17,11 +20,15 @@ fn between(text: Str, start: Str, end: Str) -> Text {
 
 fn float(text: Str) -> F64 { text.to_float() else panic("'{text}' isn't a number") }
 fn whole(text: Str) -> Int { text.to_int() else panic("'{text}' isn't a whole number") }
-fn plates(text: Str) -> List<F64> { text.split_text(" + ").map(plate => float(plate)) }
 
-fn is_heaviest_first(side: [F64]) -> Bool {
-  every at in 1..side.size { side[at - 1] >= side[at] }
+fn plates(text: Str) -> List<Plate> {
+  text.split_text(" + ").map(plate => {
+    (number, kind) = plate.cut(' ')
+    Plate { weight: float(number), gear: if kind is some(name) { "{name} plate" } else { "plate" } }
+  })
 }
+
+fn Plate.name(self, unit: Str) -> Text { "{@weight} {unit} {@gear}" }
 
 fn things(text: Str) -> List<Thing> {
   var found = List<Thing>()
@@ -36,10 +43,9 @@ fn things(text: Str) -> List<Thing> {
     side = if one.contains(" with ") {
       plates(between(one, " with ", " on each side"))
     } else {
-      List<F64>()
+      List<Plate>()
     }
 
-    expect is_heaviest_first(side)
     found.grow_by(count, Thing { name: one.cut_text(" with ").0, side })
   }
 
@@ -47,11 +53,29 @@ fn things(text: Str) -> List<Thing> {
 }
 
 fn Thing.kind(self) -> Text { @name.cut_text(" #").0 }
-fn Thing.gear(self) -> Text { @kind().words().last() else panic("a thing has a name") }
+
+fn Thing.gear(self, unit: Str) -> Text {
+  kind = @kind()
+  kind.cut_text(" {unit} ").1 else kind
+}
 
 fn Thing.weight(self, unit: Str) -> F64? {
   (number, some(_)) = @name.cut_text(" {unit} ") else return none
-  float(number) + 2.0 * @side.sum()
+  float(number) + 2.0 * @side.sum(plate => plate.weight)
+}
+
+// Expects that its plates fit it, and sit heaviest first, with equal weights as they're listed.
+fn Thing.check_plates(self, class: Sample) {
+  if @side.is_empty() { return }
+  sleeve = class.sleeves.get(@gear(class.unit)) else panic("{@name} isn't a bar")
+  expect @side.size <= (sleeve.a_side else @side.size)
+  expect @side.all(plate => sleeve.fits(plate.gear, plate.weight))
+  expect @side == @side.sorted_by(plate => {
+    (
+      -plate.weight,
+      class.stock.find_where(stock => stock.gear == plate.gear) else panic("unlisted"),
+    )
+  })
 }
 
 fn Gym.fetch(edit self, kind: Str, count: Int) {
@@ -66,12 +90,13 @@ fn kind_of(class: Sample, stock: Stock) -> Text {
 
 fn Gym.new(class: Sample, set_up: [Str]) -> Gym {
   pile = Map.of(class.stock, stock => (kind_of(class, stock), stock.owned))
-  var gym = Gym { unit: class.unit, pile, stations: [] }
+  var gym = Gym { class, pile, stations: [] }
   for stop, line in set_up {
     placed = things(between(line, "Station {stop + 1}: ", "\n"))
     for thing in placed {
       gym.fetch(thing.kind(), 1)
-      for plate in thing.side { gym.fetch("{plate} {class.unit} plate", 2) }
+      for plate in thing.side { gym.fetch(plate.name(class.unit), 2) }
+      thing.check_plates(class)
     }
 
     gym.stations.push(placed)
@@ -117,18 +142,18 @@ fn Gym.follow(edit self, step: Str) {
   var side = copy @stations[stop][at].side
   if step.starts_with("Put ") {
     for plate in plates(between(step, "Put ", " on ")) {
-      @fetch("{plate} {@unit} plate", 2)
+      @fetch(plate.name(@class.unit), 2)
       side.push(plate)
     }
   } else {
     for plate in plates(between(step, "Take ", " off ")) {
-      @fetch("{plate} {@unit} plate", -2)
+      @fetch(plate.name(@class.unit), -2)
       expect side.pop() == plate
     }
   }
 
-  expect is_heaviest_first(side)
   @stations[stop][at].side = side
+  @stations[stop][at].check_plates(@class)
 }
 
 // Has a client follow one row of their card, taking their equipment from `free`.
@@ -139,13 +164,21 @@ fn do_turn(class: Sample, client: Int, row: [Text], edit free: List<Thing>) -> S
 
   kit = things(row[4])
   expect kit.size == exercise.needs.sum(((count, _)) => count)
-  for (count, gear) in exercise.needs { expect kit.count(thing => thing.gear() == gear) == count }
+  for (count, gear) in exercise.needs {
+    expect kit.count(thing => thing.gear(class.unit) == gear) == count
+  }
+
   for thing in kit {
     _ = free.remove(free.find(thing) else panic("{thing.name} isn't there as the card says"))
     weight = thing.weight(class.unit) else continue
     load = class.clients[client].loads.get(exercise.name) else panic("no load is set")
     expect weight <= load
-    each_one = if kit.count(it => it.gear() == thing.gear()) > 1 { " each" } else { "" }
+    each_one = if kit.count(it => it.gear(class.unit) == thing.gear(class.unit)) > 1 {
+      " each"
+    } else {
+      ""
+    }
+
     set = if weight < load { " (set {load})" } else { "" }
     expect row[3] == "{weight} {class.unit}{each_one}{set}"
   }
@@ -228,7 +261,7 @@ fn left_for(class: Sample, cards: [List<CardRow>], client: Int, round: Int) -> L
     if other == client { continue }
     for thing in card[round].kit {
       taken.push(thing.kind())
-      for plate in thing.side { taken.grow_by(2, "{plate} {class.unit} plate") }
+      for plate in thing.side { taken.grow_by(2, plate.name(class.unit)) }
     }
   }
 
@@ -240,20 +273,25 @@ fn left_for(class: Sample, cards: [List<CardRow>], client: Int, round: Int) -> L
 
 // Tries every way to equip the exercise from `stock`, and returns the heaviest that's within the
 // load. That's 0 if it needs no weights, and none if it can't be equipped.
-fn heaviest(stock: [Stock], exercise: SampleExercise, load: F64) -> F64? {
+fn heaviest(class: Sample, stock: [Stock], exercise: SampleExercise, load: F64) -> F64? {
   var best = 0.0
   for (count, gear) in exercise.needs {
-    var weights = stock.filter(it => it.gear == gear and it.owned >= count).map(it => it.weight)
-    for plate in stock {
-      if plate.gear != "plate" or gear is not "barbell" | "handle" { continue }
-      for _ in 0..plate.owned / (2 * count) {
-        weights += weights.map(weight => weight + 2.0 * plate.weight)
-        weights.sort_by(weight => weight)
-        weights.dedup()
+    // Each way is a weight, and the fewest plates on a side that make it.
+    var ways = stock.filter(it => it.gear == gear and it.owned >= count).map(it => (it.weight, 0))
+    if class.sleeves.get(gear) is some(sleeve) {
+      for plate in stock.filter(it => sleeve.fits(it.gear, it.weight)) {
+        for _ in 0..plate.owned / (2 * count) {
+          ways += ways.map(((weight, plates)) => (weight + 2.0 * plate.weight, plates + 1))
+          ways.retain(
+            ((weight, plates)) => weight <= load and plates <= (sleeve.a_side else plates)
+          )
+          ways.sort_by(way => way)
+          ways.dedup_by(way => way.0)
+        }
       }
     }
 
-    best = max(best, try weights.filter(weight => weight <= load).max_by(weight => weight))
+    best = max(best, (try ways.filter(way => way.0 <= load).max_by(way => way.0)).0)
   }
 
   best
@@ -270,7 +308,7 @@ fn obstacle(class: Sample, cards: [List<CardRow>], client: Int, round: Int, at: 
   if person.avoided(exercise) is some(name) { return "avoids {name}" }
   if exercise.is_weighted() and not person.loads.has(exercise.name) { return "no load is set" }
   load = person.loads.get(exercise.name) else 0.0
-  best = heaviest(class.stock, exercise, load) else return "no equipment suits"
+  best = heaviest(class, class.stock, exercise, load) else return "no equipment suits"
 
   for neighbor in [round - 1, round + 1] {
     if class.laps == 1 and not 0 <= neighbor < class.stations { continue }
@@ -284,7 +322,7 @@ fn obstacle(class: Sample, cards: [List<CardRow>], client: Int, round: Int, at: 
   // Any load is better than a rest, but only one that's near enough is better than an alternative.
   tolerated = if cards[client][round].exercise is none { 100 } else { max(class.leeway, 30) }
   if is_short_by_more_than(tolerated, best, load) { return "the weights are much too light" }
-  free = heaviest(left_for(class, cards, client, round), exercise, load)
+  free = heaviest(class, left_for(class, cards, client, round), exercise, load)
   if free is some(weight) and not is_short_by_more_than(tolerated, weight, load) { return none }
   "the equipment is in use"
 }
@@ -310,8 +348,8 @@ fn notes_on(class: Sample, cards: [List<CardRow>], client: Int, round: Int) -> L
   exercise = class.exercises[given]
   load = class.clients[client].loads.get(exercise.name) else return notes
   if is_short_by_more_than(class.leeway, row.weight, load) {
-    expect heaviest(left_for(class, cards, client, round), exercise, load) == row.weight
-    why = if heaviest(class.stock, exercise, load) == row.weight {
+    expect heaviest(class, left_for(class, cards, client, round), exercise, load) == row.weight
+    why = if heaviest(class, class.stock, exercise, load) == row.weight {
       "no weight is nearer"
     } else {
       "heavier weights are in use"
@@ -369,13 +407,17 @@ fn check_loads(class: Sample, plan: Str) {
     for row in card_rows(class, plan, person.name) {
       exercise = class.exercises[row.exercise else continue]
       load = person.loads.get(exercise.name) else continue
-      weight = heaviest(unused, exercise, load) else continue
+      weight = heaviest(class, unused, exercise, load) else continue
       expect row.weight >= weight
     }
   }
 }
 
-fn drawn_class(seed: Int) -> Sample { sample(seed, 1 + seed % 7, 1 + seed % 9, has_weights: true) }
+// Each seed is tried with plain plates, and then with kinds and sleeves.
+fn drawn_class(seed: Int) -> Sample {
+  class = sample(seed, 1 + seed % 7, 1 + seed % 9, has_weights: true)
+  if each(false, true) { class.with_kinds(seed) } else { class }
+}
 
 fn printed_plan(class: Sample, steps: Int) -> Text {
   report(arrange(read_class(class.file()), steps))

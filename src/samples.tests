@@ -14,6 +14,10 @@ pub data SampleExercise {
 pub data SampleClient { name: Text, avoids: List<Text>, loads: Map<Text, F64> }
 pub data Stock { gear: Text, weight: F64, owned: Int }
 
+// What a bar's line says after its sizes. `takes` has the gear of each kind, such as "bumper
+// plate".
+pub data SampleSleeve { takes: List<Text> = ["plate"], a_side: Int? = none, none_over: F64? = none }
+
 // The first `stations` exercises are the stations. The file leaves out a default unit or leeway.
 pub data Sample {
   laps: Int,
@@ -23,6 +27,7 @@ pub data Sample {
   stock: List<Stock>,
   exercises: List<SampleExercise>,
   clients: List<SampleClient>,
+  sleeves: Map<Text, SampleSleeve>,
 }
 
 const muscles: List<Text> = ["legs", "back", "chest", "core", "arms"]
@@ -130,7 +135,58 @@ pub fn sample(seed: Int, stations: Int, clients: Int, has_weights: Bool) -> Samp
     }),
     exercises,
     clients: people,
+    sleeves: Map.of_pairs([("barbell", SampleSleeve {}), ("handle", SampleSleeve {})]),
   }
+}
+
+const kinds: List<Text> = ["plate", "bumper plate", "steel plate"]
+
+const named_sizes: List<(Text, F64, Int)> = [
+  ("bumper plate", 15.0, 3),
+  ("bumper plate", 10.0, 4),
+  ("bumper plate", 5.0, 4),
+  ("steel plate", 5.0, 5),
+  ("steel plate", 2.5, 6),
+  ("steel plate", 1.25, 4),
+]
+
+// Adds two kinds of plates, gives the bars limits, and shuffles the lines of the equipment.
+pub fn Sample.with_kinds(self, seed: Int) -> Sample {
+  var rng = random.stream(seed, 2)
+  var class = copy self
+  for (gear, weight, most) in named_sizes {
+    class.stock.push(Stock { gear, weight, owned: rng.between(0, most) })
+  }
+
+  rng.shuffle(edit class.stock)
+  for _, edit sleeve in class.sleeves {
+    sleeve.takes = rng.sample(kinds, rng.between(1, 3))
+    if rng.chance(0.6) { sleeve.a_side = rng.between(1, 4) }
+    if rng.chance(0.4) { sleeve.none_over = one_of(edit rng, [1.0, 2.5, 5.0, 12.0]) }
+  }
+
+  var used = class.sleeves.values().flat_map(sleeve => sleeve.takes)
+  for edit exercise in class.exercises {
+    for edit need in exercise.needs {
+      if need.1 == "plate" { need.1 = one_of(edit rng, kinds) }
+      used.push(need.1)
+    }
+  }
+
+  // A named kind that nothing uses would be refused.
+  class.stock.retain(stock => used.has(stock.gear) or not stock.gear.ends_with(" plate"))
+  class
+}
+
+pub fn SampleSleeve.fits(self, gear: Str, weight: F64) -> Bool {
+  @takes.has(gear) and weight <= (@none_over else weight)
+}
+
+fn SampleSleeve.parts(self) -> List<Text> {
+  var parts = @takes.map(gear => "takes {gear}s")
+  if @a_side is some(most) { parts.push("{most} a side") }
+  if @none_over is some(limit) { parts.push("none over {limit}") }
+  parts
 }
 
 // Draws a client's equipment for an exercise, adds it to `used`, and returns what its load weighs.
@@ -194,9 +250,8 @@ pub fn Sample.file(self) -> Text {
       "{item.owned} x {item.weight}"
     })
 
-    file.add(
-      "{gear}: {counts.join(",")}{if gear is "barbell" | "handle" { ", takes plates" } else { "" }}\n"
-    )
+    limits = @sleeves.get(gear)?.parts() else []
+    file.add("{gear}: {(counts + limits).join(",")}\n")
   }
 
   for at, exercise in @exercises {
@@ -228,4 +283,13 @@ test "the samples vary in each thing that a class file can say" {
   expect classes.any(class => class.clients[0].avoids.size == 2)
   expect [0, 10, 100].all(leeway => classes.any(class => class.leeway == leeway))
   expect ["kg", "lb"].all(unit => classes.any(class => class.unit == unit))
+}
+
+test "and so do their kinds and sleeves" {
+  classes = List.filled_by(40, seed => sample(seed, 4, 4, has_weights: true).with_kinds(seed))
+  sleeves = classes.flat_map(class => class.sleeves.values())
+  expect [1, 2, 3].all(count => sleeves.any(sleeve => sleeve.takes.size == count))
+  expect sleeves.any(sleeve => sleeve.a_side == 1 and sleeve.none_over is none)
+  expect sleeves.any(sleeve => sleeve.a_side is none and sleeve.none_over == 5.0)
+  expect classes.any(class => class.exercises.any(it => it.needs.has((1, "bumper plate"))))
 }
