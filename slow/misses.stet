@@ -1,12 +1,12 @@
 // Counts how often the search misses a perfect plan that's known to exist, for README.md. It takes
-// a few minutes:
+// about a quarter of an hour:
 //
 //     stet build slow/misses.stet -o tmp/misses && tmp/misses
 import parallel
 import /src/class_file { read_class }
 import /src/compromises { compromises }
 import /src/search { arrange, steps_for }
-import /test/saturdays { has_perfect_plan, like_saturday, saturday, shuffled }
+import /test/saturdays { has_perfect_plan, like_saturday, saturday, shuffled, with_three_kinds }
 
 // Returns none if the class has no perfect plan to miss.
 fn is_missed(file: Str) -> Bool? {
@@ -30,4 +30,8 @@ fn main() {
     parallel.filled_by(200, seed => is_missed(shuffled(saturday, seed))),
   )
   report("classes like it", parallel.filled_by(1000, seed => is_missed(like_saturday(seed))))
+  report(
+    "such classes with three kinds of plates",
+    parallel.filled_by(200, seed => is_missed(with_three_kinds(like_saturday(seed)))),
+  )
 }

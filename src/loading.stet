@@ -4,8 +4,9 @@ import ./equipment { Equipment, Sleeve, Weight }
 // `side` counts the plates of each size on each side, and `weight` is that of both sides together.
 pub data Loading { side: List<Size>, weight: Weight }
 
-// There can be exponentially many loadings, so only the simplest few of each weight are kept.
-// Weights that are within one `resolution`th of the whole count as the same.
+// There can be exponentially many loadings, so only the simplest few of each weight are kept, for
+// each kind that the bar takes. Weights that are within one `resolution`th of the whole count as
+// the same.
 const ways_per_weight = 6
 const resolution = 2000
 
@@ -67,7 +68,7 @@ fn all_weights(equipment: Equipment, sleeve: Sleeve, bars: Size, room: Weight) -
       found.append(
         heavier.filter(loading => loading.weight <= room and sleeve.holds(loading.side.sum()))
       )
-      found = thin(found, room, resolution, ways_per_weight)
+      found = thin(found, room, resolution, ways_per_weight * sleeve.kinds.size)
       left -= count
       bundle *= 2
     }

@@ -26,6 +26,20 @@ test "the heaviest plates aren't always the way to the heaviest load" {
   expect sides_weighing(loadings(plates([(2, 15), (4, 10)]), open, 1, 40), 40) == [[0, 2]]
 }
 
+test "a bar that takes more kinds is offered more ways to make a weight" {
+  var equipment = Equipment { gear: [], items: [] }
+  for name in ["plate", "bumper plate", "steel plate"] {
+    equipment.gear.push(Gear { name, role: :plate })
+  }
+
+  for weight in [Weight(10), 5] {
+    for gear in 0..3 { equipment.items.push(Item { gear, weight, owned: 2 }) }
+  }
+
+  found = loadings(equipment, Sleeve { kinds: [0, 1, 2] }, 1, 30)
+  expect sides_weighing(found, 30).size == 3 * 3 + 1
+}
+
 test "a huge pile gives a short list" {
   found = loadings(plates([(10_000, 20), (10_000, 1.001), (10_000, 0.007)]), open, 1, 10_000)
   expect found.size <= 56 and found.any(loading => loading.weight >= 9_990)

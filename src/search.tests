@@ -1,7 +1,7 @@
 import ./class_file { read_class }
 import ./compromises { compromises }
 import ./samples { Sample, Stock, planted, sample }
-import /test/saturdays { has_perfect_plan, like_saturday, saturday, shuffled }
+import /test/saturdays { has_perfect_plan, like_saturday, saturday, shuffled, with_three_kinds }
 
 fn planned(file: Str) -> Plan {
   class = read_class(file)
@@ -287,6 +287,12 @@ test "so it does with its sections shuffled" {
   expect pairs_moved(approved) < 82
 }
 
+test "and with three kinds of plates" {
+  set_time_limit(120s)
+  notes = notes_of(arranged(with_three_kinds(shuffled(saturday, each(0..2)))))
+  expect notes.size == 7 and notes.all(note => is_for_avoiding(note))
+}
+
 test "a class like Saturday's gets a perfect plan if trying every plan finds one" {
   set_time_limit(120s)
   file = like_saturday(each(0..24))
@@ -300,6 +306,14 @@ test "the model finds a perfect plan for Saturday, but not with one mat" {
   set_time_limit(120s)
   expect has_perfect_plan(read_class(saturday))
   expect not has_perfect_plan(read_class(saturday.replace("mat: 3", "mat: 1")))
+}
+
+// Ben's 17 kg takes two plates on each side of a handle, and one of them is a 5.
+test "it finds one with three kinds, but not if the handles are too small" {
+  file = with_three_kinds(saturday.cut_text("[client Cleo]").0)
+  expect has_perfect_plan(read_class(file))
+  (roomy, tight) = each(("2 a side", "1 a side"), ("none over 5", "none over 2.5"))
+  expect not has_perfect_plan(read_class(file.replace(roomy, tight)))
 }
 
 test "a rival draft has fewer rests or less compromise, or ties with one that changes plates" {

@@ -45,6 +45,21 @@ pub fn like_saturday(seed: Int) -> Text {
   shuffled(file, seed)
 }
 
+// Gives a class like Saturday's three kinds of plates, and bars that don't take them all.
+pub fn with_three_kinds(file: Str) -> Text {
+  file
+    .replace(
+      "plates: 2 x 15, 4 x 10, 4 x 5, 4 x 2.5, 4 x 1.25",
+      "bumper plates: 2 x 15, 2 x 10, 2 x 5\nplates: 2 x 10, 2 x 5, 2 x 2.5, 2 x 1.25\n"
+        + "small plates: 4 x 2.5, 4 x 1.25, 4 x 5",
+    )
+    .replace(
+      "1 x 15, takes plates",
+      "1 x 15, takes plates, takes bumper plates, takes small plates",
+    )
+    .replace("2 x 2, takes plates", "2 x 2, takes small plates, 2 a side, none over 5")
+}
+
 // `takes` has an item for each piece, and `weight` is that of each weighted one.
 data Way { takes: List<Size>, weight: Weight }
 
@@ -53,15 +68,20 @@ fn ways_from(class: Class, item: Size, count: Size) -> List<Way> {
   items = class.equipment.items
   var ways: List<Way> = [Way { takes: List.filled(count, item), weight: items[item].weight }]
   if class.equipment.role(item) != :bar { return ways }
+  sleeve = class.equipment.gear[items[item].gear].sleeve
   for plate, stock in items {
-    if class.equipment.role(plate) != :plate { continue }
+    if not sleeve.kinds.has(stock.gear) or stock.weight > (sleeve.heaviest else stock.weight) {
+      continue
+    }
+
     ways = ways.flat_map(way => List.filled_by(stock.owned / (2 * count) + 1, pairs => Way {
       takes: way.takes + List.filled(2 * count * pairs, plate),
       weight: way.weight + stock.weight * (2 * pairs),
     }))
   }
 
-  ways
+  most = sleeve.most_plates else return ways
+  ways.filter(way => way.takes.size <= count + 2 * count * most)
 }
 
 // Returns what each way to give the client a perfect turn takes from the stock.
