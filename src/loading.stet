@@ -22,6 +22,18 @@ pub spec fn plates_weigh(equipment: Equipment, side: [Size]) -> Int {
   plates_weigh(equipment, side[..side.size - 1]) + 2 * count * plate.weight.units
 }
 
+// Says that the sleeve has space for all of `side`, and that each plate is of a kind that it takes,
+// and isn't too heavy.
+pub spec fn fits(equipment: Equipment, sleeve: Sleeve, side: [Size]) -> Bool {
+  (if sleeve.most_plates is some(most) { side.sum() <= most } else { true })
+    and every plate, count in side {
+      count == 0
+        or (equipment.items.get(plate) is some(stock)
+          and sleeve.kinds.has(stock.gear)
+          and stock.weight <= (sleeve.heaviest else stock.weight))
+    }
+}
+
 spec fn is_sound(equipment: Equipment, loading: Loading) -> Bool {
   loading.side.size <= equipment.items.size
     and loading.weight.units == plates_weigh(equipment, loading.side)
@@ -54,6 +66,7 @@ fn thin(loadings: [Loading], room: Weight, bands: Int, ways: Int) -> List<Loadin
 fn all_weights(equipment: Equipment, sleeve: Sleeve, bars: Size, room: Weight) -> List<Loading> {
   require bars >= 1, room >= 0
   claim every loading in result { is_sound(equipment, loading) and loading.weight <= room }
+  claim every loading in result { fits(equipment, sleeve, loading.side) }
 
   sizes = equipment.plate_sizes()
   var found: List<Loading> = [Loading { side: List.filled(sizes, 0), weight: 0 }]
@@ -84,6 +97,8 @@ pub fn loadings(equipment: Equipment, sleeve: Sleeve, bars: Size, room: Weight) 
   claim every loading in result {
     loading.weight.units == plates_weigh(equipment, loading.side) and loading.weight <= room
   }
+
+  claim every loading in result { fits(equipment, sleeve, loading.side) }
 
   found = all_weights(equipment, sleeve, bars, room)
   var weights = found.map(loading => loading.weight).sorted()

@@ -1,7 +1,7 @@
 // What each client could be given at each station, if nobody else needed the equipment.
 import ./class { Class, Client, Exercise, Need, Station }
 import ./equipment { Equipment, Weight }
-import ./loading { loadings, plates_weigh }
+import ./loading { fits, loadings, plates_weigh }
 
 // Pieces of one item. For a bar, `side` counts the plates of each size on each side.
 pub data Kit { item: Size, count: Size, side: List<Size> = [] }
@@ -123,11 +123,19 @@ spec fn is_device(equipment: Equipment, kit: Kit) -> Bool {
     and gear.role == :device
 }
 
-// A task is one that the client may do, at no more than their load.
+spec fn has_fitting_plates(equipment: Equipment, kit: Kit) -> Bool {
+  kit.side.is_empty()
+    or (equipment.items.get(kit.item) is some(stock)
+      and equipment.gear.get(stock.gear) is some(bar)
+      and fits(equipment, bar.sleeve, kit.side))
+}
+
+// A task is one that the client may do, at no more than their load, with plates that fit their bar.
 spec fn is_safe(class: Class, client: Client, task: Task) -> Bool {
   exercise = task.exercise else return true
   exercise < class.exercises.size
     and not is_excluded(client, class.exercises[exercise])
+    and (every kit in task.kit { has_fitting_plates(class.equipment, kit) })
     and every kit in task.kit {
       is_device(class.equipment, kit)
         or (client.loads.get(exercise) is some(load)
@@ -138,6 +146,7 @@ spec fn is_safe(class: Class, client: Client, task: Task) -> Bool {
 // Returns each way to meet the need, and what one piece then weighs.
 fn weighted_kits(equipment: Equipment, need: Need, load: Weight) -> List<(Kit, Weight)> {
   claim every kit in result { piece_weighs(equipment, kit.0) <= load.units }
+  claim every kit in result { has_fitting_plates(equipment, kit.0) }
 
   var kits = List<(Kit, Weight)>()
   for item, stock in equipment.items {
@@ -156,7 +165,7 @@ fn weighted_kits(equipment: Equipment, need: Need, load: Weight) -> List<(Kit, W
 }
 
 fn device_kits(equipment: Equipment, exercise: Exercise) -> List<Kit> {
-  claim every kit in result { is_device(equipment, kit) }
+  claim every kit in result { is_device(equipment, kit) and kit.side.is_empty() }
 
   exercise.needs.filter(need => equipment.gear[need.gear].role == :device).map(need => {
     item = equipment.items.find_where(item => item.gear == need.gear)
