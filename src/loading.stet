@@ -4,11 +4,15 @@ import ./equipment { Equipment, Sleeve, Weight }
 // `side` counts the plates of each size on each side, and `weight` is that of both sides together.
 pub data Loading { side: List<Size>, weight: Weight }
 
-// There can be exponentially many loadings, so only the simplest few of each weight are kept, for
-// each kind that the bar takes. Weights that are within one `resolution`th of the whole count as
-// the same.
+// There can be exponentially many loadings, so only the simplest few of each weight are kept.
+// Weights that are within one `resolution`th of the whole count as the same.
 const ways_per_weight = 6
 const resolution = 2000
+
+// A bar that mixes kinds has many more ways to make a weight, and when plates are scarce, only one
+// of them may leave what the other bars can take. So more are kept while there are few in all.
+const ways_with_kinds = 54
+const few_loadings = 1000
 
 // Below the heaviest few weights, a loading is only a fallback, so a coarser choice will do.
 const heaviest_weights = 6
@@ -81,7 +85,9 @@ fn all_weights(equipment: Equipment, sleeve: Sleeve, bars: Size, room: Weight) -
       found.append(
         heavier.filter(loading => loading.weight <= room and sleeve.holds(loading.side.sum()))
       )
-      found = thin(found, room, resolution, ways_per_weight * sleeve.kinds.size)
+      keeps_more = sleeve.kinds.size > 1 and found.size <= few_loadings
+      found =
+        thin(found, room, resolution, if keeps_more { ways_with_kinds } else { ways_per_weight })
       left -= count
       bundle *= 2
     }
@@ -105,6 +111,11 @@ pub fn loadings(equipment: Equipment, sleeve: Sleeve, bars: Size, room: Weight) 
   weights.dedup()
   cutoff = weights.last_items(heaviest_weights)[0]
   lighter = found.filter(loading => loading.weight < cutoff)
-  found.filter(loading => loading.weight >= cutoff)
+
+  // A long menu slows the search, so only the very heaviest keeps all of its ways.
+  heaviest = weights[weights.size - 1]
+  near = found.filter(loading => cutoff <= loading.weight < heaviest)
+  found.filter(loading => loading.weight == heaviest)
+    + thin(near, room, resolution, ways_per_weight)
     + thin(lighter, room, fallback_bands, ways_per_band)
 }

@@ -293,6 +293,34 @@ test "and with three kinds of plates" {
   expect notes.size == 7 and notes.all(note => is_for_avoiding(note))
 }
 
+// Of the barbell's many ways to make 55 kg, only the one that's all steel leaves enough for 90.
+test "a bar that takes every kind leaves another bar the kinds that it needs" {
+  file = """
+    [class]
+    leeway: 0%
+    muscles: legs, arms
+    [equipment]
+    bumper plates: 2 x 10, 2 x 5, 2 x 2.5
+    plates: 2 x 10, 2 x 5, 2 x 2.5
+    steel plates: 2 x 10, 2 x 5, 2 x 2.5
+    barbell: 1 x 20, takes bumper plates, takes plates, takes steel plates
+    trap bar: 1 x 20, takes bumper plates, takes plates
+    [station Curl]
+    works: arms
+    needs: barbell
+    [station Deadlift]
+    works: legs
+    needs: trap bar
+    [client Ann]
+    Curl: 55
+    Deadlift: 90
+    [client Ben]
+    Curl: 55
+    Deadlift: 90
+    """
+  expect notes_of(arranged(file)) == []
+}
+
 test "a class like Saturday's gets a perfect plan if trying every plan finds one" {
   set_time_limit(120s)
   file = like_saturday(each(0..24))

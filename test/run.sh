@@ -43,6 +43,29 @@ if grep 'in use' plan; then exit 1; fi
 tight_class 100 | "$PROGRAM" - > plan
 [ "$(grep -c '^CARD FOR' plan)" = 50 ]
 
+# So are the largest counts, loads and sleeves that a file may give.
+"$PROGRAM" - > plan <<END
+[class]
+laps: 10000
+muscles: legs, back
+[equipment]
+bumper plates: 10000 x 20, 10000 x 0.001
+plates: 10000 x 20, 10000 x 1.001
+small plates: 10000 x 0.5, 10000 x 0.007
+bar: 1 x 20, takes plates, takes bumper plates, takes small plates, 10000 a side, none over 10000
+[station Squat]
+works: legs
+needs: bar
+[station Row]
+works: back
+needs: bar
+[client Ann]
+Squat: 10000
+Row: 5000
+END
+grep -q '^CARD FOR Ann' plan
+if grep '^NOTES' plan; then exit 1; fi
+
 code=0
 "$PROGRAM" full.txt > /dev/full 2> err || code=$?
 [ "$code" = 3 ]
