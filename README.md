@@ -46,13 +46,15 @@ sections may come in any order, case doesn't matter, and `#` begins a comment.
 | | `laps: 3` | How many times the clients go around. The default is 1. |
 | | `unit: lb` | The unit of every weight. The default is kg. |
 | | `leeway: 5%` | How much lighter a load may be just to save a change. The default is 10%. |
-| `[equipment]` | `plates: 4 x 10, 2 x 2.5` | Counts are of single pieces, and not of pairs. List every plate here, since a name such as `bumper plates` is refused. |
-| | `barbell: 1 x 20, takes plates` | A bar or a dumbbell handle, and what it weighs empty. |
+| `[equipment]` | `plates: 4 x 10, 2 x 2.5` | Plain plates. Counts are of single pieces, and not of pairs. |
+| | `bumper plates: 2 x 20, 2 x 10` | Another kind, under any name that ends in "plate" or "plates". It's separate stock, and is refused unless a bar takes it or an exercise needs it. |
+| | `barbell: 1 x 20, takes plates, takes bumper plates` | A bar or a dumbbell handle, what it weighs empty, and each kind that goes on it. `takes plates` is only the plain kind. |
+| | `handle: 2 x 2, takes plates, 3 a side, none over 5` | A bar may also give the most plates that each side holds, and the heaviest that it takes. Both hold for every bar on the line. |
 | | `kettlebell: 1 x 12, 2 x 16` | Anything with a fixed weight. |
 | | `bench: 1` | Anything else, even a `vibration plate`. |
 | `[station NAME]` | `works: legs, glutes` | Its muscle groups, the main one first. |
 | | `movements: squat` | What it involves that a client might avoid. |
-| | `needs: 2 x dumbbell, bench` | Equipment for one client. Without a count it's one piece. A name that ends in "s" but not "ss" must have a count, as in `2 x dumbbells` or `1 x rings`. `plate` is a plate held by hand. |
+| | `needs: 2 x dumbbell, bench` | Equipment for one client. Without a count it's one piece. A name that ends in "s" but not "ss" must have a count, as in `2 x dumbbells` or `1 x rings`. `plate` is a plain plate held by hand, and `bumper plate` is one of that kind. |
 | | `alternatives: Lunge, Wall sit` | Best first. Without this line, each `[exercise]` that works its main muscle. |
 | `[exercise NAME]` | `works`, `movements`, `needs` | An exercise that's only used as an alternative. |
 | `[client NAME]` | `avoid: overhead, Plank` | Movements and exercises that they must not be given. |
@@ -61,25 +63,38 @@ sections may come in any order, case doesn't matter, and `#` begins a comment.
 A misspelled muscle, movement or exercise is refused, with its line. A client is only given a
 weighted exercise if you've set their load for it, so set loads for the alternatives too.
 
+## How bars are loaded
+
+Plates sit heaviest first, and equal weights in the order of their `[equipment]` lines. The set-up,
+cards and "Put" lines list them from the inside out, as in `20 bumper + 2.5`. "Take" lines list them
+as they come off. So going from 20 + 10 + 2.5 to 20 + 5 + 2.5 is:
+
+```
+Take 2.5 + 10 off each side of 20 kg barbell at station 1
+Put 5 + 2.5 on each side of 20 kg barbell at station 1
+```
+
+That counts as four pairs of plates to move. A load is rounded down to what fits the bar.
+
 ## Limits
 
-- Only what's listed as `plates` goes on a bar. Plates under a name that doesn't end in "plate" or
-  "plates", such as `bumpers`, are taken for fixed weights with no warning, and stay off the bars.
-- Every plate is taken to fit every bar, and a sleeve is never full. So a plan may put 20 kg plates on
-  a dumbbell handle, or fifteen small plates on each side.
-- The order of the plates on a sleeve is ignored. One may have to come off to reach another, and that
-  isn't listed or counted as a change.
+- Plates under a name that doesn't end in "plate" or "plates", such as `bumpers`, are taken for fixed
+  weights, and stay off the bars. There's no warning, unless a bar `takes` them.
+- Two weights that differ by less than a 2,000th of a load may be taken for the same, so with odd
+  plates a load can be some tens of grams under the heaviest that fits.
 
 ## How sure it is
 
 **Proved, for any class.**
-- No round of a plan has more of any plate or device out than you own. That counts both sides of every
-  bar, plates left on idle bars and pieces waiting at a station. The proof runs from what each
-  exercise takes, through handing out a round and leaving things where they are, to the finished
-  plan, so the stock check below never stops the program. Nor does it ever run out of free pieces
-  while it chooses which one a client gets.
+- No round of a plan has more of any device, or of any kind and weight of plate, out than you own.
+  That counts both sides of every bar, plates left on idle bars and pieces waiting at a station. The
+  proof runs from what each exercise takes, through handing out a round and leaving things where they
+  are, to the finished plan, so the stock check below never stops the program. Nor does it ever run
+  out of free pieces while it chooses which one a client gets.
 - The step that lists a client's choices at a station never lists a movement or exercise that they
-  avoid, or a weight above their load, counting a bar with its plates. It always lists a rest.
+  avoid, or a weight above their load, counting a bar with its plates. Nor does it list a bar with a
+  kind that it doesn't take, a plate that's too heavy for it or more plates than it holds. It always
+  lists a rest.
 - The step that hands out each round's exercises never gives a client two in a row that share a
   muscle group.
 
@@ -93,17 +108,21 @@ A bar's two sides are always equal, because a plan holds only one list of plates
 plan which fails can't become the value that the printing code takes. If one ever failed, the program
 would stop and print no plan.
 - No round has more of any plate or device out than you own.
+- No bar has a plate that doesn't fit it, more plates than it holds, or plates out of order, even
+  while it's idle or between two steps of a change.
 - No client has an excluded movement or more than their load.
 - No client works a muscle group in consecutive rounds, even from one lap to the next.
 - Each client visits every station, and has just what their exercise needs.
-- Each change between rounds can be made in the order given, with only what you own, and together
-  they leave the equipment as the next round needs it.
+- Each change between rounds can be made in the order given, with only what you own, and with plates
+  only coming off and going on at the outside end. Together they leave the equipment as the next round
+  needs it.
 
 **Only tested.**
-- Reading the class file, including that a plural with no count and a name such as `bumper plates`
-  are refused.
+- Reading the class file, including kinds, `takes`, `a side` and `none over`, and that a plural with
+  no count and a kind that nothing uses are refused.
 - The printed text. For 400 random classes, a test follows the printed set-up, changes and cards, and
-  checks the rules again from those alone, and each "(set N)".
+  checks the rules again from those alone, and each "(set N)". Each is tried with plain plates, and again
+  with up to three kinds and drawn sleeves, as are the classes for the notes and loads below.
 - That the search's plans pass the checks other than the stock's, and that the checks are right.
 - The notes. For 3,000 random classes, a test works out from the cards every rest, alternative and
   light load, and its reason. It also checks that nobody rests, or has a light load, when the
@@ -115,16 +134,20 @@ would stop and print no plan.
 - That the plan is a good one. On tiny classes, its rests match those found by trying every plan, and
   without weights so do its alternatives. Classes that own just enough for one perfect plan get no
   compromise with up to 6 stations, and no rest with 8. The Saturday class, and some drawn like it,
-  get no needless compromise. Saving changes is only tested on examples.
+  get no needless compromise. Saving changes is only tested on examples, such as that Saturday moves
+  fewer than 82 pairs of plates. It moves 52.
+- That the pairs of plates which the search counts are just those that the changes list.
 - That the same class file always gets the same plan.
 
 **How often the search misses.** It's a heuristic, and may miss the best plan. Call a plan perfect if
 every load is within the leeway, and its only notes are for what clients avoid.
 [slow/misses.stet](slow/misses.stet) drew 1,000 classes with the stations and equipment of
 [saturday.txt](examples/saturday.txt), and six to eight clients with similar loads. Trying every plan
-shows that 535 of them have a perfect one. The search missed it in 6, about 1%, and each of those got
-one light load. Saturday itself got a perfect plan in all of 200 shuffles. Such a class takes one to
-three seconds. Larger classes haven't been measured against every plan, and may be missed more often.
+shows that 535 of them have a perfect one. The search missed it in 3, under 1%. With three kinds of
+plates and small handles, 120 of 200 have one, and it missed none. Saturday itself got a perfect plan
+in all of 200 shuffles, and in 80 others it moved from 44 to 62 pairs of plates. Such a class takes a
+few seconds at most. Larger classes haven't been measured against every plan, and may be missed more
+often.
 
 In an earlier trial of 480 plans for 8 stations, 8 clients and little equipment, 7 had one rest more
 than the fewest found for that class. The number of changes varied more, as from 24 to 33 lines for

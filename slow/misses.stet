@@ -1,5 +1,5 @@
 // Counts how often the search misses a perfect plan that's known to exist, for README.md. It takes
-// about a quarter of an hour:
+// about ten minutes:
 //
 //     stet build slow/misses.stet -o tmp/misses && tmp/misses
 import parallel
