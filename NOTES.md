@@ -7,10 +7,11 @@ None.
 1. No round uses more of any device, or of any kind and weight of plate, than I own, counting plates
    left on idle bars.
 2. Every bar is loaded equally on both sides, in kind as well as weight.
-3. No client is given a movement that they have to avoid.
+3. No client is given a movement that they have to avoid, even as a finisher.
 4. No client is given more than the load that I set for them.
 5. No client works the same muscle group in two consecutive rounds. The rule is for each client, and
-   the last round of one lap and the first of the next count as consecutive.
+   the last round of one lap and the first of the next count as consecutive. So do the last round of
+   the final lap and the finisher.
 6. Every client visits every station once a lap, and finds there what their exercise needs.
 7. If I follow the printed set-up and changes, the equipment is what the cards say it is.
 8. A plural with no count is never taken for one piece. In a `needs` line, a name with no count that
@@ -20,6 +21,10 @@ None.
     idle or being changed. A plate fits if the bar's line `takes` its kind, and it isn't above the
     line's `none over`.
 11. Every change can be done as written: plates only come off and go on at the outside end.
+12. Adding a `finisher` line leaves the stations, the set-up, the changes and every card's table just
+    as they were.
+13. In a class with a finisher, every card says how that client finishes, and anyone who doesn't get
+    my first choice has a note.
 
 ## Other rules that a user would notice
 - A client who can be given neither a station's exercise nor an alternative rests for that round, and
@@ -54,6 +59,13 @@ None.
 - An exercise has at most one kind of weighted equipment, and a pair of weights always matches, down
   to the kinds of its plates.
 - A class of one station can't have a second lap, since that would repeat its muscles.
+- Each client gets the first exercise on the `finisher` line that they don't avoid, and that shares no
+  muscle with what their own card has in the last round. After a rest, any muscle will do. With no
+  such exercise they rest.
+- A finisher's note gives the reason against the first name. If the client avoids it and has also just
+  worked its muscle, the note says what they avoid.
+- A `finisher` line is refused if any name on it needs equipment, even a mat, or isn't a station or an
+  exercise. A name that's repeated is harmless, and a line with no names is the same as none.
 - A line of the class file ends at any of Unicode's line breaks, such as a lone CR or U+2028.
 - Weights have up to three decimal places and are at most 10,000. Counts and laps are at most 10,000.
 - Listing a class file's sections in another order may give another plan.
