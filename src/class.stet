@@ -22,6 +22,7 @@ pub data Class {
   equipment: Equipment,
   exercises: List<Exercise>,
   stations: List<Station>,
+  finisher: List<Size>,  // the exercises that the class may end with, best first, if it has one
   clients: List<Client>,
 }
 

@@ -159,6 +159,21 @@ fn read_station(exercise: Size, written: [Section], exercises: [Exercise]) -> St
   Station { exercise, alternatives }
 }
 
+fn read_finisher(settings: Section, exercises: [Exercise]) -> List<Size> {
+  entry = settings.find("finisher") else return []
+  var finisher = List<Size>()
+  for name in entry.parts() {
+    exercise = find_exercise(entry, name, exercises)
+    if not exercises[exercise].needs.is_empty() {
+      fail entry.mistake("'{exercises[exercise].name}' needs equipment, so it can't be a finisher")
+    }
+
+    finisher.push_unique(exercise)
+  }
+
+  finisher
+}
+
 fn read_client(section: Section, words: Vocabulary, class: Class) -> Client {
   avoidable = words.movements + class.exercises.map(exercise => exercise.name)
   avoids =
@@ -201,7 +216,7 @@ pub fn read_class(text: Str) -> Class {
   _ = required(file, "station")
   _ = required(file, "client")
 
-  settings.allow_only(["laps", "unit", "leeway", "muscles", "movements"])
+  settings.allow_only(["laps", "unit", "leeway", "muscles", "movements", "finisher"])
   unit = read_unit(settings)
   words = Vocabulary {
     muscles: listed(settings, "muscles"),
@@ -228,6 +243,7 @@ pub fn read_class(text: Str) -> Class {
     equipment,
     exercises,
     stations,
+    finisher: read_finisher(settings, exercises),
     clients: [],
   }
 

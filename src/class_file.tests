@@ -140,3 +140,30 @@ test "a named kind may be needed by an alternative alone, and 'plate' doesn't na
     ..,
   }
 }
+
+// The line is the file's third.
+fn with_finisher(names: Str) -> Text {
+  tuesday.replace("laps: 3", "laps: 3\nfinisher: {names}")
+    + "[station Star jumps]\nworks: legs\nneeds:\n"
+}
+
+test "a finisher lists stations and exercises, best first, in any capitals" {
+  class = read_class(with_finisher("STAR JUMPS, push-up, Star jumps"))
+  expect class.finisher.map(at => class.exercises[at].name) == ["Star jumps", "Push-up"]
+}
+
+test "a finisher line with no names is the same as none" {
+  expect read_class(with_finisher(each("", " , ", "# Push-up")))
+    == read_class(with_finisher("").replace("finisher:", ""))
+}
+
+test "a finisher that needs equipment or isn't an exercise is refused, wherever it's listed" {
+  (name, message) = each(
+    ("plank", "'Plank' needs equipment, so it can't be a finisher"),
+    ("Back squat", "'Back squat' needs equipment, so it can't be a finisher"),
+    ("Burpies", "'Burpies' isn't a station or an exercise"),
+    ("jumping", "'jumping' isn't a station or an exercise"),
+  )
+  names = each("{name}", "{name}, Push-up", "Push-up, {name}")
+  expect read_class(with_finisher(names)) fails Mistake { line: 3, message }
+}
