@@ -1,5 +1,5 @@
-// A plan for one lap, and the rules that it has to pass before it can be printed. Every lap is the
-// same. Nothing here depends on how the plan was found.
+// A plan for one lap and the finisher, and the rules that it has to pass before it can be printed.
+// Every lap is the same. Nothing here depends on how the plan was found.
 import ./class { Class }
 import ./equipment { Equipment, Weight }
 import ./rehearsal { can_be_set_up, leads_to }
@@ -28,8 +28,9 @@ pub type Step = take_off(Plates) | carry(Trip) | put_on(Plates)
 // order in every round.
 pub data Round { exercises: List<Size?>, pieces: List<Piece>, steps_after: List<Step> = [] }
 
-// `order` has the station at each stop, and `starts` has each client's first stop.
-pub data Plan { order: List<Size>, starts: List<Size>, rounds: List<Round> }
+// `order` has the station at each stop, and `starts` has each client's first stop. `finishers`
+// has the exercise that each client does after the final lap, if any.
+pub data Plan { order: List<Size>, starts: List<Size>, rounds: List<Round>, finishers: List<Size?> }
 
 pub fn Plan.stop(self, client: Size, round: Size) -> Size {
   (@starts[client] + round) % @order.size
@@ -89,9 +90,9 @@ fn loads_bars_properly(class: Class, plan: Plan) -> Bool {
 }
 
 fn has_no_excluded_movement(class: Class, plan: Plan) -> Bool {
-  for round in plan.rounds {
+  for given in plan.rounds.map(round => round.exercises) + [plan.finishers] {
     for at, client in class.clients {
-      exercise = class.exercises[round.exercises[at] else continue]
+      exercise = class.exercises[given[at] else continue]
       if client.avoids.has(exercise.name) { return false }
       if exercise.movements.any(movement => client.avoids.has(movement)) { return false }
     }
@@ -114,15 +115,24 @@ fn overloads_nobody(class: Class, plan: Plan) -> Bool {
   true
 }
 
+// `before` and `after` have each client's exercise in two rounds.
+fn can_follow(class: Class, before: [Size?], after: [Size?]) -> Bool {
+  for client in 0..class.clients.size {
+    first = class.exercises[before[client] else continue]
+    second = class.exercises[after[client] else continue]
+    if first.muscles.any(muscle => second.muscles.has(muscle)) { return false }
+  }
+
+  true
+}
+
 fn repeats_no_muscle(class: Class, plan: Plan) -> Bool {
   for at, round in plan.rounds {
-    if at + 1 == plan.rounds.size and class.laps == 1 { break }
+    is_last = at + 1 == plan.rounds.size
+    if is_last and not can_follow(class, round.exercises, plan.finishers) { return false }
+    if is_last and class.laps == 1 { break }
     next = plan.rounds[(at + 1) % plan.rounds.size]
-    for client in 0..class.clients.size {
-      first = class.exercises[round.exercises[client] else continue]
-      second = class.exercises[next.exercises[client] else continue]
-      if first.muscles.any(muscle => second.muscles.has(muscle)) { return false }
-    }
+    if not can_follow(class, round.exercises, next.exercises) { return false }
   }
 
   true
@@ -133,6 +143,7 @@ fn visits_every_station(class: Class, plan: Plan) -> Bool {
   plan.order.size == stops
     and plan.rounds.size == stops
     and plan.starts.size == class.clients.size
+    and plan.finishers.size == class.clients.size
     and (every station in 0..stops { plan.order.has(station) })
     and (plan.starts.all(start => start < stops))
     and (plan.rounds.all(round => round.exercises.size == class.clients.size))
@@ -155,9 +166,16 @@ fn is_equipped(class: Class, plan: Plan, client: Size, round: Size) -> Bool {
     })
 }
 
+// The equipment is being packed away by then.
+fn can_finish(class: Class, given: Size?) -> Bool {
+  exercise = given else return true
+  class.finisher.has(exercise) and class.exercises[exercise].needs.is_empty()
+}
+
 fn equips_everyone(class: Class, plan: Plan) -> Bool {
   every client in 0..class.clients.size {
-    every round in 0..plan.rounds.size { is_equipped(class, plan, client, round) }
+    can_finish(class, plan.finishers[client])
+      and every round in 0..plan.rounds.size { is_equipped(class, plan, client, round) }
   }
 }
 

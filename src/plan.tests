@@ -35,7 +35,12 @@ fn round_of(exercise: Size) -> Round {
 }
 
 fn good_plan() -> Plan {
-  Plan { order: [0, 1, 2], starts: [0], rounds: [round_of(0), round_of(1), round_of(2)] }
+  Plan {
+    order: [0, 1, 2],
+    starts: [0],
+    rounds: [round_of(0), round_of(1), round_of(2)],
+    finishers: [none],
+  }
 }
 
 fn approve_with(before: Str, after: Str) -> Approved {
@@ -148,6 +153,7 @@ test "a skipped station, round or client is caught" {
     Plan { ..plan, order: [0, 1, 1] },
     Plan { ..plan, starts: [] },
     Plan { ..plan, starts: [3] },
+    Plan { ..plan, finishers: [] },
     Plan { ..plan, rounds: [round_of(0), round_of(1)] },
   )
   expect approve(read_class(file), spoiled) fails :skipped_station
@@ -260,4 +266,22 @@ test "a piece that the set-up wouldn't list is caught" {
   var plan = good_plan()
   for edit round in plan.rounds { round.pieces.push(unlisted) }
   expect approve(read_class(file.replace("3 x 10", "4 x 10")), plan) fails :wrong_changes
+}
+
+// Ann finishes with Hops, which is exercise 3.
+fn approve_finisher(hops: Str, ann: Str = "", finisher: [Size] = [3], laps: Size = 1) -> Approved {
+  class = read_class("{file}\n{ann}\n[exercise Hops]\n{hops}")
+  approve(Class { ..class, finisher, laps }, Plan { ..good_plan(), finishers: [3] })
+}
+
+test "a finisher that's avoided, or repeats a muscle of the last round, is caught" {
+  laps = each(Size(1), 2)
+  expect approve_finisher("works: legs, arms", laps: laps) succeeds
+  expect approve_finisher("works: legs", "avoid: Hops", laps: laps) fails :excluded_movement
+  expect approve_finisher("works: legs, core", laps: laps) fails :repeated_muscle
+}
+
+test "so is one that needs equipment, or isn't on the line" {
+  expect approve_finisher("works: legs\nneeds: dumbbell") fails :wrong_equipment
+  expect approve_finisher("works: legs", finisher: [2]) fails :wrong_equipment
 }

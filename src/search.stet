@@ -3,6 +3,7 @@
 // same plan.
 import random
 import ./class { Class, Station }
+import ./finisher { finisher_for }
 import ./floor { lay_out }
 import ./leeway { restore_loads }
 import ./moves { nudge, rearrange, shake }
@@ -199,7 +200,10 @@ fn finish(class: Class, choices: Choices, draft: Draft) -> Plan {
     rounds[at].steps_after = steps_between(class.equipment, rounds[at].pieces, rounds[next].pieces)
   }
 
-  Plan { order: draft.order, starts: draft.starts, rounds }
+  last = rounds[rounds.size - 1].exercises
+  finishers =
+    List.filled_by(class.clients.size, at => finisher_for(class, class.clients[at], last[at]))
+  Plan { order: draft.order, starts: draft.starts, rounds, finishers }
 }
 
 fn best_draft(class: Class, choices: Choices, steps: Int) -> Candidate {
