@@ -27,10 +27,16 @@ fn row(approved: Approved, client: Size, round: Size) -> List<Text> {
   ]
 }
 
+fn finish_line(approved: Approved, client: Size) -> Text {
+  exercise = approved.plan.finishers[client] else return "Finish with a rest."
+  "Finish with {approved.class.exercises[exercise].name}."
+}
+
 pub fn card(approved: Approved, client: Size) -> Text {
   var rows: List<List<Text>> = [["Round", "Station", "Exercise", "Load", "Equipment"]]
   for round in 0..approved.plan.rounds.size { rows.push(row(approved, client, round)) }
   var lines = table_lines(rows)
   if approved.class.laps > 1 { lines.push("Go around {approved.class.laps} times.") }
+  if not approved.class.finisher.is_empty() { lines.push(finish_line(approved, client)) }
   "CARD FOR {approved.class.clients[client].name}\n{indented(lines)}"
 }

@@ -3,13 +3,18 @@ import ./menu { percent_short, tasks_for }
 import ./plan { Approved }
 import ./wording { indented, with_unit }
 
-// Returns a muscle of the exercise that the client works just before or after this round.
-fn repeated_muscle(approved: Approved, client: Size, round: Size, exercise: Size) -> Text? {
+fn avoidance(approved: Approved, client: Size, exercise: Size) -> Text? {
   class = approved.class
-  for neighbor in [class.round_before(round), class.round_after(round)] {
+  "avoids {try class.clients[client].objection(class.exercises[exercise])}"
+}
+
+// Names a muscle of the exercise that the client works in one of the neighboring rounds.
+fn repetition(approved: Approved, client: Size, neighbors: [Size?], exercise: Size) -> Text? {
+  class = approved.class
+  for neighbor in neighbors {
     other = approved.plan.rounds[neighbor else continue].exercises[client] else continue
     if class.exercises[exercise].shared_muscle(class.exercises[other]) is some(muscle) {
-      return muscle
+      return "it would work {muscle} twice in a row"
     }
   }
 
@@ -21,16 +26,15 @@ fn why_not(approved: Approved, client: Size, round: Size, exercise: Size) -> Tex
   class = approved.class
   person = class.clients[client]
   wanted = class.exercises[exercise]
-  if person.objection(wanted) is some(name) { return "avoids {name}" }
+  if avoidance(approved, client, exercise) is some(why) { return why }
   if wanted.weighted_need(class.equipment) is not none and not person.loads.has(exercise) {
     return "no load is set"
   }
 
   tasks = tasks_for(class, person, exercise)
   if tasks.is_empty() { return "no equipment suits" }
-  if repeated_muscle(approved, client, round, exercise) is some(muscle) {
-    return "it would work {muscle} twice in a row"
-  }
+  neighbors = [class.round_before(round), class.round_after(round)]
+  if repetition(approved, client, neighbors, exercise) is some(why) { return why }
 
   is_resting = approved.plan.rounds[round].exercises[client] is none
   if tasks.all(task => task.is_much_too_light(class)) and not is_resting {
@@ -40,13 +44,28 @@ fn why_not(approved: Approved, client: Size, round: Size, exercise: Size) -> Tex
   }
 }
 
+fn in_place_of(approved: Approved, given: Size?, wanted: Size, why: Str) -> Text {
+  exercises = approved.class.exercises
+  what = if given is some(exercise) { exercises[exercise].name } else { "REST" }
+  "{what} in place of {exercises[wanted].name} ({why})"
+}
+
 fn replacement(approved: Approved, client: Size, round: Size) -> Text? {
   class = approved.class
   station = class.stations[approved.plan.order[approved.plan.stop(client, round)]]
   given = approved.plan.rounds[round].exercises[client]
   if given == station.exercise { return none }
-  what = if given is some(exercise) { class.exercises[exercise].name } else { "REST" }
-  "{what} in place of {class.exercises[station.exercise].name} ({why_not(approved, client, round, station.exercise)})"
+  in_place_of(approved, given, station.exercise, why_not(approved, client, round, station.exercise))
+}
+
+fn replaced_finisher(approved: Approved, client: Size) -> Text? {
+  wanted = try approved.class.finisher.first()
+  given = approved.plan.finishers[client]
+  if given == wanted { return none }
+  why = avoidance(approved, client, wanted)
+    else repetition(approved, client, [approved.plan.rounds.size - 1], wanted)
+    else panic("a finisher is only passed over for a reason")
+  in_place_of(approved, given, wanted, why)
 }
 
 fn light_load(approved: Approved, client: Size, round: Size) -> Text? {
@@ -65,7 +84,8 @@ fn light_load(approved: Approved, client: Size, round: Size) -> Text? {
   "{class.exercises[exercise].name} is light, at {with_unit(class, weight)} ({why})"
 }
 
-// Returns none if everyone does each station's own exercise, within the leeway of their load.
+// Returns none if everyone does each station's own exercise, within the leeway of their load, and
+// then the first choice of any finisher.
 pub fn compromises(approved: Approved) -> Text? {
   var lines = List<Text>()
   for client, person in approved.class.clients {
@@ -73,6 +93,10 @@ pub fn compromises(approved: Approved) -> Text? {
       for note in [replacement(approved, client, round), light_load(approved, client, round)] {
         lines.push("{person.name}, round {round + 1}: {note else continue}")
       }
+    }
+
+    if replaced_finisher(approved, client) is some(note) {
+      lines.push("{person.name}, finisher: {note}")
     }
   }
 

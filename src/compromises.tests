@@ -85,3 +85,11 @@ test "an alternative that's a little light comes before half of the load" {
     "  Ann, round 1: Lunge is light, at 16 kg (no weight is nearer)",
   ]
 }
+
+test "a finisher's note gives what the client avoids, or else the muscle that they just worked" {
+  (avoids, reason) = each(("", "it would work legs twice in a row"), ("Lunge", "avoids Lunge"))
+  text = file.replace("[class]", "[class]\nfinisher: Lunge, Crunch")
+    + "\navoid: {avoids}\n[exercise Crunch]\nworks: core"
+  expect compromises(arrange(read_class(text), 0))
+    == "NOTES\n  Ann, finisher: Crunch in place of Lunge ({reason})\n"
+}

@@ -419,3 +419,291 @@ test "a sleeve that's much too short leads to an alternative" with scenarios {
     """
   expect_plan(file, plan)
 }
+
+// `settings` are the last lines of [class].
+fn finisher_class(settings: Str, sections: Str) -> Text {
+  "[class Monday]\nmuscles: legs, back, chest, core, shoulders\n"
+    + "movements: jumping, twisting, kneeling\n{settings}\n"
+    + "[equipment]\nkettlebell: 1 x 12, 1 x 16\nmat: 2\n{sections}\n"
+}
+
+fn expect_whole_plan(file: Str, plan: Str) {
+  with_tool(() => {
+    expect run_command("-", input: file) == CommandResult { stdout: "{plan}\n" }
+  })
+}
+
+test "a class of one station may end with a finisher" with scenarios {
+  sections = """
+    [station Row]
+    works: back
+    needs: kettlebell
+    [exercise Burpees]
+    works: legs
+    movements: jumping
+    [client Ann]
+    Row: 12
+    """
+  plan = """
+    Monday: 1 client, 1 station, 1 lap, then Burpees
+
+    STATIONS
+      Station  Exercise  Works  Starts here
+      1        Row       back   Ann
+
+    SET-UP
+      Station 1: 12 kg kettlebell
+
+    CHANGES
+      None
+
+    CARD FOR Ann
+      Round  Station  Exercise  Load   Equipment
+      1      1        Row       12 kg  12 kg kettlebell
+      Finish with Burpees.
+    """
+  expect_whole_plan(finisher_class("finisher: Burpees", sections), plan)
+}
+
+test "the finisher comes once, after the last lap" with scenarios {
+  sections = """
+    [station Row]
+    works: back
+    needs: kettlebell
+    [station Plank]
+    works: core
+    needs: mat
+    [exercise Burpees]
+    works: legs
+    movements: jumping
+    [exercise Push-up]
+    works: chest
+    movements: kneeling
+    [client Ann]
+    Row: 12
+    """
+  plan = """
+    Monday: 1 client, 2 stations, 2 laps, then Burpees
+
+    STATIONS
+      Station  Exercise  Works  Starts here
+      1        Row       back   Ann
+      2        Plank     core   -
+
+    SET-UP
+      Station 1: 12 kg kettlebell
+      Station 2: mat
+
+    CHANGES
+      Before round 2: nothing
+      Before the next lap: nothing
+
+    CARD FOR Ann
+      Round  Station  Exercise  Load   Equipment
+      1      1        Row       12 kg  12 kg kettlebell
+      2      2        Plank     -      mat
+      Go around 2 times.
+      Finish with Burpees.
+    """
+  expect_whole_plan(finisher_class("laps: 2\nfinisher: Burpees, Push-up", sections), plan)
+}
+
+test "each client gets the first finisher that they can, named as in its heading" with scenarios {
+  sections = """
+    [station Superman]
+    works: back
+    [exercise Burpees]
+    works: legs
+    movements: jumping
+    [exercise Push-up]
+    works: chest
+    movements: kneeling
+    [exercise Hollow hold]
+    works: core
+    [client Ann]
+    avoid: jumping
+    [client Ben]
+    avoid: kneeling
+    [client Cleo]
+    avoid: Burpees, kneeling
+    """
+  plan = """
+    Monday: 3 clients, 1 station, 1 lap, then Burpees
+
+    STATIONS
+      Station  Exercise  Works  Starts here
+      1        Superman  back   Ann, Ben, Cleo
+
+    NOTES
+      Ann, finisher: Push-up in place of Burpees (avoids jumping)
+      Cleo, finisher: Hollow hold in place of Burpees (avoids Burpees)
+
+    SET-UP
+      Station 1: nothing
+
+    CHANGES
+      None
+
+    CARD FOR Ann
+      Round  Station  Exercise  Load  Equipment
+      1      1        Superman  -     -
+      Finish with Push-up.
+
+    CARD FOR Ben
+      Round  Station  Exercise  Load  Equipment
+      1      1        Superman  -     -
+      Finish with Burpees.
+
+    CARD FOR Cleo
+      Round  Station  Exercise  Load  Equipment
+      1      1        Superman  -     -
+      Finish with Hollow hold.
+    """
+  expect_whole_plan(finisher_class("finisher: BURPEES, push-up, Hollow Hold", sections), plan)
+}
+
+test "a client who can do no finisher rests, and that's their last note" with scenarios {
+  sections = """
+    [station Row]
+    works: back
+    needs: kettlebell
+    [exercise Burpees]
+    works: legs
+    movements: jumping
+    [exercise Push-up]
+    works: chest
+    movements: kneeling
+    [client Ann]
+    avoid: Push-up, jumping
+    Row: 14
+    [client Ben]
+    Row: 20
+    """
+  plan = """
+    Monday: 2 clients, 1 station, 1 lap, then Burpees
+
+    STATIONS
+      Station  Exercise  Works  Starts here
+      1        Row       back   Ann, Ben
+
+    NOTES
+      Ann, round 1: Row is light, at 12 kg (no weight is nearer)
+      Ann, finisher: REST in place of Burpees (avoids jumping)
+      Ben, round 1: Row is light, at 16 kg (no weight is nearer)
+
+    SET-UP
+      Station 1: 16 kg kettlebell, 12 kg kettlebell
+
+    CHANGES
+      None
+
+    CARD FOR Ann
+      Round  Station  Exercise  Load            Equipment
+      1      1        Row       12 kg (set 14)  12 kg kettlebell
+      Finish with a rest.
+
+    CARD FOR Ben
+      Round  Station  Exercise  Load            Equipment
+      1      1        Row       16 kg (set 20)  16 kg kettlebell
+      Finish with Burpees.
+    """
+  expect_whole_plan(finisher_class("finisher: Burpees, Push-up", sections), plan)
+}
+
+test "a station's alternatives don't stand in for it as a finisher" with scenarios {
+  sections = """
+    [station Star jumps]
+    works: legs
+    movements: jumping
+    alternatives: Wall sit
+    [station Row]
+    works: back
+    needs: kettlebell
+    [exercise Wall sit]
+    works: legs
+    [client Ann]
+    avoid: jumping
+    Row: 16
+    """
+  plan = """
+    Monday: 1 client, 2 stations, 1 lap, then Star jumps
+
+    STATIONS
+      Station  Exercise    Works  Starts here
+      1        Star jumps  legs   Ann
+      2        Row         back   -
+
+    NOTES
+      Ann, round 1: Wall sit in place of Star jumps (avoids jumping)
+      Ann, finisher: REST in place of Star jumps (avoids jumping)
+
+    SET-UP
+      Station 1: nothing
+      Station 2: 16 kg kettlebell
+
+    CHANGES
+      Before round 2: nothing
+
+    CARD FOR Ann
+      Round  Station  Exercise  Load   Equipment
+      1      1        Wall sit  -      -
+      2      2        Row       16 kg  16 kg kettlebell
+      Finish with a rest.
+    """
+  expect_whole_plan(finisher_class("finisher: Star jumps", sections), plan)
+}
+
+test "an empty finisher line adds nothing" with scenarios {
+  sections = """
+    [station Row]
+    works: back
+    needs: kettlebell
+    [exercise Burpees]
+    works: legs
+    movements: jumping
+    [client Ann]
+    Row: 12
+    """
+  plan = """
+    Monday: 1 client, 1 station, 1 lap
+
+    STATIONS
+      Station  Exercise  Works  Starts here
+      1        Row       back   Ann
+
+    SET-UP
+      Station 1: 12 kg kettlebell
+
+    CHANGES
+      None
+
+    CARD FOR Ann
+      Round  Station  Exercise  Load   Equipment
+      1      1        Row       12 kg  12 kg kettlebell
+    """
+  expect_whole_plan(finisher_class("finisher:", sections), plan)
+}
+
+test "a finisher that needs equipment, or is misspelled, gets no plan" with scenarios {
+  sections = """
+    [station Row]
+    works: back
+    needs: kettlebell
+    [exercise Burpees]
+    works: legs
+    movements: jumping
+    [exercise Plank]
+    works: core
+    needs: mat
+    [client Ann]
+    Row: 12
+    """
+  (names, message) = each(
+    ("Burpees, Plank", "'Plank' needs equipment, so it can't be a finisher"),
+    ("Burpies", "'Burpies' isn't a station or an exercise"),
+  )
+  with_tool(() => {
+    expect run_command("-", input: finisher_class("finisher: {names}", sections))
+      == CommandResult { exit_code: 1, stderr: "circuit: line 4: {message}\n" }
+  })
+}

@@ -9,7 +9,14 @@ fn heading(approved: Approved) -> Text {
   class = approved.class
   clients = class.clients.size.with_noun("client", "clients")
   stations = class.stations.size.with_noun("station", "stations")
-  "{class.title}: {clients}, {stations}, {class.laps.with_noun("lap", "laps")}\n"
+  laps = class.laps.with_noun("lap", "laps")
+  finisher = if class.finisher.first() is some(at) {
+    ", then {class.exercises[at].name}"
+  } else {
+    ""
+  }
+
+  "{class.title}: {clients}, {stations}, {laps}{finisher}\n"
 }
 
 fn stations(approved: Approved) -> Text {
