@@ -3,7 +3,7 @@
 // same plan.
 import random
 import ./class { Class, Station }
-import ./finisher { finisher_for }
+import ./finisher { finisher_for, is_best_finish }
 import ./floor { lay_out }
 import ./leeway { restore_loads }
 import ./moves { nudge, rearrange, shake }
@@ -184,7 +184,17 @@ fn search_orders(
   }
 }
 
+spec fn finishes_well(class: Class, plan: Plan) -> Bool {
+  last = plan.rounds.last() else return false
+  every at, client in class.clients {
+    at < plan.finishers.size
+      and at < last.exercises.size
+      and is_best_finish(class, client, last.exercises[at], plan.finishers[at])
+  }
+}
+
 fn finish(class: Class, choices: Choices, draft: Draft) -> Plan {
+  claim finishes_well(class, result)
   claim result.rounds.size == draft.order.size
   claim every round in result.rounds { is_owned(class.equipment, round.pieces) }
 
@@ -255,6 +265,8 @@ fn broken(rule: BrokenRule) -> never {
 }
 
 pub fn arrange(class: Class, steps: Int) -> Approved {
+  claim finishes_well(class, result.plan)
+
   var choices = Choices(class)
   var draft = best_draft(class, choices, steps).draft
 
