@@ -46,6 +46,7 @@ sections may come in any order, case doesn't matter, and `#` begins a comment.
 | | `laps: 3` | How many times the clients go around. The default is 1. |
 | | `unit: lb` | The unit of every weight. The default is kg. |
 | | `leeway: 5%` | How much lighter a load may be just to save a change. The default is 10%. |
+| | `finisher: Burpees, Push-up` | One last round for everyone: the exercise that you want, and then any stand-ins, best first. |
 | `[equipment]` | `plates: 4 x 10, 2 x 2.5` | Plain plates. Counts are of single pieces, and not of pairs. |
 | | `bumper plates: 2 x 20, 2 x 10` | Another kind, under any name that ends in "plate" or "plates". It's separate stock, and is refused unless a bar takes it or an exercise needs it. |
 | | `barbell: 1 x 20, takes plates, takes bumper plates` | A bar or a dumbbell handle, what it weighs empty, and each kind that goes on it. `takes plates` is only the plain kind. |
@@ -56,12 +57,31 @@ sections may come in any order, case doesn't matter, and `#` begins a comment.
 | | `movements: squat` | What it involves that a client might avoid. |
 | | `needs: 2 x dumbbell, bench` | Equipment for one client. Without a count it's one piece. A name that ends in "s" but not "ss" must have a count, as in `2 x dumbbells` or `1 x rings`. `plate` is a plain plate held by hand, and `bumper plate` is one of that kind. |
 | | `alternatives: Lunge, Wall sit` | Best first. Without this line, each `[exercise]` that works its main muscle. |
-| `[exercise NAME]` | `works`, `movements`, `needs` | An exercise that's only used as an alternative. |
+| `[exercise NAME]` | `works`, `movements`, `needs` | An exercise that's only used as an alternative or a finisher. |
 | `[client NAME]` | `avoid: overhead, Plank` | Movements and exercises that they must not be given. |
 | | `Back squat: 42.5` | Their load, with the bar. For a pair of weights, it's the load of each. |
 
 A misspelled muscle, movement or exercise is refused, with its line. A client is only given a
 weighted exercise if you've set their load for it, so set loads for the alternatives too.
+
+## Ending with a finisher
+
+With `finisher: Burpees, Push-up` in `[class]`, everyone does one more round where they stand, once,
+straight after the final lap. Each name is a station or an `[exercise]`, and the line is refused if
+any of them needs equipment, even a mat. The heading then ends with `then Burpees`, and each card
+with a line such as `Finish with Burpees.` or `Finish with a rest.`
+
+Each client gets the first on the line that they don't avoid, and that works none of the muscles of
+their own last round. Anyone who doesn't get your first choice has a note:
+
+```
+Ann, finisher: Push-up in place of Burpees (avoids jumping)
+Ben, finisher: Push-up in place of Burpees (it would work legs twice in a row)
+```
+
+The line changes nothing else, so the circuit isn't rearranged to suit it. List a stand-in that works
+other muscles, or whoever ends on a leg station will rest. A new `[exercise]` can change the circuit,
+since it's also an alternative at any station for its muscles that has no `alternatives` line.
 
 ## How bars are loaded
 
@@ -97,10 +117,12 @@ That counts as four pairs of plates to move. A load is rounded down to what fits
   lists a rest.
 - The step that hands out each round's exercises never gives a client two in a row that share a
   muscle group.
+- In the finished plan, each client's finisher is the first on the line that they don't avoid, and that
+  shares no muscle with what they do in the last round. They rest only if there's none.
 
 The proofs start from the class as it was read, and end before anything is printed. They don't rule
-out a crash for some other cause, or a plan that's all rests. Only the stock rule is proved of the
-finished plan, and the others are checked on every run.
+out a crash for some other cause, or a plan that's all rests. Only the stock rule and the choice of
+finishers are proved of the finished plan, and the others are checked on every run.
 
 A bar's two sides are always equal, because a plan holds only one list of plates for both.
 
@@ -110,16 +132,18 @@ would stop and print no plan.
 - No round has more of any plate or device out than you own.
 - No bar has a plate that doesn't fit it, more plates than it holds, or plates out of order, even
   while it's idle or between two steps of a change.
-- No client has an excluded movement or more than their load.
-- No client works a muscle group in consecutive rounds, even from one lap to the next.
-- Each client visits every station, and has just what their exercise needs.
+- No client has an excluded movement, even as a finisher, or more than their load.
+- No client works a muscle group in consecutive rounds, even from one lap to the next, or from the last
+  round to the finisher.
+- Each client visits every station, and has just what their exercise needs. Their finisher is on the
+  line, and needs nothing.
 - Each change between rounds can be made in the order given, with only what you own, and with plates
   only coming off and going on at the outside end. Together they leave the equipment as the next round
   needs it.
 
 **Only tested.**
-- Reading the class file, including kinds, `takes`, `a side` and `none over`, and that a plural with
-  no count and a kind that nothing uses are refused.
+- Reading the class file, including kinds, `takes`, `a side`, `none over` and `finisher`, and that a
+  plural with no count, a kind that nothing uses and a finisher that needs equipment are refused.
 - The printed text. For 400 random classes, a test follows the printed set-up, changes and cards, and
   checks the rules again from those alone, and each "(set N)". Each is tried with plain plates, and again
   with up to three kinds and drawn sleeves, as are the classes for the notes and loads below.
@@ -128,6 +152,9 @@ would stop and print no plan.
   light load, and its reason. It also checks that nobody rests, or has a light load, when the
   equipment that the others leave would give them more, and that a load that's much too light is a
   last resort.
+- That a `finisher` line changes nothing else, that every card says how its client finishes, and that
+  anyone who doesn't get the first choice has a note with the true reason. For 500 random classes, a
+  test writes the finisher by hand on the plan that has none, and compares the whole text.
 - That a load is only lightened to save changes. In 2,000 random classes, no load is lighter than one
   that could be made from what never leaves the pile. In a rare class one is, because the program
   would lay out the heavier load with more changes.

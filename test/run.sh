@@ -33,15 +33,23 @@ tight_class 16 > full.txt
 if grep -A 20 '^NOTES' plan; then exit 1; fi
 "$PROGRAM" - < full.txt | cmp - plan
 
-# So does one that needs the search for less compromise.
+# A finisher changes nothing else in it. Those who have just worked their legs get the stand-in.
+with_finisher() { awk '{ print } /^laps:/ { print "finisher: Legs 2, Arms 1" }'; }
+with_finisher < full.txt | "$PROGRAM" - > finished
+[ "$(grep -c '^  Finish with' finished)" = 8 ]
+[ "$(grep -c '^  Finish with Arms 1' finished)" = "$(grep -c 'work legs twice' finished)" ]
+sed -e '1s/, then Legs 2$//' -e '/^NOTES/,/^$/d' -e '/^  Finish with/d' finished | cmp - plan
+
+# A class that needs the search for less compromise gets all that it can, and the same each time.
 saturday="$(dirname "$0")/../examples/saturday.txt"
 "$PROGRAM" "$saturday" > plan
 if grep 'in use' plan; then exit 1; fi
 "$PROGRAM" "$saturday" | cmp - plan
 
 # A class that's far larger than any real one is still planned.
-tight_class 100 | "$PROGRAM" - > plan
+tight_class 100 | with_finisher | "$PROGRAM" - > plan
 [ "$(grep -c '^CARD FOR' plan)" = 50 ]
+[ "$(grep -c '^  Finish with' plan)" = 50 ]
 
 # So are the largest counts, loads and sleeves that a file may give.
 "$PROGRAM" - > plan <<END
