@@ -106,29 +106,28 @@ That counts as four pairs of plates to move. A load is rounded down to what fits
 ## How sure it is
 
 **Proved, for any class.**
-- No round of a plan has more of any device, or of any kind and weight of plate, out than you own.
-  That counts both sides of every bar, plates left on idle bars and pieces waiting at a station. The
-  proof runs from what each exercise takes, through handing out a round and leaving things where they
-  are, to the finished plan, so the stock check below never stops the program. Nor does it ever run
-  out of free pieces while it chooses which one a client gets.
-- The step that lists a client's choices at a station never lists a movement or exercise that they
-  avoid, or a weight above their load, counting a bar with its plates. Nor does it list a bar with a
-  kind that it doesn't take, a plate that's too heavy for it or more plates than it holds. It always
-  lists a rest.
-- The step that hands out each round's exercises never gives a client two in a row that share a
-  muscle group.
-- In the finished plan, each client's finisher is the first on the line that they don't avoid, and that
-  shares no muscle with what they do in the last round. They rest only if there's none.
-
-The proofs start from the class as it was read, and end before anything is printed. They don't rule
-out a crash for some other cause, or a plan that's all rests. Only the stock rule and the choice of
-finishers are proved of the finished plan, and the others are checked on every run.
+- No round uses more of any device, or of any kind and weight of plate, than you own. That counts both
+  sides of every bar, plates left on idle bars and pieces waiting at a station.
+- Each client's finisher is the first on the line that they don't avoid, and that shares no muscle
+  with their last round. They rest only if there's none.
 
 A bar's two sides are always equal, because a plan holds only one list of plates for both.
 
-**Checked on every run.** The finished plan is checked against these rules, and it's proved that a
-plan which fails can't become the value that the printing code takes. If one ever failed, the program
-would stop and print no plan.
+**Proved in part.** These are proved of one step of the planning. That the finished plan still keeps
+them is checked on every run.
+- No client gets a movement or exercise that they avoid, or more than their load, counting the bar.
+  This is proved of the choices that are listed for them at each station.
+- No bar gets a kind of plate that it doesn't take, one that's too heavy for it, or more than it holds.
+  This is proved of the same choices.
+- No client works a muscle group in consecutive rounds. This is proved of the step that picks from
+  those choices.
+
+The proofs don't cover reading the class file or printing the plan, and don't rule out a crash. Nor do
+they say that the plan is a good one: laps of nothing but rests would meet them. A client's choices
+don't include every way to load a bar, so even in a small class a load can be lighter than it need be.
+
+**Checked on every run.** If the finished plan ever broke one of these rules, the program would stop
+and print no plan.
 - No round has more of any plate or device out than you own.
 - No bar has a plate that doesn't fit it, more plates than it holds, or plates out of order, even
   while it's idle or between two steps of a change.
