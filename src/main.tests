@@ -707,3 +707,74 @@ test "a finisher that needs equipment, or is misspelled, gets no plan" with scen
       == CommandResult { exit_code: 1, stderr: "circuit: line 4: {message}\n" }
   })
 }
+
+const kilo_plates = """
+  [class Monday]
+  unit: lb
+  muscles: legs
+  [equipment]
+  kg plates: 2 x 20
+  barbell: 1 x 45, takes kg plates
+  [station Squat]
+  works: legs
+  needs: barbell
+  [client Ann]
+  Squat: 85
+  """
+
+fn expect_refusal(file: Str, message: Str) {
+  with_tool(() => {
+    expect run_command("-", input: file)
+      == CommandResult { exit_code: 1, stderr: "circuit: {message}\n" }
+  })
+}
+
+test "kilo plates aren't taken for pounds, which would give Ann 133 lb of her 85" with scenarios {
+  expect_refusal(
+    kilo_plates,
+    "line 5: 'kg plates' names another unit than the class's; give its name and weights in lb",
+  )
+}
+
+test "nor is a kettlebell in pounds taken for kilos" with scenarios {
+  file = "[class Monday]\nmuscles: legs\n[equipment]\nmat: 1\nKettlebell (LBS): 1 x 35\n"
+    + "[station Squat]\nworks: legs\nneeds: Kettlebell (LBS)\n[client Ann]\nSquat: 35\n"
+  expect_refusal(
+    file,
+    "line 5: 'Kettlebell (LBS)' names another unit than the class's; give its name and weights in kg",
+  )
+}
+
+test "a name may have the class's own unit, or any unit if it has only a count" with scenarios {
+  file = """
+    [class Monday]
+    muscles: legs
+    [equipment]
+    kilo plates: 2 x 10
+    compound bar: 1 x 20, takes kilo plates
+    10 lb vest: 1
+    [station Squat]
+    works: legs
+    needs: compound bar, 10 lb vest
+    [client Ann]
+    Squat: 40
+    """
+  plan = """
+    Monday: 1 client, 1 station, 1 lap
+
+    STATIONS
+      Station  Exercise  Works  Starts here
+      1        Squat     legs   Ann
+
+    SET-UP
+      Station 1: 20 kg compound bar with 10 kilo on each side, 10 lb vest
+
+    CHANGES
+      None
+
+    CARD FOR Ann
+      Round  Station  Exercise  Load   Equipment
+      1      1        Squat     40 kg  20 kg compound bar with 10 kilo on each side, 10 lb vest
+    """
+  expect_whole_plan(file, plan)
+}
