@@ -141,3 +141,45 @@ test "a limit that's repeated, misplaced or unreadable is refused, with its line
 
   expect false
 }
+
+// Each is a word, and the unit that it stands for, if any.
+const unit_like_words: List<(Text, Text?)> = [
+  ("kg", "kg"),
+  ("kilo", "kg"),
+  ("kilogram", "kg"),
+  ("lb", "lb"),
+  ("pound", "lb"),
+  ("compound", none),
+  ("pounder", none),
+  ("elbow", none),
+  ("kilojoule", none),
+  ("ékg", none),
+  ("lbß", none),
+]
+
+// Each is what comes before and after the word in a name, and what the line then gives.
+const named_lines: List<(Text, Text, Text)> = [
+  ("", " plates", "2 x 20"),
+  ("20", "-Plate", "2 x 20"),
+  ("bar (", ")", "1 x 20, takes plates"),
+  ("kettlebell–", "", "1 x 12, 0 x 16"),
+  ("bell_", "2", "1 x 12"),
+  ("10 ", " vest", "1"),
+  ("", " plate", "3"),
+]
+
+test "a line is refused just if it gives weights, and a word of its name is the other unit" {
+  unit = each("kg", "lb")
+  (word, meaning) = unit_like_words[each(0..unit_like_words.size)]
+  (before, after, value) = named_lines[each(0..named_lines.size)]
+  spelled = word + each("", "s")
+  capitals = each(0, 1, 99)
+  cased =
+    spelled.first_bytes(capitals).upper_ascii() + spelled[spelled.first_bytes(capitals).size..]
+  entries = sections.split("[equipment]\nmat: 1\n{before}{cased}{after}: {value}")[0].entries
+  if value.contains(" x ") and (meaning else unit) != unit {
+    expect read_equipment(entries, unit) fails Mistake { line: 3, .. }
+  } else {
+    expect read_equipment(entries, unit) succeeds
+  }
+}
