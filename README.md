@@ -64,6 +64,11 @@ sections may come in any order, case doesn't matter, and `#` begins a comment.
 A misspelled muscle, movement or exercise is refused, with its line. A client is only given a
 weighted exercise if you've set their load for it, so set loads for the alternatives too.
 
+Nothing is converted between units. So an `[equipment]` line that gives weights is refused if its name
+has a word for the other unit: kg, kilo or kilogram, or lb or pound, with or without an "s". A word is
+a whole run of letters, so `kettlebell (LBS)` has one and `compound bar` doesn't. A line with only a
+count, such as `10 lb vest: 1`, may have any name.
+
 ## Ending with a finisher
 
 With `finisher: Burpees, Push-up` in `[class]`, everyone does one more round where they stand, once,
@@ -98,6 +103,8 @@ That counts as four pairs of plates to move. A load is rounded down to what fits
 
 ## Limits
 
+- Other hints of a unit, such as `metric plates`, aren't noticed. Their weights are taken to be in the
+  class's unit.
 - Plates under a name that doesn't end in "plate" or "plates", such as `bumpers`, are taken for fixed
   weights, and stay off the bars. There's no warning, unless a bar `takes` them.
 - Two weights that differ by less than a 2,000th of a load may be taken for the same, so with odd

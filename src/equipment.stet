@@ -133,6 +133,19 @@ fn Line.new(entry: Entry) -> Line {
   line
 }
 
+table unit_meant_by(word: Str) -> Str? {
+  "kg" or "kilo" or "kilogram" => "kg"
+  "lb" or "pound"              => "lb"
+  else                         => none
+}
+
+// In a class in pounds, the 20s of "kg plates" would be counted as 20 lb, and overload a client.
+fn names_other_unit(name: Str, unit: Str) -> Bool {
+  key = unicode.name_key(name)
+  words = unicode.split_where(key, char => not unicode.is_letter(char))
+  words.any(word => unit_meant_by(word.trim_suffix("s")) is some(meant) and meant != unit)
+}
+
 fn Equipment.add(edit self, entry: Entry, unit: Str) {
   if @find_gear(entry.key) is not none { fail entry.mistake("'{entry.key}' is listed twice") }
   line = Line(entry)
@@ -147,6 +160,12 @@ fn Equipment.add(edit self, entry: Entry, unit: Str) {
     @items.push(Item { gear: @gear.size, weight: 0, owned: read_count(entry, sizes[0]) })
     @gear.push(Gear { name: entry.key, role: :device })
     return
+  }
+
+  if names_other_unit(entry.key, unit) {
+    fail entry.mistake(
+      "'{entry.key}' names another unit than the class's; give its name and weights in {unit}"
+    )
   }
 
   if plate_name(entry.key) is some(name) {
