@@ -778,3 +778,54 @@ test "a name may have the class's own unit, or any unit if it has only a count" 
     """
   expect_whole_plan(file, plan)
 }
+
+const hash_after_digit =
+  "a '#' comes straight after a digit; write 'lb' for pounds, or put a space before a comment"
+
+test "95# doesn't put 95 kg on the bar" with scenarios {
+  file = "[class Monday]\nmuscles: legs\n[equipment]\nplates: 2 x 20, 2 x 15, 2 x 2.5\n"
+    + "barbell: 1 x 20, takes plates\n[station Squat]\nworks: legs\nneeds: barbell\n"
+    + "[client Ann]\nSquat: 95#\n"
+  expect_refusal(file, "line 10: {hash_after_digit}")
+}
+
+test "nor does 45# hide the plates that come after it" with scenarios {
+  file = "[class Monday]\nunit: lb\nmuscles: legs\n[equipment]\nplates: 2 x 45#, 2 x 25#\n"
+    + "barbell: 1 x 45, takes plates\n[station Squat]\nworks: legs\nneeds: barbell\n"
+    + "[client Ann]\nSquat: 95\n"
+  expect_refusal(file, "line 5: {hash_after_digit}")
+}
+
+test "any other # begins a comment, which may have a 45# in it" with scenarios {
+  file = """
+    [class Monday]
+    # The 45# plates stay at home.
+    muscles: legs
+    [equipment]
+    plates: 2 x 10 #iron
+    barbell: 1 x 20, takes plates
+    [station Squat]
+    works: legs#the main one
+    needs: barbell
+    [client Ann]
+    Squat: 40 # was 95#
+    """
+  plan = """
+    Monday: 1 client, 1 station, 1 lap
+
+    STATIONS
+      Station  Exercise  Works  Starts here
+      1        Squat     legs   Ann
+
+    SET-UP
+      Station 1: 20 kg barbell with 10 on each side
+
+    CHANGES
+      None
+
+    CARD FOR Ann
+      Round  Station  Exercise  Load   Equipment
+      1      1        Squat     40 kg  20 kg barbell with 10 on each side
+    """
+  expect_whole_plan(file, plan)
+}
