@@ -25,6 +25,31 @@ test "a file is read the same however its lines end, with or without comments" {
   expect split(file) == split("[client Ann]\navoid: jumping\nSquat: 40")
 }
 
+const lines_to_cut: List<Text> = [
+  "[station Row 2]",
+  "plates: 2 x 45, 10x2.5 lb",
+  "Leg press 180: 9876.543",
+  "é1: 95\u{a0}\t７",
+]
+
+test "a line's first # is refused after a digit, and anywhere else hides just what follows it" {
+  chars = lines_to_cut[each(0..lines_to_cut.size)].char_list()
+  at = each(0..=chars.size)
+  kept = "[class]\n{chars[..at].map(char => "{char}").join("")}"
+  file = "{kept}#{each("", " a note", ", 2 x 25#", "#")}"
+  if at > 0 and chars[at - 1] is '0'..='9' | '７' {
+    expect split(file) fails Mistake { line: 2, .. }
+    return
+  }
+
+  expected = split(kept) catch _ {
+    expect split(file) fails Mistake { line: 2, .. }
+    return
+  }
+
+  expect split(file) == expected
+}
+
 test "a value is a list with commas between its parts" {
   expect split("[class]\nmuscles: legs,upper back , ")[0].entries[0].parts()
     == ["legs", "upper back"]
