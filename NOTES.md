@@ -26,6 +26,7 @@ None.
 13. In a class with a finisher, every card says how that client finishes, and anyone who doesn't get
     my first choice has a note.
 14. An `[equipment]` line that gives weights is refused if its name has a word for the other unit.
+15. A line whose first `#` comes straight after a digit is refused, in either unit.
 
 ## Other rules that a user would notice
 - A client who can be given neither a station's exercise nor an alternative rests for that round, and

@@ -37,7 +37,8 @@ Give `-` to read standard input. The exit code is 0 for a plan, 1 for a mistake 
 ## The class file
 
 Start from a copy of [small.txt](examples/small.txt) or [tuesday.txt](examples/tuesday.txt). The
-sections may come in any order, case doesn't matter, and `#` begins a comment.
+sections may come in any order, case doesn't matter, and `#` begins a comment. A line whose first `#`
+comes straight after a digit is refused, so write `95 lb` for `95#`, and put a space before a comment.
 
 | Section | Line | Meaning |
 |-|-|-|

@@ -48,10 +48,21 @@ fn with_plain_line_ends(file: Str) -> Text {
   text
 }
 
+// People write "95#" for 95 lb. As a comment, that would hide the unit and the rest of the line.
+fn without_comment(text: Str, line: Int) -> Str {
+  (before, some(_)) = text.cut('#') else return text
+  if before.char_list().last() is some(char) and unicode.is_digit(char) {
+    advice = "write 'lb' for pounds, or put a space before a comment"
+    fail Mistake { line, message: "a '#' comes straight after a digit; {advice}" }
+  }
+
+  before
+}
+
 // Drops a line's comment, and leaves single spaces between its words.
 fn tidy(text: Str, line: Int) -> Text {
   var spaced = ""
-  for char in text.cut('#').0.chars {
+  for char in without_comment(text, line).chars {
     if char.is_space() {
       spaced.push(' ')
     } else if char.is_unsafe_to_print() {
