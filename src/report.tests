@@ -386,6 +386,26 @@ fn check_notes(class: Sample, plan: Str) {
   expect printed == expected
 }
 
+fn rests_on(card: [CardRow]) -> Int { card.count(row => row.exercise is none) }
+
+// Has each client with two fewer rests sit out in turn, and expects that it lets nobody work.
+fn check_rests(class: Sample, plan: Str) {
+  cards = class.clients.map(person => card_rows(class, plan, person.name))
+  for client, card in cards {
+    for round, row in card {
+      if row.exercise is not none { continue }
+      for other in 0..cards.size {
+        if rests_on(cards[other]) > rests_on(card) - 2 { continue }
+        var swapped = copy cards
+        swapped[other][round].kit = []
+        for at in class.offered_at(row.station) {
+          expect obstacle(class, swapped, client, round, at) is not none
+        }
+      }
+    }
+  }
+}
+
 // Returns the stock that stays in the pile for the whole class.
 fn never_out(class: Sample, plan: Str) -> List<Stock> {
   var gym = Gym(class, block(plan, "SET-UP").map(line => line[..]))
@@ -434,6 +454,12 @@ test "the notes give every rest, alternative and light load, each with its true 
   seed = each(0..3000)
   class = drawn_class(seed)
   check_notes(class, printed_plan(class, if seed < 400 { seed % 4 * 100 } else { seed % 4 * 10 }))
+}
+
+test "nobody rests where a client with two fewer rests could rest in their place" {
+  seed = each(0..1500)
+  class = drawn_class(seed)
+  check_rests(class, printed_plan(class, seed % 4 * 50))
 }
 
 // The floor is laid out greedily, so on rare occasions one more piece does lead to more changes,
