@@ -27,6 +27,10 @@ None.
     my first choice has a note.
 14. An `[equipment]` line that gives weights is refused if its name has a word for the other unit.
 15. A line whose first `#` comes straight after a digit is refused, in either unit.
+16. Nobody rests in a round if they could work there were another client, with at least two fewer rests
+    a lap, to rest in their place, with all other turns as they are. Every rest in a card's table
+    counts, whatever its reason, and the finisher doesn't.
+17. Sharing out rests never adds a rest to the cards' tables, or bends another rule.
 
 ## Other rules that a user would notice
 - A client who can be given neither a station's exercise nor an alternative rests for that round, and
@@ -37,8 +41,9 @@ None.
   lines. "Take" lines list them outermost first, and everything else from the inside out.
 - Every pair of plates that moves counts as a change, even one that only comes off to reach another.
 - A load is rounded down to what fits the bar and can be made. The card shows the set load beside it.
-- Avoiding rests comes first, then avoiding alternatives and loads below the leeway, and then saving
-  changes. A plan with less of those compromises is chosen however many more changes it has.
+- Avoiding rests comes first, then sharing them out, then avoiding alternatives and loads below the
+  leeway, and then saving changes. A plan with less of those compromises is chosen however many more
+  changes it has.
 - An alternative is preferred to a load that's more than 30% short and outside the leeway, unless its
   own load is that short too. It isn't preferred to a nearer one. Any load, however light, is
   preferred to a rest.

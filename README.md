@@ -70,6 +70,13 @@ has a word for the other unit: kg, kilo or kilogram, or lb or pound, with or wit
 a whole run of letters, so `kettlebell (LBS)` has one and `compound bar` doesn't. A line with only a
 count, such as `10 lb vest: 1`, may have any name.
 
+## Sharing out rests
+
+The plan has as few rests as the search can find, and then clients take turns at them. Nobody rests in
+a round if they could work there were a client with at least two fewer rests a lap to rest in their
+place, at any station. That comes before avoiding alternatives, light loads and changes. Every rest in
+a card's table counts, even one for something that the client avoids, but the finisher doesn't.
+
 ## Ending with a finisher
 
 With `finisher: Burpees, Push-up` in `[class]`, everyone does one more round where they stand, once,
@@ -159,6 +166,8 @@ and print no plan.
   light load, and its reason. It also checks that nobody rests, or has a light load, when the
   equipment that the others leave would give them more, and that a load that's much too light is a
   last resort.
+- That rests are shared out. For 1,500 random classes, a test tries on the printed cards each way for a
+  client with two fewer to rest instead. In 400 more, sharing them out adds no rest.
 - That a `finisher` line changes nothing else, that every card says how its client finishes, and that
   anyone who doesn't get the first choice has a note with the true reason. For 500 random classes, a
   test writes the finisher by hand on the plan that has none, and compares the whole text.
@@ -166,10 +175,10 @@ and print no plan.
   that could be made from what never leaves the pile. In a rare class one is, because the program
   would lay out the heavier load with more changes.
 - That the plan is a good one. On tiny classes, its rests match those found by trying every plan, and
-  without weights so do its alternatives. Classes that own just enough for one perfect plan get no
-  compromise with up to 6 stations, and no rest with 8. The Saturday class, and some drawn like it,
-  get no needless compromise. Saving changes is only tested on examples, such as that Saturday moves
-  fewer than 82 pairs of plates. It moves 52.
+  without weights so do its alternatives, among plans that share out their rests. Classes that own just
+  enough for one perfect plan get no compromise with up to 6 stations, and no rest with 8. The Saturday
+  class, and some drawn like it, get no needless compromise. Saving changes is only tested on examples,
+  such as that Saturday moves fewer than 82 pairs of plates. It moves 52.
 - That the pairs of plates which the search counts are just those that the changes list.
 - That the same class file always gets the same plan.
 

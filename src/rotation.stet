@@ -51,6 +51,10 @@ pub fn Draft.new(class: Class) -> Draft {
   }
 }
 
+pub fn Draft.station(self, client: Size, round: Size) -> Size {
+  @order[(@starts[client] + round) % @order.size]
+}
+
 // What one client does in one round. `pick` is the task's position in its menu.
 pub data Turn { stop: Size, pick: Size, task: read Task }
 
@@ -162,23 +166,35 @@ pub fn deal(class: Class, choices: Choices, draft: Draft) -> Rotation {
 }
 
 // Returns the stock that one turn can have without taking anything from any other.
-fn Rotation.left_for(self, round: Size, client: Size) -> List<Int> {
+pub fn Rotation.left_for(self, round: Size, client: Size) -> List<Int> {
   var spare = copy @spare[round]
   for use in @turns[round][client].task.uses { spare[use.item] += use.count }
   spare
 }
 
-// Returns a better task for one turn, if there's one that takes nothing from any other turn.
-fn upgrade(
+// Changes one turn, which is far quicker than dealing again. The caller sees to it that the task
+// fits.
+pub fn Rotation.give(edit self, round: Size, client: Size, menu: Menu, pick: Size) {
+  from menu
+
+  edit turn = @turns[round][client]
+  for use in turn.task.uses { @spare[round][use.item] += use.count }
+  for use in menu[pick].uses { @spare[round][use.item] -= use.count }
+  @compromise += menu[pick].compromise - turn.task.compromise
+  turn = Turn { stop: turn.stop, pick, task: menu[pick] }
+}
+
+// Returns a better task for one turn, if there's one that `spare` is enough for.
+pub fn upgrade(
   class: Class,
   choices: Choices,
   menu: Menu,
   rotation: Rotation,
   round: Size,
   client: Size,
+  spare: [Int],
 ) -> Size? {
   current = rotation.turns[round][client].task
-  spare = rotation.left_for(round, client)
   before = rotation.exercise(class.round_before(round), client)
   after = rotation.exercise(class.round_after(round), client)
   menu.find_where(
@@ -214,8 +230,9 @@ fn improve(class: Class, choices: Choices, edit draft: Draft) -> Bool {
     for client, turn in turns {
       station = draft.order[turn.stop]
       menu = choices.menus[client][station]
+      spare = rotation.left_for(round, client)
       draft.wishes[client][station] =
-        upgrade(class, choices, menu, rotation, round, client) else continue
+        upgrade(class, choices, menu, rotation, round, client, spare) else continue
       return true
     }
   }
@@ -242,13 +259,12 @@ fn missing_tasks(class: Class, choices: Choices, draft: Draft) -> List<Addition>
   for round, turns in rotation.turns {
     for client, turn in turns {
       if turn.task.compromise == 0 { continue }
-      for item, count in rotation.left_for(round, client) {
-        leftover.equipment.items[item].owned = count
-      }
+      spare = rotation.left_for(round, client)
+      for item, count in spare { leftover.equipment.items[item].owned = count }
 
       station = draft.order[turn.stop]
       menu = menu_for(leftover, class.clients[client], class.stations[station])
-      task = menu[upgrade(class, choices, menu, rotation, round, client) else continue]
+      task = menu[upgrade(class, choices, menu, rotation, round, client, spare) else continue]
       additions.push(Addition { client, station, task })
     }
   }

@@ -8,6 +8,7 @@ import ./floor { lay_out }
 import ./leeway { restore_loads }
 import ./moves { nudge, rearrange, shake }
 import ./plan { Approved, BrokenRule, Plan, Round, approve, is_owned }
+import ./rests { share_rests }
 import ./rotation { Choices, Draft, Rotation, deal, is_affordable, take_back_needless_compromises }
 import ./sharing { Shares }
 import ./steps { steps_between }
@@ -106,7 +107,8 @@ fn find_start(class: Class, choices: Choices, steps: Int, edit rng: random.Rng) 
   best
 }
 
-// It never visits a draft with more compromise than `ceiling`.
+// It never visits a draft with more compromise than `ceiling`. With `is_fair`, it shares out each
+// draft's rests before judging it.
 fn anneal(
   class: Class,
   choices: Choices,
@@ -114,6 +116,7 @@ fn anneal(
   steps: Int,
   edit rng: random.Rng,
   ceiling: Int = Int.max_value(),
+  is_fair: Bool = false,
 ) -> Candidate {
   var current = Candidate(class, choices, start)
   var best = current
@@ -122,6 +125,7 @@ fn anneal(
     nudge(edit draft, choices, edit rng)
     if rng.below(4) == 0 { nudge(edit draft, choices, edit rng) }
     if draft == current.draft { continue }
+    if is_fair { _ = share_rests(class, choices, edit draft) }
 
     limit = F64(current.score.energy()) + effort_cooling.allowance(step, steps, edit rng)
     rotation = deal(class, choices, draft)
@@ -264,16 +268,42 @@ fn broken(rule: BrokenRule) -> never {
   panic("a plan broke a rule: {rule.name}")
 }
 
+// Takes back all that a draft gives up for no reason.
+fn tidy(class: Class, edit choices: Choices, edit draft: Draft) {
+  // A client who gets a heavier load frees a lighter one, which somebody else may be missing.
+  loop {
+    take_back_needless_compromises(class, edit choices, edit draft)
+    if not restore_loads(class, edit choices, edit draft) { break }
+  }
+}
+
+// Has some clients give way to others, whatever that does to the changes. Returns false if nobody
+// had to.
+fn make_fair(class: Class, edit choices: Choices, edit draft: Draft) -> Bool {
+  var is_changed = false
+  while share_rests(class, choices, edit draft) {
+    tidy(class, edit choices, edit draft)
+    is_changed = true
+  }
+
+  is_changed
+}
+
 pub fn arrange(class: Class, steps: Int) -> Approved {
   claim finishes_well(class, result.plan)
 
   var choices = Choices(class)
   var draft = best_draft(class, choices, steps).draft
+  tidy(class, edit choices, edit draft)
 
-  // A client who gets a heavier load frees a lighter one, which somebody else may be missing.
-  loop {
-    take_back_needless_compromises(class, edit choices, edit draft)
-    if not restore_loads(class, edit choices, edit draft) { break }
+  // This comes after the search, so that it can't cost a rest. Another draft may then be as fair
+  // for less, so the search goes on for a little longer.
+  if make_fair(class, edit choices, edit draft) {
+    var rng = random.new(2)
+    tuned = anneal(class, choices, draft, steps / 16, edit rng, is_fair: true)
+    draft = tuned.draft
+    tidy(class, edit choices, edit draft)
+    _ = make_fair(class, edit choices, edit draft)
   }
 
   plan = finish(class, choices, draft)

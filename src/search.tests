@@ -82,27 +82,53 @@ test "clients are staggered so that they never want the one bar at once" {
 }
 
 // A model that tries every plan, however light its loads. A rest counts 100 and an alternative 1.
-// `given` has an exercise, or none, for each turn so far, by round and then client.
-fn least_cost(class: Sample, order: [Int], starts: [Int], edit given: List<Int?>) -> Int {
+// `given` has an exercise, or none, for each turn so far, by round and then client. It returns none
+// if the rests aren't shared out in any plan that begins that way.
+fn least_cost(class: Sample, order: [Int], starts: [Int], edit given: List<Int?>) -> Int? {
   clients = starts.size
-  if given.size == clients * class.stations { return 0 }
+  if given.size == clients * class.stations {
+    return if shares_its_rests(class, order, starts, given) { 0 } else { none }
+  }
+
   round = given.size / clients
   client = given.size % clients
   station = order[(starts[client] + round) % class.stations]
 
   var options: List<(Int?, Int)> = [(none, 100), (station, 0)]
   for alternative in class.offered_at(station)[1..] { options.push((alternative, 1)) }
-  var least = Int.max_value()
+  var costs = List<Int>()
   for (option, cost) in options {
     given.push(option)
     if last_turn_is_allowed(class, given) {
-      least = min(least, cost + least_cost(class, order, starts, edit given))
+      if least_cost(class, order, starts, edit given) is some(later) { costs.push(cost + later) }
     }
 
     _ = given.pop()
   }
 
-  least
+  costs.min()
+}
+
+fn shares_its_rests(class: Sample, order: [Int], starts: [Int], given: [Int?]) -> Bool {
+  clients = starts.size
+  var rests = List.filled(clients, 0)
+  for turn, exercise in given { rests[turn % clients] += Int(exercise is none) }
+  for turn, exercise in given {
+    (round, client) = (turn / clients, turn % clients)
+    for other in 0..clients {
+      if exercise is not none or rests[other] > rests[client] - 2 { continue }
+      for option in class.offered_at(order[(starts[client] + round) % class.stations]) {
+        var swapped = copy given
+        swapped[round * clients + other] = none
+        swapped[turn] = option
+        if every end in 1..=given.size { last_turn_is_allowed(class, swapped[..end]) } {
+          return false
+        }
+      }
+    }
+  }
+
+  true
 }
 
 fn last_turn_is_allowed(class: Sample, given: [Int?]) -> Bool {
@@ -165,14 +191,15 @@ fn least_of_all_plans(class: Sample) -> Int {
   var least = Int.max_value(), given = List<Int?>()
   for order in orders {
     for starts in orders {
-      least = min(least, least_cost(class, order, starts[..class.clients.size], edit given))
+      cost = least_cost(class, order, starts[..class.clients.size], edit given)
+      least = min(least, cost else panic("a plan in which everyone rests is fair"))
     }
   }
 
   least
 }
 
-test "a small class gets no more rests and alternatives than the best of all plans" {
+test "a small class gets no more rests and alternatives than the best of all fair plans" {
   class = sample(each(0..40), 3, 2, has_weights: false)
   expect cost_of(planned(class.file())) == least_of_all_plans(class)
 }
@@ -416,4 +443,22 @@ test "so do two at different stations, though the one bar then has to be changed
     Row: 40
     """)
   expect rests_by_client(plan) == [1, 1]
+}
+
+fn all_rests(rotation: Rotation) -> Int {
+  rotation.turns.sum(turns => turns.count(turn => turn.task.exercise is none))
+}
+
+test "sharing out rests never adds one" {
+  seed = each(0..400)
+  class = read_class(sample(seed, 2 + seed % 6, 2 + seed % 7, has_weights: true).file())
+  steps = seed % 4 * 200
+  var choices = Choices(class)
+  var draft = best_draft(class, choices, steps).draft
+  tidy(class, edit choices, edit draft)
+  unshared = all_rests(deal(class, choices, draft))
+  expect exercises_of(arrange(class, steps).plan).count(it => it is none) <= unshared
+
+  _ = share_rests(class, choices, edit draft)
+  expect all_rests(deal(class, choices, draft)) == unshared
 }
