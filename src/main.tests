@@ -829,3 +829,43 @@ test "any other # begins a comment, which may have a 45# in it" with scenarios {
     """
   expect_whole_plan(file, plan)
 }
+
+test "two clients get the one split of the plates that suits them both" with scenarios {
+  file = """
+    [class Monday]
+    muscles: legs
+    [equipment]
+    plates: 2 x 20, 2 x 15, 2 x 10, 2 x 5, 2 x 2.5, 2 x 1.25
+    micro plates: 2 x 0.5, 2 x 0.25
+    barbell: 2 x 20, takes plates, takes micro plates
+    [station Squat]
+    works: legs
+    needs: barbell
+    [client Ann]
+    Squat: 112.5
+    [client Ben]
+    Squat: 52.5
+    """
+  plan = """
+    Monday: 2 clients, 1 station, 1 lap
+
+    STATIONS
+      Station  Exercise  Works  Starts here
+      1        Squat     legs   Ann, Ben
+
+    SET-UP
+      Station 1: 20 kg barbell #1 with 20 + 15 + 5 + 0.5 micro + 0.25 micro on each side, 20 kg barbell #2 with 10 + 2.5 + 1.25 on each side
+
+    CHANGES
+      None
+
+    CARD FOR Ann
+      Round  Station  Exercise  Load                  Equipment
+      1      1        Squat     101.5 kg (set 112.5)  20 kg barbell #1 with 20 + 15 + 5 + 0.5 micro + 0.25 micro on each side
+
+    CARD FOR Ben
+      Round  Station  Exercise  Load                Equipment
+      1      1        Squat     47.5 kg (set 52.5)  20 kg barbell #2 with 10 + 2.5 + 1.25 on each side
+    """
+  expect_whole_plan(file, plan)
+}
