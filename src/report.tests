@@ -2,7 +2,7 @@
 // knows the class from its sample, and the plan from its text, and shares no code with the program.
 import random
 import ./class_file { read_class }
-import ./samples { Sample, SampleClient, SampleExercise, Stock, sample }
+import ./samples { Sample, SampleClient, SampleExercise, Stock, lifting_class, sample }
 import ./search { arrange }
 
 // `gear` is its kind, such as "bumper plate".
@@ -386,6 +386,69 @@ fn check_notes(class: Sample, plan: Str) {
   expect printed == expected
 }
 
+// A way to make a client's weights. `left` is the stock that it leaves.
+data Way { weight: F64, plates: Int, left: List<Stock> }
+
+fn Way.with_pair(self, at: Size, bars: Int) -> Way {
+  var left = copy @left
+  left[at].owned -= 2 * bars
+  Way { weight: @weight + 2.0 * left[at].weight, plates: @plates + 1, left }
+}
+
+// Returns every way to make the exercise's weights from `stock`, up to the load.
+fn all_ways(class: Sample, stock: [Stock], exercise: SampleExercise, load: F64) -> List<Way> {
+  (count, gear) = exercise.needs[0]
+  var ways = List<Way>()
+  for at, size in stock {
+    if size.gear != gear or size.owned < count or size.weight > load { continue }
+    var left = copy stock
+    left[at].owned -= count
+    ways.push(Way { weight: size.weight, plates: 0, left })
+  }
+
+  sleeve = class.sleeves.get(gear) else return ways
+  for at, plate in stock {
+    if not sleeve.fits(plate.gear, plate.weight) { continue }
+    var heavier = copy ways
+    for _ in 0..plate.owned / (2 * count) {
+      heavier = heavier.map(way => way.with_pair(at, count))
+      heavier.retain(way => way.weight <= load and way.plates <= (sleeve.a_side else way.plates))
+      ways += heavier
+    }
+  }
+
+  ways
+}
+
+// Returns the exercise on a row of the client's card and their load for it, if it has weights.
+fn lift_in(class: Sample, client: Int, row: CardRow) -> (SampleExercise, F64)? {
+  exercise = class.exercises[try row.exercise]
+  (exercise, try class.clients[client].loads.get(exercise.name))
+}
+
+// For each light load, pools that client's weights with each other client's in turn, and expects
+// that no way to split them brings both within the leeway.
+fn check_light_loads(class: Sample, plan: Str) {
+  cards = class.clients.map(person => card_rows(class, plan, person.name))
+  for client, card in cards {
+    for round, row in card {
+      (exercise, load) = lift_in(class, client, row) else continue
+      if not is_short_by_more_than(class.leeway, row.weight, load) { continue }
+      for other in 0..cards.size {
+        if other == client { continue }
+        (other_exercise, other_load) = lift_in(class, other, cards[other][round]) else continue
+        var pooled = copy cards
+        pooled[other][round].kit = []
+        for way in all_ways(class, left_for(class, pooled, client, round), exercise, load) {
+          if is_short_by_more_than(class.leeway, way.weight, load) { continue }
+          best = heaviest(class, way.left, other_exercise, other_load) else continue
+          expect is_short_by_more_than(class.leeway, best, other_load)
+        }
+      }
+    }
+  }
+}
+
 fn rests_on(card: [CardRow]) -> Int { card.count(row => row.exercise is none) }
 
 // Has each client with two fewer rests sit out in turn, and expects that it lets nobody work.
@@ -460,6 +523,22 @@ test "nobody rests where a client with two fewer rests could rest in their place
   seed = each(0..1500)
   class = drawn_class(seed)
   check_rests(class, printed_plan(class, seed % 4 * 50))
+}
+
+fn drawn_or_lifting_class(seed: Int) -> Sample {
+  if each(false, true) {
+    drawn_class(seed)
+  } else {
+    lifting_class(seed, 1 + seed % 4, 2 + seed % 3)
+  }
+}
+
+test "no load is below the leeway if that client and another could both be within it" {
+  seed = each(0..600)
+  class = drawn_or_lifting_class(seed)
+  plan = printed_plan(class, seed % 5 * 100)
+  check_light_loads(class, plan)
+  check_notes(class, plan)
 }
 
 // The floor is laid out greedily, so on rare occasions one more piece does lead to more changes,

@@ -178,6 +178,48 @@ pub fn Sample.with_kinds(self, seed: Int) -> Sample {
   class
 }
 
+const lifting_needs: List<List<(Int, Text)>> = [
+  [(1, "barbell")],
+  [(1, "barbell")],
+  [(1, "barbell")],
+  [(2, "handle")],
+  [(1, "plate")],
+  [],
+]
+
+// Mostly barbell stations, with a pair or two of many sizes of plate, down to micro plates.
+pub fn lifting_class(seed: Int, stations: Int, clients: Int) -> Sample {
+  var class = sample(seed, stations, clients, has_weights: false)
+  var rng = random.stream(seed, 4)
+  class.leeway = one_of(edit rng, [10, 10, 10, 5, 2, 0])
+  class.stock = [
+    Stock { gear: "barbell", weight: 20.0, owned: rng.between(2, 3) },
+    Stock { gear: "barbell", weight: 15.0, owned: rng.below(2) },
+    Stock { gear: "handle", weight: 2.0, owned: rng.between(2, 4) },
+  ]
+  for weight in [20.0, 15.0, 10.0, 5.0, 2.5, 1.25, 0.5, 0.25] {
+    gear = if weight < 1.0 { "micro plate" } else { "plate" }
+    class.stock.push(Stock { gear, weight, owned: one_of(edit rng, [2, 2, 2, 3, 4, 6]) })
+  }
+
+  for _, edit sleeve in class.sleeves {
+    sleeve.takes = ["plate", "micro plate"]
+    if rng.chance(0.3) { sleeve.a_side = rng.between(2, 5) }
+  }
+
+  for at, edit exercise in class.exercises {
+    exercise.muscles = [muscles[at % muscles.size]]
+    exercise.needs = one_of(edit rng, lifting_needs)
+    (_, gear) = exercise.needs.first() else continue
+    (least, most) = if gear == "barbell" { (20, 44) } else { (2, 8) }
+    for edit client in class.clients {
+      client.loads[exercise.name] = 2.5 * F64(rng.between(least, most))
+    }
+  }
+
+  class
+}
+
 pub fn SampleSleeve.fits(self, gear: Str, weight: F64) -> Bool {
   @takes.has(gear) and weight <= (@none_over else weight)
 }
