@@ -31,6 +31,8 @@ None.
     a lap, to rest in their place, with all other turns as they are. Every rest in a card's table
     counts, whatever its reason, and the finisher doesn't.
 17. Sharing out rests never adds a rest to the cards' tables, or bends another rule.
+18. No load is below the leeway when that client and one other in the round could both be within it, at
+    the same exercises, from what the rest leave them. README.md gives the bounds on that.
 
 ## Other rules that a user would notice
 - A client who can be given neither a station's exercise nor an alternative rests for that round, and

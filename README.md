@@ -109,6 +109,9 @@ Put 5 + 2.5 on each side of 20 kg barbell at station 1
 
 That counts as four pairs of plates to move. A load is rounded down to what fits the bar.
 
+No load is below the leeway if that client and one other in the round could both be within it, at the
+same exercises, from what the rest leave them.
+
 ## Limits
 
 - Other hints of a unit, such as `metric plates`, aren't noticed. Their weights are taken to be in the
@@ -117,6 +120,10 @@ That counts as four pairs of plates to move. A load is rounded down to what fits
   weights, and stay off the bars. There's no warning, unless a bar `takes` them.
 - Two weights that differ by less than a 2,000th of a load may be taken for the same, so with odd
   plates a load can be some tens of grams under the heaviest that fits.
+- To bring a light load within the leeway, the program tries at most 200,000 ways to split the plates
+  between two bars. That covers every way with up to 10 pairs, and ordinary plates need far fewer
+  tries. In trials it only ran out with hundreds of plates of odd weights, and no leeway. It may also
+  miss a way that needs three or more clients to change their plates at once.
 
 ## How sure it is
 
@@ -166,6 +173,8 @@ and print no plan.
   light load, and its reason. It also checks that nobody rests, or has a light load, when the
   equipment that the others leave would give them more, and that a load that's much too light is a
   last resort.
+- That two clients' weights are pooled to avoid a light load. For 1,800 random classes, a third of them
+  mostly barbells with micro plates, a test tries every split for each light load on the cards.
 - That rests are shared out. For 1,500 random classes, a test tries on the printed cards each way for a
   client with two fewer to rest instead. In 400 more, sharing them out adds no rest.
 - That a `finisher` line changes nothing else, that every card says how its client finishes, and that

@@ -6,6 +6,7 @@ import ./class { Class, Station }
 import ./finisher { finisher_for, is_best_finish }
 import ./floor { lay_out }
 import ./leeway { restore_loads }
+import ./light_loads { raise_light_loads }
 import ./moves { nudge, rearrange, shake }
 import ./plan { Approved, BrokenRule, Plan, Round, approve, is_owned }
 import ./rests { share_rests }
@@ -277,11 +278,12 @@ fn tidy(class: Class, edit choices: Choices, edit draft: Draft) {
   }
 }
 
-// Has some clients give way to others, whatever that does to the changes. Returns false if nobody
-// had to.
+// Has clients give way to those who rest more or have a light load, whatever that does to the
+// changes. The draft has to be tidy. Returns false if nobody had to give way.
 fn make_fair(class: Class, edit choices: Choices, edit draft: Draft) -> Bool {
   var is_changed = false
-  while share_rests(class, choices, edit draft) {
+  while share_rests(class, choices, edit draft)
+      or raise_light_loads(class, edit choices, edit draft) {
     tidy(class, edit choices, edit draft)
     is_changed = true
   }
@@ -297,7 +299,7 @@ pub fn arrange(class: Class, steps: Int) -> Approved {
   tidy(class, edit choices, edit draft)
 
   // This comes after the search, so that it can't cost a rest. Another draft may then be as fair
-  // for less, so the search goes on for a little longer.
+  // with less compromise or fewer changes, so the search goes on for a little longer.
   if make_fair(class, edit choices, edit draft) {
     var rng = random.new(2)
     tuned = anneal(class, choices, draft, steps / 16, edit rng, is_fair: true)
