@@ -488,3 +488,40 @@ test "owning micro plates doesn't push a load below the leeway" {
   expect notes_of(approved) == []
   expect pairs_moved(approved) == 0
 }
+
+test "a bar that two clients share isn't left light while plates lie in the pile" {
+  file = """
+    [class]
+    laps: 2
+    muscles: legs, back, chest, core
+    [equipment]
+    plates: 2 x 20, 2 x 15, 4 x 10, 4 x 5, 6 x 2.5, 2 x 1.25
+    barbell: 2 x 20, takes plates
+    [station Squat]
+    works: legs
+    needs: barbell
+    [station Row]
+    works: back
+    needs: barbell
+    [station Press]
+    works: chest
+    needs: barbell
+    [station Plank]
+    works: core
+    [client Ann]
+    Squat: 90
+    Row: 87.5
+    Press: 102.5
+    [client Ben]
+    Squat: 87.5
+    Row: 87.5
+    Press: 102.5
+    """
+  approved = arranged(file)
+  press = approved.class.exercises.find_where(exercise => exercise.name == "Press")
+  for client in 0..2 {
+    round = approved.plan.rounds.find_where(round => round.exercises[client] == press)
+      else panic("everyone presses")
+    expect approved.weighted_pieces(client, round)[0].weight(approved.class.equipment) >= 100
+  }
+}
