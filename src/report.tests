@@ -497,6 +497,46 @@ fn check_loads(class: Sample, plan: Str) {
   }
 }
 
+// One client's bars in one round, and how far they're under that client's load.
+data Lift { bars: List<Thing>, under: F64 }
+
+fn lifts_in(class: Sample, plan: Str) -> List<Lift> {
+  var lifts = List<Lift>()
+  for client, person in class.clients {
+    for row in card_rows(class, plan, person.name) {
+      (_, load) = lift_in(class, client, row) else continue
+      bars = row.kit.filter(thing => class.sleeves.has(thing.gear(class.unit)))
+      if not bars.is_empty() { lifts.push(Lift { bars, under: load - row.weight }) }
+    }
+  }
+
+  lifts
+}
+
+// Expects that no plate from the pile could be added at set-up to a bar that's never changed, along
+// with all the bars that have to match it.
+fn check_unchanged_bars(class: Sample, plan: Str) {
+  unused = never_out(class, plan)
+  lifts = lifts_in(class, plan)
+  for lift in lifts {
+    var names = Set.of(lift.bars.map(bar => bar.name)), under = lift.under
+    for _ in lifts {
+      for other in lifts.filter(it => it.bars.any(bar => names.has(bar.name))) {
+        names.extend(other.bars.map(bar => bar.name))
+        under = min(under, other.under)
+      }
+    }
+
+    if names.any(name => plan.contains(" each side of {name} at ")) { continue }
+    bar = lift.bars[0]
+    sleeve = class.sleeves.get(bar.gear(class.unit)) else panic("a bar has a sleeve")
+    if bar.side.size == sleeve.a_side { continue }
+    for plate in unused.filter(it => sleeve.fits(it.gear, it.weight)) {
+      expect plate.owned < 2 * names.size or 2.0 * plate.weight > under
+    }
+  }
+}
+
 // Each seed is tried with plain plates, and then with kinds and sleeves.
 fn drawn_class(seed: Int) -> Sample {
   class = sample(seed, 1 + seed % 7, 1 + seed % 9, has_weights: true)
@@ -548,6 +588,15 @@ test "nobody's load is lighter than one that could be made from what never leave
   var class = drawn_class(seed)
   for edit stock in class.stock { stock.owned *= 1 + seed % 5 }
   check_loads(class, printed_plan(class, seed % 4 * 100))
+}
+
+test "a bar that's never changed has each plate from the pile that its users can take" {
+  seed = each(0..500)
+  var class = drawn_or_lifting_class(seed)
+  for edit stock in class.stock { stock.owned *= 1 + seed % 2 }
+  plan = printed_plan(class, seed % 5 * 100)
+  check_unchanged_bars(class, plan)
+  run_class(class, plan)
 }
 
 // Picks up to three exercises for a finisher, and has them need no equipment.
