@@ -33,6 +33,8 @@ None.
 17. Sharing out rests never adds a rest to the cards' tables, or bends another rule.
 18. No load is below the leeway when that client and one other in the round could both be within it, at
     the same exercises, from what the rest leave them. README.md gives the bounds on that.
+19. If a bar is never changed, plates that never leave the pile go on it at set-up, wherever they fit
+    and take none of its users over their load. A pair of handles still matches.
 
 ## Other rules that a user would notice
 - A client who can be given neither a station's exercise nor an alternative rests for that round, and
@@ -50,6 +52,8 @@ None.
   own load is that short too. It isn't preferred to a nearer one. Any load, however light, is
   preferred to a rest.
 - A load within the leeway is made heavier wherever that adds nothing to the changes.
+- A bar that's only carried counts as never changed. Bars that a client holds together get plates from
+  the pile all at once or not at all, so none does if one of them is changed.
 - A load below the leeway is the heaviest that fits from what the other clients leave. If nothing
   heavier would ever fit, its note says "no weight is nearer".
 - A plan with rests is still a plan, and exits with 0. Its notes say REST in capitals.

@@ -110,7 +110,9 @@ Put 5 + 2.5 on each side of 20 kg barbell at station 1
 That counts as four pairs of plates to move. A load is rounded down to what fits the bar.
 
 No load is below the leeway if that client and one other in the round could both be within it, at the
-same exercises, from what the rest leave them.
+same exercises, from what the rest leave them. And if a bar is never changed, plates that never leave
+the pile go on it at set-up, heaviest first, wherever they fit and take none of its users over their
+load. A pair of handles gets them only if there are enough for both.
 
 ## Limits
 
@@ -135,8 +137,8 @@ same exercises, from what the rest leave them.
 
 A bar's two sides are always equal, because a plan holds only one list of plates for both.
 
-**Proved in part.** These are proved of one step of the planning. That the finished plan still keeps
-them is checked on every run.
+**Proved in part.** These are proved of one step of the planning, and not of later ones such as adding
+plates to a bar that's never changed. That the finished plan still keeps them is checked on every run.
 - No client gets a movement or exercise that they avoid, or more than their load, counting the bar.
   This is proved of the choices that are listed for them at each station.
 - No bar gets a kind of plate that it doesn't take, one that's too heavy for it, or more than it holds.
@@ -183,6 +185,8 @@ and print no plan.
 - That a load is only lightened to save changes. In 2,000 random classes, no load is lighter than one
   that could be made from what never leaves the pile. In a rare class one is, because the program
   would lay out the heavier load with more changes.
+- That a bar that's never changed has the plates that it could. For 1,500 random classes, a test tries
+  each plate that stays in the pile on each such bar of the printed plan.
 - That the plan is a good one. On tiny classes, its rests match those found by trying every plan, and
   without weights so do its alternatives, among plans that share out their rests. Classes that own just
   enough for one perfect plan get no compromise with up to 6 stations, and no rest with 8. The Saturday

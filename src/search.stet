@@ -13,6 +13,7 @@ import ./rests { share_rests }
 import ./rotation { Choices, Draft, Rotation, deal, is_affordable, take_back_needless_compromises }
 import ./sharing { Shares }
 import ./steps { steps_between }
+import ./top_up { top_up }
 
 // These are in the units of `Floor.effort`, where moving a pair of plates is 20.
 const effort_per_percent_short = 2
@@ -210,6 +211,7 @@ fn finish(class: Class, choices: Choices, draft: Draft) -> Plan {
     pieces: floor.pieces(round),
   })
 
+  top_up(class, edit rounds)
   for at in 0..rounds.size {
     next = class.round_after(at) else break
     rounds[at].steps_after = steps_between(class.equipment, rounds[at].pieces, rounds[next].pieces)
