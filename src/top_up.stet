@@ -60,14 +60,7 @@ fn add_to_each(edit pieces: List<Piece>, bars: [Size], plate: Size) {
       == out_of_pile(old pieces, item) + if item == plate { 2 * bars.size } else { 0 }
   }
 
-  for done, bar in bars {
-    invariant every item: Size {
-      out_of_pile(pieces, item)
-        == out_of_pile(old pieces, item) + if item == plate { 2 * done } else { 0 }
-    }
-
-    add_pair(edit pieces, bar, plate)
-  }
+  for bar in bars { add_pair(edit pieces, bar, plate) }
 }
 
 // Puts a pair of the plate on each of the bars for the whole lap. Returns false if too few stay in
@@ -84,15 +77,7 @@ fn add_from_pile(
 
   may_be_out = equipment.items[plate].owned - 2 * bars.size
   if rounds.any(round => count_out(round.pieces, plate) > may_be_out) { return false }
-  for at in 0..rounds.size {
-    invariant rounds.size == (old rounds).size
-    invariant every round in rounds { is_owned(equipment, round.pieces) }
-    invariant every later in at..rounds.size {
-      out_of_pile(rounds[later].pieces, plate) <= may_be_out
-    }
-
-    add_to_each(edit rounds[at].pieces, bars, plate)
-  }
+  for at in 0..rounds.size { add_to_each(edit rounds[at].pieces, bars, plate) }
 
   true
 }
