@@ -42,6 +42,9 @@ const work_per_draft = 6
 // For this many steps of the main search, it may lay out one draft that ties on compromise.
 const steps_per_tie = 32
 
+// And for this many, it takes one more step if clients have had to give way to others.
+const steps_per_fair_step = 32
+
 // Keeps the search to a few seconds however large the class is. A unit is about one piece of
 // equipment being placed once.
 const max_work = 100_000_000
@@ -304,7 +307,7 @@ pub fn arrange(class: Class, steps: Int) -> Approved {
   // with less compromise or fewer changes, so the search goes on for a little longer.
   if make_fair(class, edit choices, edit draft) {
     var rng = random.new(2)
-    tuned = anneal(class, choices, draft, steps / 16, edit rng, is_fair: true)
+    tuned = anneal(class, choices, draft, steps / steps_per_fair_step, edit rng, is_fair: true)
     draft = tuned.draft
     tidy(class, edit choices, edit draft)
     _ = make_fair(class, edit choices, edit draft)
