@@ -82,4 +82,5 @@ None.
 - A line of the class file ends at any of Unicode's line breaks, such as a lone CR or U+2028.
 - Weights have up to three decimal places and are at most 10,000. Counts and laps are at most 10,000.
 - Listing a class file's sections in another order may give another plan.
-- A class of 8 stations and 8 clients is planned in a few seconds, even with three kinds of plates.
+- Most classes of 8 stations and 8 clients are planned in a few seconds, but a class of mostly barbells
+  with three kinds of plates can take a minute.

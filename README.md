@@ -118,6 +118,9 @@ load. A pair of handles gets them only if there are enough for both.
 
 - Other hints of a unit, such as `metric plates`, aren't noticed. Their weights are taken to be in the
   class's unit.
+- `2 XL bands` is read as `2 x L bands`, so it gives L bands if you own those too. Write `2 x XL bands`.
+- Most classes are planned in a few seconds, but a class of mostly barbells with three kinds of plates
+  can take a minute, and a very large one longer. Nothing is printed meanwhile.
 - Plates under a name that doesn't end in "plate" or "plates", such as `bumpers`, are taken for fixed
   weights, and stay off the bars. There's no warning, unless a bar `takes` them.
 - Two weights that differ by less than a 2,000th of a load may be taken for the same, so with odd
@@ -201,9 +204,9 @@ every load is within the leeway, and its only notes are for what clients avoid.
 [saturday.txt](examples/saturday.txt), and six to eight clients with similar loads. Trying every plan
 shows that 535 of them have a perfect one. The search missed it in 3, under 1%. With three kinds of
 plates and small handles, 120 of 200 have one, and it missed none. Saturday itself got a perfect plan
-in all of 200 shuffles, and in 80 others it moved from 44 to 62 pairs of plates. Such a class takes a
-few seconds at most. Larger classes haven't been measured against every plan, and may be missed more
-often.
+in all of 200 shuffles, and in 80 others it moved from 44 to 62 pairs of plates. A class like Saturday's
+takes a few seconds, but see "Limits" for one of mostly barbells. Larger classes haven't been measured
+against every plan, and may be missed more often.
 
 In an earlier trial of 480 plans for 8 stations, 8 clients and little equipment, 7 had one rest more
 than the fewest found for that class. The number of changes varied more, as from 24 to 33 lines for

@@ -45,8 +45,8 @@ const steps_per_tie = 32
 // And for this many, it takes one more step if clients have had to give way to others.
 const steps_per_fair_step = 32
 
-// Keeps the search to a few seconds however large the class is. A unit is about one piece of
-// equipment being placed once.
+// Keeps most searches to a few seconds, though the long menus of barbells with many kinds of plates
+// can make that a minute. A unit is about one piece of equipment being placed once.
 const max_work = 100_000_000
 
 // The lower is better. A rest outweighs any other compromises, and a compromise any effort.
