@@ -71,6 +71,17 @@ pub fn rearrange(edit draft: Draft, edit rng: random.Rng) {
   }
 }
 
+// A pinned draft wishes for its rests and alternatives, and would keep them in an order that has no
+// need of them.
+pub fn forget_compromises(edit draft: Draft, choices: Choices) {
+  for client, edit wishes in draft.wishes {
+    for station, edit wish in wishes {
+      menu = choices.menus[client][station]
+      if menu[wish].exercise != menu[0].exercise { wish = 0 }
+    }
+  }
+}
+
 fn wish_for_anything(
   edit draft: Draft,
   choices: Choices,

@@ -7,7 +7,7 @@ import ./finisher { finisher_for, is_best_finish }
 import ./floor { lay_out }
 import ./leeway { restore_loads }
 import ./light_loads { raise_light_loads }
-import ./moves { nudge, rearrange, shake }
+import ./moves { forget_compromises, nudge, rearrange, shake }
 import ./plan { Approved, BrokenRule, Plan, Round, approve, is_owned }
 import ./rests { share_rests }
 import ./rotation { Choices, Draft, Rotation, deal, is_affordable, take_back_needless_compromises }
@@ -130,7 +130,11 @@ fn anneal(
     nudge(edit draft, choices, edit rng)
     if rng.below(4) == 0 { nudge(edit draft, choices, edit rng) }
     if draft == current.draft { continue }
-    if is_fair { _ = share_rests(class, choices, edit draft) }
+    if is_fair {
+      is_rearranged = draft.order != current.draft.order or draft.starts != current.draft.starts
+      if is_rearranged { forget_compromises(edit draft, choices) }
+      _ = share_rests(class, choices, edit draft)
+    }
 
     limit = F64(current.score.energy()) + effort_cooling.allowance(step, steps, edit rng)
     rotation = deal(class, choices, draft)

@@ -204,6 +204,12 @@ test "a small class gets no more rests and alternatives than the best of all fai
   expect cost_of(planned(class.file())) == least_of_all_plans(class)
 }
 
+// In these, sharing out the rests costs an alternative, unless the class is then rearranged.
+test "nor does one of three clients" {
+  class = sample(each(1001, 1175), 3, 3, has_weights: false)
+  expect cost_of(planned(class.file())) == least_of_all_plans(class)
+}
+
 test "a small class with weights gets no more rests than the best of all plans" {
   class = sample(each(0..60), 3, 2, has_weights: true)
   expect rests_of(class.file()) == least_of_all_plans(class) / 100
