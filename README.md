@@ -126,9 +126,9 @@ load. A pair of handles gets them only if there are enough for both.
 - Two weights that differ by less than a 2,000th of a load may be taken for the same, so with odd
   plates a load can be some tens of grams under the heaviest that fits.
 - To bring a light load within the leeway, the program tries at most 200,000 ways to split the plates
-  between two bars. That covers every way with up to 10 pairs, and ordinary plates need far fewer
-  tries. In trials it only ran out with hundreds of plates of odd weights, and no leeway. It may also
-  miss a way that needs three or more clients to change their plates at once.
+  between two bars. That's always enough for 10 pairs of plates, and in trials it only ran out with
+  hundreds of plates of odd weights, and no leeway. It may also miss a way that needs three or more
+  clients to change their plates at once.
 
 ## How sure it is
 
