@@ -1,8 +1,8 @@
 // Turns any draft into a rotation that keeps the rules, by giving each client their wish where it
 // fits, and otherwise the best task that does. So the search is free to try any draft.
 import ./class { Class }
-import ./menu { Menu, Task, kit_takes, menu_for, total_of }
 import ./equipment { Equipment }
+import ./menu { Menu, Task, kit_takes, menu_for, total_of }
 
 // What's worked out once for a class. `menus` is by client and then station, and `clashes` says
 // which pairs of exercises share a muscle.
@@ -219,66 +219,5 @@ pub fn Rotation.heavier_picks(self, menu: Menu, round: Size, client: Size) -> Li
 pub fn Draft.pin(edit self, rotation: Rotation) {
   for turns in rotation.turns {
     for client, turn in turns { @wishes[client][@order[turn.stop]] = turn.pick }
-  }
-}
-
-// Takes back one needless compromise, or returns false if the menus have no way to.
-fn improve(class: Class, choices: Choices, edit draft: Draft) -> Bool {
-  rotation = deal(class, choices, draft)
-  draft.pin(rotation)
-  for round, turns in rotation.turns {
-    for client, turn in turns {
-      station = draft.order[turn.stop]
-      menu = choices.menus[client][station]
-      spare = rotation.left_for(round, client)
-      draft.wishes[client][station] =
-        upgrade(class, choices, menu, rotation, round, client, spare) else continue
-      return true
-    }
-  }
-
-  false
-}
-
-pub data Addition { client: Size, station: Size, task: Task }
-
-// Each goes just before the task that it improves on, which is still the client's wish.
-pub fn add_to_menus(edit choices: Choices, edit draft: Draft, additions: [Addition]) {
-  for addition in additions {
-    edit wish = draft.wishes[addition.client][addition.station]
-    choices.menus[addition.client][addition.station].insert(wish, addition.task)
-    wish += 1
-  }
-}
-
-// A menu has only a few of a bar's lighter loadings, so the plates that the others leave may make a
-// better one than it offers.
-fn missing_tasks(class: Class, choices: Choices, draft: Draft) -> List<Addition> {
-  rotation = deal(class, choices, draft)
-  var additions = List<Addition>(), leftover = copy class
-  for round, turns in rotation.turns {
-    for client, turn in turns {
-      if turn.task.compromise == 0 { continue }
-      spare = rotation.left_for(round, client)
-      for item, count in spare { leftover.equipment.items[item].owned = count }
-
-      station = draft.order[turn.stop]
-      menu = menu_for(leftover, class.clients[client], class.stations[station])
-      task = menu[upgrade(class, choices, menu, rotation, round, client, spare) else continue]
-      additions.push(Addition { client, station, task })
-    }
-  }
-
-  additions
-}
-
-// A search may end with a compromise that nothing calls for. After this, each one has a cause,
-// which the plan's notes can name.
-pub fn take_back_needless_compromises(class: Class, edit choices: Choices, edit draft: Draft) {
-  loop {
-    if improve(class, choices, edit draft) { continue }
-    additions = missing_tasks(class, choices, draft)
-    if additions.is_empty() { return }
-    add_to_menus(edit choices, edit draft, additions)
   }
 }

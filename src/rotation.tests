@@ -1,4 +1,5 @@
 import ./class_file { read_class }
+import ./repairs/take_back_compromises { take_back_compromises }
 
 const file = """
   [class]
@@ -77,7 +78,7 @@ test "a needless rest or light load is taken back, and nobody else loses by it" 
   draft.wishes[1][1] = 0
   expect lap(class, draft, 0) == "Rest 0, Rest 0, Rest 0"
 
-  take_back_needless_compromises(class, edit choices, edit draft)
+  take_back_compromises(class, edit choices, edit draft)
   expect lap(class, draft, 0) == "Squat 12, Row 16, Plank 0"
   expect lap(class, draft, 1) == "Row 16, Plank 0, Squat 16"
 }

@@ -5,15 +5,16 @@ import random
 import ./class { Class, Station }
 import ./finisher { finisher_for, is_best_finish }
 import ./floor { lay_out }
-import ./leeway { restore_loads }
-import ./light_loads { raise_light_loads }
 import ./moves { forget_compromises, nudge, rearrange, shake }
 import ./plan { Approved, BrokenRule, Plan, Round, approve, is_owned }
-import ./rests { share_rests }
-import ./rotation { Choices, Draft, Rotation, deal, is_affordable, take_back_needless_compromises }
+import ./repairs/pool_weights { pool_weights }
+import ./repairs/restore_loads { restore_loads }
+import ./repairs/share_rests { share_rests }
+import ./repairs/take_back_compromises { take_back_compromises }
+import ./repairs/top_up_bars { top_up_bars }
+import ./rotation { Choices, Draft, Rotation, deal, is_affordable }
 import ./sharing { Shares }
 import ./steps { steps_between }
-import ./top_up { top_up }
 
 // These are in the units of `Floor.effort`, where moving a pair of plates is 20.
 const effort_per_percent_short = 2
@@ -218,7 +219,7 @@ fn finish(class: Class, choices: Choices, draft: Draft) -> Plan {
     pieces: floor.pieces(round),
   })
 
-  top_up(class, edit rounds)
+  top_up_bars(class, edit rounds)
   for at in 0..rounds.size {
     next = class.round_after(at) else break
     rounds[at].steps_after = steps_between(class.equipment, rounds[at].pieces, rounds[next].pieces)
@@ -282,7 +283,7 @@ fn broken(rule: BrokenRule) -> never {
 fn tidy(class: Class, edit choices: Choices, edit draft: Draft) {
   // A client who gets a heavier load frees a lighter one, which somebody else may be missing.
   loop {
-    take_back_needless_compromises(class, edit choices, edit draft)
+    take_back_compromises(class, edit choices, edit draft)
     if not restore_loads(class, edit choices, edit draft) { break }
   }
 }
@@ -291,8 +292,7 @@ fn tidy(class: Class, edit choices: Choices, edit draft: Draft) {
 // changes. The draft has to be tidy. Returns false if nobody had to give way.
 fn make_fair(class: Class, edit choices: Choices, edit draft: Draft) -> Bool {
   var is_changed = false
-  while share_rests(class, choices, edit draft)
-      or raise_light_loads(class, edit choices, edit draft) {
+  while share_rests(class, choices, edit draft) or pool_weights(class, edit choices, edit draft) {
     tidy(class, edit choices, edit draft)
     is_changed = true
   }

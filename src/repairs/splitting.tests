@@ -1,5 +1,5 @@
-import ./equipment { read_equipment }
-import ./sections
+import ../equipment { read_equipment }
+import ../sections
 
 // The bar is the last gear, and there are two of it.
 fn with_bars(plates: Str, limits: Str = "") -> Equipment {

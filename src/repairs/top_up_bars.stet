@@ -1,9 +1,9 @@
 // Loads are restored one client at a time, which adds a change to a bar that several of them share.
 // So this adds plates to such a bar for all of its users at once, after the floor is laid out.
 import graph
-import ./class { Class }
-import ./equipment { Equipment, Weight }
-import ./plan { Piece, Round, count_out, is_owned, out_of_pile }
+import ../class { Class }
+import ../equipment { Equipment, Weight }
+import ../plan { Piece, Round, count_out, is_owned, out_of_pile }
 
 // Groups the bars that have to match, because a client holds them together in some round. A bar is
 // a position in each round's pieces.
@@ -83,7 +83,7 @@ fn add_from_pile(
 }
 
 // Puts plates that never leave the pile on the bars that are never changed, heaviest first.
-pub fn top_up(class: Class, edit rounds: List<Round>) {
+pub fn top_up_bars(class: Class, edit rounds: List<Round>) {
   proved require every round in rounds { is_owned(class.equipment, round.pieces) }
   claim rounds.size == (old rounds).size
   claim every round in rounds { is_owned(class.equipment, round.pieces) }

@@ -1,9 +1,10 @@
 // The leeway is only for saving changes, but a search may end with a lighter load that saves none.
-import ./class { Class }
-import ./floor { lay_out }
-import ./menu { menu_for }
-import ./plan { count_out }
-import ./rotation { Addition, Choices, Draft, deal, add_to_menus }
+import ../class { Class }
+import ../floor { lay_out }
+import ../menu { menu_for }
+import ../plan { count_out }
+import ../rotation { Choices, Draft, deal }
+import ./additions { Addition, add_to_menus }
 
 // Returns the class with only the weights that stay in the pile for the whole lap.
 fn with_unused_weights(class: Class, choices: Choices, draft: Draft) -> Class {

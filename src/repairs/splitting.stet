@@ -1,7 +1,7 @@
 // Splits a pile of weights between two clients, so that each gets a load in their range. Unlike a
 // menu, this leaves out no way to load a bar.
-import ./class { Need }
-import ./equipment { Equipment, Item, Sleeve, Weight }
+import ../class { Need }
+import ../equipment { Equipment, Item, Sleeve, Weight }
 
 // There can be exponentially many ways, so two bars are given up after this many.
 const max_tries = 200_000

@@ -1,7 +1,7 @@
 // The search only counts the rests of the whole class, so it may give them all to one client.
-import ./class { Class }
-import ./menu { Menu }
-import ./rotation { Choices, Draft, Rotation, deal, upgrade }
+import ../class { Class }
+import ../menu { Menu }
+import ../rotation { Choices, Draft, Rotation, deal, upgrade }
 
 // `other` rests, so that a client who was resting can have the task at `pick` in their menu.
 // `added` is how much more compromise that task is than the one that `other` gives up.

@@ -1,4 +1,4 @@
-import ./class_file { read_class }
+import ../class_file { read_class }
 
 // The items are the 5s, the 1s and the handles.
 fn curling(plates: Str, limits: Str = "") -> Class {
@@ -37,7 +37,7 @@ test "handles that have to match all get the same plates, up to their lightest u
   (plates, limits, side) = top_ups[each(0..top_ups.size)]
   class = curling(plates, limits)
   var rounds = two_rounds()
-  top_up(class, edit rounds)
+  top_up_bars(class, edit rounds)
   expect rounds == [round_of([0, 0, none], side), round_of([none, 1, 1], side)]
 }
 
@@ -45,6 +45,6 @@ test "none of them gets any if one is changed" {
   var rounds = two_rounds()
   rounds[1].pieces[0].side = []
   before = copy rounds
-  top_up(curling("6 x 5, 30 x 1"), edit rounds)
+  top_up_bars(curling("6 x 5, 30 x 1"), edit rounds)
   expect rounds == before
 }

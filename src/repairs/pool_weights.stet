@@ -1,8 +1,9 @@
 // A menu has only a few of a bar's loadings, so the search may leave a load below the leeway even
 // though another client could make room for it, and stay within their own.
-import ./class { Class }
-import ./menu { Task, menu_for }
-import ./rotation { Addition, Choices, Draft, add_to_menus, deal }
+import ../class { Class }
+import ../menu { Task, menu_for }
+import ../rotation { Choices, Draft, deal }
+import ./additions { Addition, add_to_menus }
 import ./splitting { Request, split }
 
 // A client whose turn has weights. `request` is what it takes to be within the leeway.
@@ -77,7 +78,7 @@ fn pool_round(class: Class, take spare: List<Int>, before: [Lifter]) -> List<Add
 
 // Each light load has to be the heaviest that the others leave. Returns false if there was none
 // that one other client could make room for.
-pub fn raise_light_loads(class: Class, edit choices: Choices, edit draft: Draft) -> Bool {
+pub fn pool_weights(class: Class, edit choices: Choices, edit draft: Draft) -> Bool {
   rotation = deal(class, choices, draft)
   draft.pin(rotation)
   var additions = List<Addition>()
