@@ -2,6 +2,7 @@
 // changes, by simulated annealing. Its random numbers are seeded, so the same class always gets the
 // same plan.
 import random
+import ./allotment { Allotments }
 import ./class { Class, Station }
 import ./finisher { finisher_for, is_best_finish }
 import ./floor { lay_out }
@@ -13,7 +14,6 @@ import ./repairs/share_rests { share_rests }
 import ./repairs/take_back_compromises { take_back_compromises }
 import ./repairs/top_up_bars { top_up_bars }
 import ./rotation { Choices, Draft, Rotation, deal, is_affordable }
-import ./sharing { Shares }
 import ./steps { steps_between }
 
 // These are in the units of `Floor.effort`, where moving a pair of plates is 20.
@@ -37,7 +37,7 @@ const steps_per_turn = 4000
 
 // For each step of the main search, `search_orders` may do this much work. A unit is about one
 // dispute over an item.
-const sharing_work_per_step = 8
+const allotting_work_per_step = 8
 const work_per_draft = 6
 
 // For this many steps of the main search, it may lay out one draft that ties on compromise.
@@ -152,7 +152,7 @@ fn anneal(
 }
 
 // `anneal` trades compromise for effort, and tries a new order with the wishes that suited the old
-// one, so it can miss the few orders and starts in which the equipment goes around. This shares out
+// one, so it can miss the few orders and starts in which the equipment goes around. This allots
 // each round afresh, and wanders by compromise alone. Orders that tie on that can differ widely in
 // the plates that they move, so if `start` moves any, it compares those too. Returns the best that
 // it meets, or none if they all have more compromise than `start`.
@@ -163,22 +163,25 @@ fn search_orders(
   steps: Int,
   edit rng: random.Rng,
 ) -> Candidate? {
-  budget = steps * sharing_work_per_step
+  budget = steps * allotting_work_per_step
   changes_plates = lay_out(class, deal(class, choices, start.draft)).changes_plates()
   var ties_left = if changes_plates { steps / steps_per_tie } else { 0 }
   unavoidable = choices.menus.sum(menus => menus.sum(menu => menu[0].compromise))
-  var shares = Shares(), drafts = 0
+  var allotments = Allotments(), drafts = 0
   var current = start.draft, compromise = start.score.compromise
   var best: Candidate? = none, to_beat = (start.score.rests, start.score.compromise)
   loop {
-    work = shares.work + drafts * work_per_draft
+    work = allotments.work + drafts * work_per_draft
     if work >= budget or (to_beat.1 == unavoidable and ties_left == 0) { return best }
     drafts += 1
     var draft = current
     rearrange(edit draft, edit rng)
 
     limit = F64(compromise) + compromise_cooling.allowance(work, budget, edit rng)
-    if not shares.grant(class.equipment, choices, edit draft, limit - F64(unavoidable)) { continue }
+    if not allotments.grant(class.equipment, choices, edit draft, limit - F64(unavoidable)) {
+      continue
+    }
+
     rotation = deal(class, choices, draft)
     if F64(rotation.compromise) > limit { continue }
 

@@ -1,4 +1,4 @@
-// Shares out one round's equipment with the least compromise. In `deal`, the clients choose in
+// Allots one round's equipment with the least compromise. In `deal`, the clients choose in
 // turn, so one may take plates that they could do without, and that a later one can't.
 import ./equipment { Equipment }
 import ./menu { Task }
@@ -12,7 +12,7 @@ const work_per_round = 8
 
 // `picks` has a position in each client's menu. `excess` is the compromise beyond that of their
 // first choices.
-data Share { picks: List<Size>, excess: Int }
+data Allotment { picks: List<Size>, excess: Int }
 
 data Option { pick: Size, task: read Task, excess: Int }
 
@@ -22,16 +22,16 @@ fn Option.takes(self, item: Size) -> Int {
 
 // `options` has what each client may still be given, best first. `spare` is what would be left if
 // they all had the first of those, and is negative for an item that's in dispute.
-data Sharing { options: List<List<Option>>, spare: List<Int>, best: Share?, disputes: Int }
+data Bargaining { options: List<List<Option>>, spare: List<Int>, best: Allotment?, disputes: Int }
 
 // Returns the options that the client had before.
-fn Sharing.offer(edit self, client: Size, take options: List<Option>) -> List<Option> {
+fn Bargaining.offer(edit self, client: Size, take options: List<Option>) -> List<Option> {
   for use in @options[client][0].task.uses { @spare[use.item] += use.count }
   for use in options[0].task.uses { @spare[use.item] -= use.count }
   replace(edit @options[client], options)
 }
 
-fn Sharing.would_improve(self, excess: Int) -> Bool {
+fn Bargaining.would_improve(self, excess: Int) -> Bool {
   best = @best else return true
   excess < best.excess
 }
@@ -40,7 +40,7 @@ fn Sharing.would_improve(self, excess: Int) -> Bool {
 data Rival { client: Size, wanted: Int, loss: Int }
 
 // Returns the clients who could do with less of the item, those who'd lose least first.
-fn Sharing.rivals(self, item: Size) -> List<Rival> {
+fn Bargaining.rivals(self, item: Size) -> List<Rival> {
   var rivals = List<Rival>()
   for client, options in @options {
     wanted = options[0].takes(item)
@@ -55,10 +55,10 @@ fn Sharing.rivals(self, item: Size) -> List<Rival> {
 
 // When an item is in dispute, somebody has to take less of it, so this tries each rival in turn.
 // Those before them then keep what they wanted, so that no way is tried twice.
-fn Sharing.settle(edit self) {
+fn Bargaining.settle(edit self) {
   excess = @options.sum(options => options[0].excess)
   item = @spare.find_where(count => count < 0) else {
-    @best = Share { picks: @options.map(options => options[0].pick), excess }
+    @best = Allotment { picks: @options.map(options => options[0].pick), excess }
     return
   }
 
@@ -76,9 +76,9 @@ fn Sharing.settle(edit self) {
   for (client, all) in take narrowed { _ = @offer(client, all) }
 }
 
-// `stations` has each client's station. Returns none if the round was too hard to share out at
+// `stations` has each client's station. Returns none if the round was too hard to allot at
 // all, and either way how many disputes it tried to settle. Muscles are left to `deal`.
-fn best_share(equipment: Equipment, choices: Choices, stations: [Size]) -> (Share?, Int) {
+fn best_allotment(equipment: Equipment, choices: Choices, stations: [Size]) -> (Allotment?, Int) {
   var options = List<List<Option>>(), spare = equipment.items.map(item => Int(item.owned))
   for client, station in stations {
     menu = choices.menus[client][station]
@@ -90,19 +90,19 @@ fn best_share(equipment: Equipment, choices: Choices, stations: [Size]) -> (Shar
     }))
   }
 
-  var sharing = Sharing { options, spare, best: none, disputes: 0 }
-  sharing.settle()
-  (sharing.best, sharing.disputes)
+  var bargaining = Bargaining { options, spare, best: none, disputes: 0 }
+  bargaining.settle()
+  (bargaining.best, bargaining.disputes)
 }
 
-// The rounds that have been shared out, by their clients' stations. A search meets each many times.
-pub type Shares { known: Map<List<Size>, Share?>, pub readonly work: Int }
+// The rounds that have been allotted, by their clients' stations. A search meets each many times.
+pub type Allotments { known: Map<List<Size>, Allotment?>, pub readonly work: Int }
 
-pub fn Shares.new() -> Shares { Shares { known: Map(), work: 0 } }
+pub fn Allotments.new() -> Allotments { Allotments { known: Map(), work: 0 } }
 
-// Has everyone wish for their share of each round. Returns false, with only some of the wishes set,
-// if a round can't be shared out or the excess would come to more than `max_excess`.
-pub fn Shares.grant(
+// Has everyone wish for their allotment of each round. Returns false, with only some of the wishes
+// set, if a round can't be allotted or the excess would come to more than `max_excess`.
+pub fn Allotments.grant(
   edit self,
   equipment: Equipment,
   choices: Choices,
@@ -114,15 +114,15 @@ pub fn Shares.grant(
   for round in 0..stops {
     stations = draft.starts.map(start => draft.order[(start + round) % stops])
     known = @known.get_or_insert_by(stations, () => {
-      (found, disputes) = best_share(equipment, choices, stations)
+      (found, disputes) = best_allotment(equipment, choices, stations)
       @work += work_per_round + disputes
       found
     })
 
-    share = known else return false
-    excess += share.excess
+    allotment = known else return false
+    excess += allotment.excess
     if F64(excess) > max_excess { return false }
-    for client, pick in share.picks { draft.wishes[client][stations[client]] = pick }
+    for client, pick in allotment.picks { draft.wishes[client][stations[client]] = pick }
   }
 
   true

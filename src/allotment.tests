@@ -21,10 +21,10 @@ test "a client gives up the plates that another can't do without" {
     Twist: 10
     """)
   choices = Choices(class)
-  share = best_share(class.equipment, choices, [0, 1]).0 else panic("the round is easy")
+  allotment = best_allotment(class.equipment, choices, [0, 1]).0 else panic("the round is easy")
   expect choices.menus[0][0][0].kit[0].side == [1, 0]
-  expect choices.menus[0][0][share.picks[0]].kit[0].side == [0, 2]
-  expect share.excess == 0
+  expect choices.menus[0][0][allotment.picks[0]].kit[0].side == [0, 2]
+  expect allotment.excess == 0
 }
 
 // A model that tries every task of each menu.
@@ -42,24 +42,24 @@ fn least_compromise(menus: [Menu], spare: [Int]) -> Int {
   least
 }
 
-test "a round's share is within the stock, and has the least compromise of all" {
+test "a round's allotment is within the stock, and has the least compromise of all" {
   seed = each(0..600)
   class = read_class(sample(seed, 3, 1 + seed % 4, has_weights: true).file())
   choices = Choices(class)
   stations = List.filled_by(class.clients.size, client => Size(client * (seed % 3) % 3))
   menus = List.filled_by(stations.size, client => choices.menus[client][stations[client]])
-  share = best_share(class.equipment, choices, stations).0 else panic("the round is small")
+  allotment = best_allotment(class.equipment, choices, stations).0 else panic("the round is small")
 
   owned = class.equipment.items.map(item => Int(item.owned))
   var spare = copy owned, compromise = 0
-  for client, pick in share.picks {
+  for client, pick in allotment.picks {
     compromise += menus[client][pick].compromise
     for use in menus[client][pick].uses { spare[use.item] -= use.count }
   }
 
   expect spare.all(count => count >= 0)
   expect compromise == least_compromise(menus, owned)
-  expect share.excess == compromise - menus.sum(menu => menu[0].compromise)
+  expect allotment.excess == compromise - menus.sum(menu => menu[0].compromise)
 }
 
 test "a round with too many disputes is given up" {
@@ -67,6 +67,6 @@ test "a round with too many disputes is given up" {
     "[class]\nmuscles: core\n[equipment]\nmat: 1\n[station Plank]\nworks: core\nneeds: mat\n"
   for client in 0..400 { file.add("[client C{client}]\n") }
   class = read_class(file)
-  expect best_share(class.equipment, Choices(class), List.filled(400, Size(0)))
+  expect best_allotment(class.equipment, Choices(class), List.filled(400, Size(0)))
     == (none, max_disputes + 1)
 }
