@@ -5,7 +5,8 @@
 import parallel
 import /src/class_file { read_class }
 import /src/compromises { compromises }
-import /src/search { arrange, steps_for }
+import /src/planner { arrange }
+import /src/search { steps_for }
 import /test/saturdays { has_perfect_plan, like_saturday, saturday, shuffled, with_three_kinds }
 
 // Returns none if the class has no perfect plan to miss.

@@ -1,5 +1,5 @@
 import ./class_file { read_class }
-import ./search { arrange }
+import ./planner { arrange }
 
 const file = """
   [class]

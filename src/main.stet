@@ -5,6 +5,7 @@ import cli
 import io
 import system
 import ./class_file
+import ./planner
 import ./report { report }
 import ./search
 
@@ -31,7 +32,7 @@ fn main() -> u8 {
     return report_error(1, "{place}{mistake.message}")
   }
 
-  approved = search.arrange(class, search.steps_for(class))
+  approved = planner.arrange(class, search.steps_for(class))
   io.with_stdout(add => add(report(approved))) catch e {
     return report_error(3, "the output is incomplete: {e.text()}")
   }

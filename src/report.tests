@@ -2,8 +2,8 @@
 // knows the class from its sample, and the plan from its text, and shares no code with the program.
 import random
 import ./class_file { read_class }
+import ./planner { arrange }
 import ./samples { Sample, SampleClient, SampleExercise, Stock, lifting_class, sample }
-import ./search { arrange }
 
 // `gear` is its kind, such as "bumper plate".
 data Plate { weight: F64, gear: Text }

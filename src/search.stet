@@ -4,17 +4,10 @@
 import random
 import ./allotment { Allotments }
 import ./class { Class, Station }
-import ./finisher { finisher_for, is_best_finish }
 import ./floor { lay_out }
 import ./moves { forget_compromises, nudge, rearrange, shake }
-import ./plan { Approved, BrokenRule, Plan, Round, approve, is_owned }
-import ./repairs/pool_weights { pool_weights }
-import ./repairs/restore_loads { restore_loads }
 import ./repairs/share_rests { share_rests }
-import ./repairs/take_back_compromises { take_back_compromises }
-import ./repairs/top_up_bars { top_up_bars }
 import ./rotation { Choices, Draft, Rotation, deal, is_affordable }
-import ./steps { steps_between }
 
 // These are in the units of `Floor.effort`, where moving a pair of plates is 20.
 const effort_per_percent_short = 2
@@ -58,7 +51,8 @@ Score is Ordered
 // Annealing has to trade the two, to get from one good draft to another.
 fn Score.energy(self) -> Int { @compromise * effort_per_compromise + @effort }
 
-fn rests_in(rotation: Rotation) -> Int {
+// Leaves out the rests that every plan has, where a menu offers nothing else.
+fn crowded_out_turns(rotation: Rotation) -> Int {
   rotation.turns.sum(turns => turns.count(turn => turn.is_crowded_out()))
 }
 
@@ -66,7 +60,7 @@ fn rests_in(rotation: Rotation) -> Int {
 fn score_of_tasks(rotation: Rotation) -> Score {
   shortfall = rotation.turns.sum(turns => turns.sum(turn => turn.task.shortfall))
   Score {
-    rests: rests_in(rotation),
+    rests: crowded_out_turns(rotation),
     compromise: rotation.compromise,
     effort: shortfall * effort_per_percent_short,
   }
@@ -92,7 +86,7 @@ data Start { draft: Draft, rests: Int, steps_taken: Int }
 fn find_start(class: Class, choices: Choices, steps: Int, edit rng: random.Rng) -> Start {
   var current = Draft(class)
   var dealt = deal(class, choices, current)
-  var rests = rests_in(dealt)
+  var rests = crowded_out_turns(dealt)
   var best = Start { draft: current, rests, steps_taken: steps }
   for step in 0..steps {
     if rests == 0 { return Start { ..best, steps_taken: step } }
@@ -101,7 +95,7 @@ fn find_start(class: Class, choices: Choices, steps: Int, edit rng: random.Rng) 
     if draft == current { continue }
 
     rotation = deal(class, choices, draft)
-    added = rests_in(rotation) - rests
+    added = crowded_out_turns(rotation) - rests
     if F64(added) > rest_cooling.allowance(step, steps, edit rng) { continue }
 
     current = draft
@@ -188,7 +182,7 @@ fn search_orders(
     is_new = draft != current
     current = draft
     compromise = rotation.compromise
-    found = (rests_in(rotation), compromise)
+    found = (crowded_out_turns(rotation), compromise)
     if found < to_beat {
       to_beat = found
       best = Candidate(class, choices, current)
@@ -201,40 +195,7 @@ fn search_orders(
   }
 }
 
-spec fn finishes_well(class: Class, plan: Plan) -> Bool {
-  last = plan.rounds.last() else return false
-  every at, client in class.clients {
-    at < plan.finishers.size
-      and at < last.exercises.size
-      and is_best_finish(class, client, last.exercises[at], plan.finishers[at])
-  }
-}
-
-fn finish(class: Class, choices: Choices, draft: Draft) -> Plan {
-  claim finishes_well(class, result)
-  claim result.rounds.size == draft.order.size
-  claim every round in result.rounds { is_owned(class.equipment, round.pieces) }
-
-  rotation = deal(class, choices, draft)
-  floor = lay_out(class, rotation)
-  var rounds = List.filled_by(draft.order.size, round => Round {
-    exercises: rotation.turns[round].map(turn => turn.task.exercise),
-    pieces: floor.pieces(round),
-  })
-
-  top_up_bars(class, edit rounds)
-  for at in 0..rounds.size {
-    next = class.round_after(at) else break
-    rounds[at].steps_after = steps_between(class.equipment, rounds[at].pieces, rounds[next].pieces)
-  }
-
-  last = rounds[rounds.size - 1].exercises
-  finishers =
-    List.filled_by(class.clients.size, at => finisher_for(class, class.clients[at], last[at]))
-  Plan { order: draft.order, starts: draft.starts, rounds, finishers }
-}
-
-fn best_draft(class: Class, choices: Choices, steps: Int) -> Candidate {
+pub fn best_draft(class: Class, choices: Choices, steps: Int) -> Draft {
   var rng = random.new(1)
   var starts =
     List.filled_by(restarts, _ => find_start(class, choices, steps * 2 / 3 / restarts, edit rng))
@@ -248,9 +209,15 @@ fn best_draft(class: Class, choices: Choices, steps: Int) -> Candidate {
     if other.score < best.score { best = other }
   }
 
-  rival = search_orders(class, choices, best, steps, edit rng) else return best
+  rival = search_orders(class, choices, best, steps, edit rng) else return best.draft
   other = anneal(class, choices, rival.draft, steps / 4, edit rng, ceiling: rival.score.compromise)
-  if other.score < best.score { other } else { best }
+  if other.score < best.score { other.draft } else { best.draft }
+}
+
+// Goes on briefly from a draft whose rests are shared out, after a main search of `steps`.
+pub fn best_fair_draft(class: Class, choices: Choices, start: Draft, steps: Int) -> Draft {
+  var rng = random.new(2)
+  anneal(class, choices, start, steps / steps_per_fair_step, edit rng, is_fair: true).draft
 }
 
 // The most pieces that one client may be given at the station. A turn with fewer than two still
@@ -273,53 +240,4 @@ pub fn steps_for(class: Class) -> Int {
   // Each piece is chosen from among the others, which comes to dominate in a large class.
   work_per_step = in_a_lap * (1 + in_a_round / 50)
   min(class.stations.size * class.clients.size * steps_per_turn, max_work / work_per_step)
-}
-
-// Only a bug can lead here, and it's proved that the stock rule never does.
-fn broken(rule: BrokenRule) -> never {
-  proved require rule != :too_much_equipment
-
-  panic("a plan broke a rule: {rule.name}")
-}
-
-// Takes back all that a draft gives up for no reason.
-fn tidy(class: Class, edit choices: Choices, edit draft: Draft) {
-  // A client who gets a heavier load frees a lighter one, which somebody else may be missing.
-  loop {
-    take_back_compromises(class, edit choices, edit draft)
-    if not restore_loads(class, edit choices, edit draft) { break }
-  }
-}
-
-// Has clients give way to those who rest more or have a light load, whatever that does to the
-// changes. The draft has to be tidy. Returns false if nobody had to give way.
-fn make_fair(class: Class, edit choices: Choices, edit draft: Draft) -> Bool {
-  var is_changed = false
-  while share_rests(class, choices, edit draft) or pool_weights(class, edit choices, edit draft) {
-    tidy(class, edit choices, edit draft)
-    is_changed = true
-  }
-
-  is_changed
-}
-
-pub fn arrange(class: Class, steps: Int) -> Approved {
-  claim finishes_well(class, result.plan)
-
-  var choices = Choices(class)
-  var draft = best_draft(class, choices, steps).draft
-  tidy(class, edit choices, edit draft)
-
-  // This comes after the search, so that it can't cost a rest. Another draft may then be as fair
-  // with less compromise or fewer changes, so the search goes on for a little longer.
-  if make_fair(class, edit choices, edit draft) {
-    var rng = random.new(2)
-    tuned = anneal(class, choices, draft, steps / steps_per_fair_step, edit rng, is_fair: true)
-    draft = tuned.draft
-    tidy(class, edit choices, edit draft)
-    _ = make_fair(class, edit choices, edit draft)
-  }
-
-  plan = finish(class, choices, draft)
-  approve(class, plan) catch rule { broken(rule) }
 }

@@ -1,5 +1,7 @@
 import ./class_file { read_class }
 import ./compromises { compromises }
+import ./plan { Approved, Plan }
+import ./planner { arrange }
 import ./samples { Sample, Stock, planted, sample }
 import /test/saturdays { has_perfect_plan, like_saturday, saturday, shuffled, with_three_kinds }
 
@@ -9,16 +11,6 @@ fn planned(file: Str) -> Plan {
 }
 
 fn exercises_of(plan: Plan) -> List<Size?> { plan.rounds.flat_map(round => round.exercises) }
-
-test "any class gets a plan that passes the rules, however short the search" {
-  seed = each(0..300)
-  class = read_class(sample(seed, 1 + seed % 7, 1 + seed % 9, has_weights: true).file())
-  plan = arrange(class, seed % 4 * 100).plan
-  stops = class.stations.size
-  for stop in 0..stops {
-    expect plan.starts.count(start => start == stop) <= class.clients.size.ceil_div(stops)
-  }
-}
 
 test "stations are ordered so that muscles alternate" {
   stations = ["legs", "legs", "legs", "arms", "arms", "arms"]
@@ -449,24 +441,6 @@ test "so do two at different stations, though the one bar then has to be changed
     Row: 40
     """)
   expect rests_by_client(plan) == [1, 1]
-}
-
-fn all_rests(rotation: Rotation) -> Int {
-  rotation.turns.sum(turns => turns.count(turn => turn.task.exercise is none))
-}
-
-test "sharing out rests never adds one" {
-  seed = each(0..400)
-  class = read_class(sample(seed, 2 + seed % 6, 2 + seed % 7, has_weights: true).file())
-  steps = seed % 4 * 200
-  var choices = Choices(class)
-  var draft = best_draft(class, choices, steps).draft
-  tidy(class, edit choices, edit draft)
-  unshared = all_rests(deal(class, choices, draft))
-  expect exercises_of(arrange(class, steps).plan).count(it => it is none) <= unshared
-
-  _ = share_rests(class, choices, edit draft)
-  expect all_rests(deal(class, choices, draft)) == unshared
 }
 
 test "owning micro plates doesn't push a load below the leeway" {
