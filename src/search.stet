@@ -75,7 +75,7 @@ fn score_of(class: Class, rotation: Rotation) -> Score {
 
 data Candidate { draft: Draft, score: Score }
 
-fn Candidate.new(class: Class, choices: Choices, draft: Draft) -> Candidate {
+fn Candidate.new(class: Class, choices: Choices, take draft: Draft) -> Candidate {
   Candidate { draft, score: score_of(class, deal(class, choices, draft)) }
 }
 
@@ -107,42 +107,76 @@ fn find_start(class: Class, choices: Choices, steps: Int, edit rng: random.Rng) 
   best
 }
 
-// It never visits a draft with more compromise than `ceiling`. With `is_fair`, it shares out each
-// draft's rests before judging it.
+// One run of annealing. Its caller stands between `propose` and `judge`, and may amend or drop each
+// proposal.
+data Annealing { current: Candidate, best: Candidate, step: Int, steps: Int }
+
+// The run moves to the draft unless its energy is above `limit`.
+data Proposal { draft: Draft, limit: F64 }
+
+fn Annealing.new(start: Candidate, steps: Int) -> Annealing {
+  Annealing { current: start, best: start, step: 0, steps }
+}
+
+// Returns none when the steps are used up.
+fn Annealing.propose(edit self, choices: Choices, edit rng: random.Rng) -> Proposal? {
+  for step in @step..@steps {
+    @step = step + 1
+    var draft = @current.draft
+    nudge(edit draft, choices, edit rng)
+    if rng.below(4) == 0 { nudge(edit draft, choices, edit rng) }
+    if draft == @current.draft { continue }
+
+    limit = F64(@current.score.energy()) + effort_cooling.allowance(step, @steps, edit rng)
+    return Proposal { draft, limit }
+  }
+
+  none
+}
+
+// `rotation` is what the proposal's draft deals.
+fn Annealing.judge(edit self, class: Class, take proposal: Proposal, rotation: Rotation) {
+  proved require is_affordable(class.equipment, rotation)
+
+  if F64(score_of_tasks(rotation).energy()) > proposal.limit { return }
+  score = score_of(class, rotation)
+  if F64(score.energy()) > proposal.limit { return }
+
+  @current = Candidate { draft: proposal.draft, score }
+  if score < @best.score { @best = @current }
+}
+
 fn anneal(
   class: Class,
   choices: Choices,
   start: Draft,
   steps: Int,
   edit rng: random.Rng,
-  ceiling: Int = Int.max_value(),
-  is_fair: Bool = false,
 ) -> Candidate {
-  var current = Candidate(class, choices, start)
-  var best = current
-  for step in 0..steps {
-    var draft = current.draft
-    nudge(edit draft, choices, edit rng)
-    if rng.below(4) == 0 { nudge(edit draft, choices, edit rng) }
-    if draft == current.draft { continue }
-    if is_fair {
-      is_rearranged = draft.order != current.draft.order or draft.starts != current.draft.starts
-      if is_rearranged { forget_compromises(edit draft, choices) }
-      _ = share_rests(class, choices, edit draft)
-    }
-
-    limit = F64(current.score.energy()) + effort_cooling.allowance(step, steps, edit rng)
-    rotation = deal(class, choices, draft)
-    if rotation.compromise > ceiling { continue }
-    if F64(score_of_tasks(rotation).energy()) > limit { continue }
-    score = score_of(class, rotation)
-    if F64(score.energy()) > limit { continue }
-
-    current = Candidate { draft, score }
-    if score < best.score { best = current }
+  var run = Annealing(Candidate(class, choices, start), steps)
+  while run.propose(choices, edit rng) is some(proposal) {
+    rotation = deal(class, choices, proposal.draft)
+    run.judge(class, proposal, rotation)
   }
 
-  best
+  run.best
+}
+
+// Anneals among the drafts that have no more compromise than `start`.
+fn reduce_effort(
+  class: Class,
+  choices: Choices,
+  start: Candidate,
+  steps: Int,
+  edit rng: random.Rng,
+) -> Candidate {
+  var run = Annealing(start, steps)
+  while run.propose(choices, edit rng) is some(proposal) {
+    rotation = deal(class, choices, proposal.draft)
+    if rotation.compromise <= start.score.compromise { run.judge(class, proposal, rotation) }
+  }
+
+  run.best
 }
 
 // `anneal` trades compromise for effort, and tries a new order with the wishes that suited the old
@@ -172,9 +206,8 @@ fn search_orders(
     rearrange(edit draft, edit rng)
 
     limit = F64(compromise) + compromise_cooling.allowance(work, budget, edit rng)
-    if not allotments.grant(class.equipment, choices, edit draft, limit - F64(unavoidable)) {
-      continue
-    }
+    max_excess = limit - F64(unavoidable)
+    if not allotments.grant(class.equipment, choices, edit draft, max_excess) { continue }
 
     rotation = deal(class, choices, draft)
     if F64(rotation.compromise) > limit { continue }
@@ -210,14 +243,26 @@ pub fn best_draft(class: Class, choices: Choices, steps: Int) -> Draft {
   }
 
   rival = search_orders(class, choices, best, steps, edit rng) else return best.draft
-  other = anneal(class, choices, rival.draft, steps / 4, edit rng, ceiling: rival.score.compromise)
+  other = reduce_effort(class, choices, rival, steps / 4, edit rng)
   if other.score < best.score { other.draft } else { best.draft }
 }
 
-// Goes on briefly from a draft whose rests are shared out, after a main search of `steps`.
-pub fn best_fair_draft(class: Class, choices: Choices, start: Draft, steps: Int) -> Draft {
+// Goes on briefly from a repaired draft, after a main search of `steps`. It shares out each draft's
+// rests before judging it.
+pub fn best_fair_draft(class: Class, choices: Choices, take start: Draft, steps: Int) -> Draft {
   var rng = random.new(2)
-  anneal(class, choices, start, steps / steps_per_fair_step, edit rng, is_fair: true).draft
+  var run = Annealing(Candidate(class, choices, start), steps / steps_per_fair_step)
+  loop {
+    var proposal = run.propose(choices, edit rng) else return run.best.draft
+    edit draft = proposal.draft
+    current = run.current.draft
+    is_rearranged = draft.order != current.order or draft.starts != current.starts
+    if is_rearranged { forget_compromises(edit draft, choices) }
+    _ = share_rests(class, choices, edit draft)
+
+    rotation = deal(class, choices, draft)
+    run.judge(class, proposal, rotation)
+  }
 }
 
 // The most pieces that one client may be given at the station. A turn with fewer than two still

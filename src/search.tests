@@ -376,7 +376,7 @@ test "a rival draft has fewer rests or less compromise, or ties with one that ch
   var rng = random.new(seed)
   start = anneal(class, choices, Draft(class), seed % 4 * 100, edit rng)
   better = search_orders(class, choices, start, 250, edit rng) else return
-  kept = anneal(class, choices, better.draft, 200, edit rng, ceiling: better.score.compromise)
+  kept = reduce_effort(class, choices, better, 200, edit rng)
   may_tie = lay_out(class, deal(class, choices, start.draft)).changes_plates()
   to_beat = (start.score.rests, start.score.compromise)
   for score in [better.score, kept.score] {
