@@ -109,10 +109,9 @@ pub fn Allotments.grant(
   edit draft: Draft,
   max_excess: F64,
 ) -> Bool {
-  stops = draft.order.size
   var excess = 0
-  for round in 0..stops {
-    stations = draft.starts.map(start => draft.order[(start + round) % stops])
+  for round in 0..draft.order.size {
+    stations = List.filled_by(draft.starts.size, client => draft.station(client, round))
     known = @known.get_or_insert_by(stations, () => {
       (found, disputes) = best_allotment(equipment, choices, stations)
       @work += work_per_round + disputes

@@ -45,6 +45,8 @@ pub type Task {
 // The best task is first, and the last is a rest.
 pub type Menu = List<Task>
 
+pub fn position_of_rest(menu: Menu) -> Size { menu.size - 1 }
+
 // A load beyond the leeway costs `too_light`, plus 1 for each percent that it's short. So the first
 // alternative costs just more than a load that's `tolerated_shortfall` percent short.
 const too_light = 10

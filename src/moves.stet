@@ -86,10 +86,10 @@ fn wish_for_anything(
   edit draft: Draft,
   choices: Choices,
   client: Size,
-  stop: Size,
+  round: Size,
   edit rng: random.Rng,
 ) {
-  station = draft.order[stop]
+  station = draft.station(client, round)
   draft.wishes[client][station] = rng.below(choices.menus[client][station].size)
 }
 
@@ -104,7 +104,7 @@ fn end_rest(edit draft: Draft, choices: Choices, rotation: Rotation, edit rng: r
 
   (round, client) = rng.choice(rests) else return
   turns = rotation.turns[round]
-  station = draft.order[turns[client].stop]
+  station = draft.station(client, round)
   wish = rng.below(turns[client].pick)
   draft.wishes[client][station] = wish
   task = choices.menus[client][station][wish]
@@ -117,13 +117,13 @@ fn end_rest(edit draft: Draft, choices: Choices, rotation: Rotation, edit rng: r
   }
 
   if rng.choice(rivals) is some(rival) {
-    wish_for_anything(edit draft, choices, rival, turns[rival].stop, edit rng)
+    wish_for_anything(edit draft, choices, rival, round, edit rng)
   }
 
-  for neighbor in [round + 1, round - 1] {
-    turn = rotation.turns[neighbor.floor_mod(rotation.turns.size)][client]
-    if choices.clash(task.exercise, turn.task.exercise) {
-      wish_for_anything(edit draft, choices, client, turn.stop, edit rng)
+  for offset in [1, -1] {
+    neighbor = (round + offset).floor_mod(rotation.turns.size)
+    if choices.clash(task.exercise, rotation.turns[neighbor][client].task.exercise) {
+      wish_for_anything(edit draft, choices, client, neighbor, edit rng)
     }
   }
 }

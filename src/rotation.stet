@@ -51,9 +51,9 @@ pub fn Draft.new(class: Class) -> Draft {
   }
 }
 
-pub fn Draft.station(self, client: Size, round: Size) -> Size {
-  @order[(@starts[client] + round) % @order.size]
-}
+fn Draft.stop(self, client: Size, round: Size) -> Size { (@starts[client] + round) % @order.size }
+
+pub fn Draft.station(self, client: Size, round: Size) -> Size { @order[@stop(client, round)] }
 
 // What one client does in one round. `pick` is the task's position in its menu.
 pub data Turn { stop: Size, pick: Size, task: read Task }
@@ -137,18 +137,17 @@ pub fn deal(class: Class, choices: Choices, draft: Draft) -> Rotation {
     alternate(choices, result.turns[0], result.turns[result.turns.size - 1])
   }
 
-  stops = draft.order.size
   var rotation = Rotation { turns: [], spare: [], compromise: 0 }
-  for round in 0..stops {
+  for round in 0..draft.order.size {
     var spare = class.equipment.items.map(item => Int(item.owned)), turns = List<Turn>()
     turns.reserve(draft.starts.size)
     leads_to_first = class.round_after(round) == 0
-    for client, start in draft.starts {
+    for client in 0..draft.starts.size {
       // Each client chooses from what those before them have left.
       invariant shares_out(class.equipment, turns, spare)
 
-      stop = (start + round) % stops
-      station = draft.order[stop]
+      stop = draft.stop(client, round)
+      station = draft.station(client, round)
       menu = choices.menus[client][station]
       before = if round > 0 { rotation.exercise(round - 1, client) } else { none }
       after = if leads_to_first { rotation.exercise(0, client) } else { none }
@@ -217,7 +216,7 @@ pub fn Rotation.heavier_picks(self, menu: Menu, round: Size, client: Size) -> Li
 
 // Has everyone wish for what they have, so that an upgrade for one leaves the others as they are.
 pub fn Draft.pin(edit self, rotation: Rotation) {
-  for turns in rotation.turns {
-    for client, turn in turns { @wishes[client][@order[turn.stop]] = turn.pick }
+  for round, turns in rotation.turns {
+    for client, turn in turns { @wishes[client][@station(client, round)] = turn.pick }
   }
 }

@@ -1,4 +1,5 @@
 import ./class_file { read_class }
+import ./menu { position_of_rest }
 import ./repairs/take_back_compromises { take_back_compromises }
 
 const file = """
@@ -74,7 +75,7 @@ test "clients share stations evenly, and only when they outnumber them" {
 test "a needless rest or light load is taken back, and nobody else loses by it" {
   class = read_class(file)
   var choices = Choices(class), draft = Draft(class)
-  draft.wishes = choices.menus.map(menus => menus.map(menu => Size(menu.size - 1)))
+  draft.wishes = choices.menus.map(menus => menus.map(menu => position_of_rest(menu)))
   draft.wishes[1][1] = 0
   expect lap(class, draft, 0) == "Rest 0, Rest 0, Rest 0"
 

@@ -26,10 +26,10 @@ fn with_unused_weights(class: Class, choices: Choices, draft: Draft) -> Class {
 fn unlisted_loads(class: Class, choices: Choices, draft: Draft) -> List<Addition> {
   unused = with_unused_weights(class, choices, draft)
   var additions = List<Addition>()
-  for turns in deal(class, choices, draft).turns {
+  for round, turns in deal(class, choices, draft).turns {
     for client, turn in turns {
       if turn.task.shortfall == 0 { continue }
-      station = draft.order[turn.stop]
+      station = draft.station(client, round)
       menu = menu_for(unused, class.clients[client], class.stations[station])
       task = menu.first_where(task => task.is_heavier_than(turn.task)) else continue
       if not choices.menus[client][station].has(task) {
@@ -51,7 +51,7 @@ pub fn restore_loads(class: Class, edit choices: Choices, edit draft: Draft) -> 
   var effort = lay_out(class, rotation).effort(class), is_changed = false
   for round in 0..draft.order.size {
     for client in 0..draft.starts.size {
-      station = draft.order[rotation.turns[round][client].stop]
+      station = draft.station(client, round)
       for pick in rotation.heavier_picks(choices.menus[client][station], round, client) {
         var trial = draft
         trial.wishes[client][station] = pick

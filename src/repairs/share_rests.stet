@@ -1,6 +1,6 @@
 // The search only counts the rests of the whole class, so it may give them all to one client.
 import ../class { Class }
-import ../menu { Menu }
+import ../menu { Menu, position_of_rest }
 import ../rotation { Choices, Draft, Rotation, deal, upgrade }
 
 // `other` rests, so that a client who was resting can have the task at `pick` in their menu.
@@ -44,7 +44,7 @@ pub fn share_rests(class: Class, choices: Choices, edit draft: Draft) -> Bool {
       handover = best_handover(class, choices, menu, rotation, rests, round, client) else continue
       other = handover.other
       other_menu = choices.menus[other][draft.station(other, round)]
-      rotation.give(round, other, other_menu, other_menu.size - 1)
+      rotation.give(round, other, other_menu, position_of_rest(other_menu))
       rotation.give(round, client, menu, handover.pick)
       rests[other] += 1
       rests[client] -= 1

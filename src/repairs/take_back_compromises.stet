@@ -10,7 +10,7 @@ fn improve(class: Class, choices: Choices, edit draft: Draft) -> Bool {
   draft.pin(rotation)
   for round, turns in rotation.turns {
     for client, turn in turns {
-      station = draft.order[turn.stop]
+      station = draft.station(client, round)
       menu = choices.menus[client][station]
       spare = rotation.left_for(round, client)
       draft.wishes[client][station] =
@@ -33,7 +33,7 @@ fn missing_tasks(class: Class, choices: Choices, draft: Draft) -> List<Addition>
       spare = rotation.left_for(round, client)
       for item, count in spare { leftover.equipment.items[item].owned = count }
 
-      station = draft.order[turn.stop]
+      station = draft.station(client, round)
       menu = menu_for(leftover, class.clients[client], class.stations[station])
       task = menu[upgrade(class, choices, menu, rotation, round, client, spare) else continue]
       additions.push(Addition { client, station, task })
