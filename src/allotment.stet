@@ -26,8 +26,8 @@ data Bargaining { options: List<List<Option>>, spare: List<Int>, best: Allotment
 
 // Returns the options that the client had before.
 fn Bargaining.offer(edit self, client: Size, take options: List<Option>) -> List<Option> {
-  for use in @options[client][0].task.uses { @spare[use.item] += use.count }
-  for use in options[0].task.uses { @spare[use.item] -= use.count }
+  @options[client][0].task.return_to(edit @spare)
+  options[0].task.take_from(edit @spare)
   replace(edit @options[client], options)
 }
 
@@ -82,7 +82,7 @@ fn best_allotment(equipment: Equipment, choices: Choices, stations: [Size]) -> (
   var options = List<List<Option>>(), spare = equipment.items.map(item => Int(item.owned))
   for client, station in stations {
     menu = choices.menus[client][station]
-    for use in menu[0].uses { spare[use.item] -= use.count }
+    menu[0].take_from(edit spare)
     options.push(List.filled_by(menu.size, pick => Option {
       pick,
       task: menu[pick],

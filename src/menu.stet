@@ -71,6 +71,33 @@ pub fn Task.improves_on(self, other: Task, class: Class) -> Bool {
   @compromise < other.compromise or (other.is_light(class) and @is_heavier_than(other))
 }
 
+// `spare` is by item, here and below.
+pub fn Task.is_in_stock(self, spare: [Int]) -> Bool {
+  @uses.all(use => use.count <= spare[use.item])
+}
+
+// If the task isn't in stock, this leaves a count below 0.
+pub fn Task.take_from(self, edit spare: List<Int>) {
+  claim spare.size == (old spare).size
+  claim every item, had in old spare { spare[item] == had - kit_takes(@kit, item) }
+  claim if @is_in_stock(old spare) {
+    every item, had in old spare { had < 0 or spare[item] >= 0 }
+  }
+
+  for at, use in @uses {
+    invariant every item, had in old spare { spare[item] == had - total_of(@uses[..at], item) }
+    invariant if @is_in_stock(old spare) {
+      every item, had in old spare { had < 0 or spare[item] >= 0 }
+    }
+
+    spare[use.item] -= use.count
+  }
+}
+
+pub fn Task.return_to(self, edit spare: List<Int>) {
+  for use in @uses { spare[use.item] += use.count }
+}
+
 fn add_use(edit uses: List<Use>, item: Size, count: Int) {
   proved require has_each_item_once(uses)
   claim has_each_item_once(uses)

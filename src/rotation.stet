@@ -2,7 +2,7 @@
 // fits, and otherwise the best task that does. So the search is free to try any draft.
 import ./class { Class }
 import ./equipment { Equipment }
-import ./menu { Menu, Task, kit_takes, menu_for, total_of }
+import ./menu { Menu, Task, kit_takes, menu_for }
 
 // What's worked out once for a class. `menus` is by client and then station, and `clashes` says
 // which pairs of exercises share a muscle.
@@ -77,12 +77,8 @@ fn Choices.pick(self, menu: Menu, wish: Size, spare: [Int], neighbors: (Size?, S
   menu.find_where(task => @fits(task, spare, neighbors)) else panic("a rest always fits")
 }
 
-fn is_in_stock(task: Task, spare: [Int]) -> Bool {
-  task.uses.all(use => use.count <= spare[use.item])
-}
-
 fn Choices.fits(self, task: Task, spare: [Int], neighbors: (Size?, Size?)) -> Bool {
-  is_in_stock(task, spare)
+  task.is_in_stock(spare)
     and not @clash(task.exercise, neighbors.0)
     and not @clash(task.exercise, neighbors.1)
 }
@@ -108,22 +104,6 @@ pub spec fn shares_out(equipment: Equipment, turns: [Turn], spare: [Int]) -> Boo
 pub spec fn is_affordable(equipment: Equipment, rotation: Rotation) -> Bool {
   rotation.spare.size == rotation.turns.size
     and every round, turns in rotation.turns { shares_out(equipment, turns, rotation.spare[round]) }
-}
-
-fn take_from(edit spare: List<Int>, task: Task) {
-  proved require every use in task.uses { use.item < spare.size and use.count <= spare[use.item] }
-  claim spare.size == (old spare).size
-  claim every item, had in old spare {
-    spare[item] == had - kit_takes(task.kit, item) and (had < 0 or spare[item] >= 0)
-  }
-
-  for at, use in task.uses {
-    invariant every item, had in old spare {
-      spare[item] == had - total_of(task.uses[..at], item) and (had < 0 or spare[item] >= 0)
-    }
-
-    spare[use.item] -= use.count
-  }
 }
 
 pub fn deal(class: Class, choices: Choices, draft: Draft) -> Rotation {
@@ -152,7 +132,7 @@ pub fn deal(class: Class, choices: Choices, draft: Draft) -> Rotation {
       before = if round > 0 { rotation.exercise(round - 1, client) } else { none }
       after = if leads_to_first { rotation.exercise(0, client) } else { none }
       pick = choices.pick(menu, draft.wishes[client][station], spare, (before, after))
-      take_from(edit spare, menu[pick])
+      menu[pick].take_from(edit spare)
       rotation.compromise += menu[pick].compromise
       turns.push(Turn { stop, pick, task: menu[pick] })
     }
@@ -167,7 +147,7 @@ pub fn deal(class: Class, choices: Choices, draft: Draft) -> Rotation {
 // Returns the stock that one turn can have without taking anything from any other.
 pub fn Rotation.left_for(self, round: Size, client: Size) -> List<Int> {
   var spare = copy @spare[round]
-  for use in @turns[round][client].task.uses { spare[use.item] += use.count }
+  @turns[round][client].task.return_to(edit spare)
   spare
 }
 
@@ -177,8 +157,8 @@ pub fn Rotation.give(edit self, round: Size, client: Size, menu: Menu, pick: Siz
   from menu
 
   edit turn = @turns[round][client]
-  for use in turn.task.uses { @spare[round][use.item] += use.count }
-  for use in menu[pick].uses { @spare[round][use.item] -= use.count }
+  turn.task.return_to(edit @spare[round])
+  menu[pick].take_from(edit @spare[round])
   @compromise += menu[pick].compromise - turn.task.compromise
   turn = Turn { stop: turn.stop, pick, task: menu[pick] }
 }
@@ -208,7 +188,7 @@ pub fn Rotation.heavier_picks(self, menu: Menu, round: Size, client: Size) -> Li
   spare = @left_for(round, client)
   var picks = List<Size>()
   for pick, task in menu {
-    if task.is_heavier_than(current) and is_in_stock(task, spare) { picks.push(pick) }
+    if task.is_heavier_than(current) and task.is_in_stock(spare) { picks.push(pick) }
   }
 
   picks

@@ -38,7 +38,7 @@ fn Lifter.task_from(self, class: Class, weights: [Int]) -> Task? {
 // Brings both within the leeway if their own weights and the spare ones are enough for that.
 fn pool(class: Class, edit spare: List<Int>, edit one: Lifter, edit other: Lifter) -> Bool {
   var pile = copy spare
-  for use in one.task.uses { pile[use.item] += use.count }
+  one.task.return_to(edit pile)
 
   // `one` already has the heaviest that's spare, so it only helps to pool what they're short of.
   if other.task.uses.all(
@@ -47,12 +47,13 @@ fn pool(class: Class, edit spare: List<Int>, edit one: Lifter, edit other: Lifte
     return false
   }
 
-  for use in other.task.uses { pile[use.item] += use.count }
+  other.task.return_to(edit pile)
   shares = split(class.equipment, pile, one.request, other.request) else return false
   one_task = one.task_from(class, shares.0) else return false
   other.task = other.task_from(class, shares.1) else return false
   one.task = one_task
-  for use in one.task.uses + other.task.uses { pile[use.item] -= use.count }
+  one.task.take_from(edit pile)
+  other.task.take_from(edit pile)
   spare = pile
   true
 }

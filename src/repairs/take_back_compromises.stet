@@ -9,7 +9,7 @@ fn improve(class: Class, choices: Choices, edit draft: Draft) -> Bool {
   rotation = deal(class, choices, draft)
   draft.pin(rotation)
   for round, turns in rotation.turns {
-    for client, turn in turns {
+    for client in 0..turns.size {
       station = draft.station(client, round)
       menu = choices.menus[client][station]
       spare = rotation.left_for(round, client)
