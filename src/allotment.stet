@@ -79,7 +79,7 @@ fn Bargaining.settle(edit self) {
 // `stations` has each client's station. Returns none if the round was too hard to allot at
 // all, and either way how many disputes it tried to settle. Muscles are left to `deal`.
 fn best_allotment(equipment: Equipment, choices: Choices, stations: [Size]) -> (Allotment?, Int) {
-  var options = List<List<Option>>(), spare = equipment.items.map(item => Int(item.owned))
+  var options = List<List<Option>>(), spare = equipment.whole_stock()
   for client, station in stations {
     menu = choices.menus[client][station]
     menu[0].take_from(edit spare)

@@ -31,7 +31,7 @@ fn why_not(approved: Approved, client: Size, round: Size, exercise: Size) -> Tex
     return "no load is set"
   }
 
-  tasks = tasks_for(class, person, exercise)
+  tasks = tasks_for(class, person, exercise, class.equipment.whole_stock())
   if tasks.is_empty() { return "no equipment suits" }
   neighbors = [class.round_before(round), class.round_after(round)]
   if repetition(approved, client, neighbors, exercise) is some(why) { return why }
@@ -75,7 +75,8 @@ fn light_load(approved: Approved, client: Size, round: Size) -> Text? {
   person = class.clients[client]
   load = person.loads.get(exercise) else panic("an approved weight has a load")
   if percent_short(weight, load) <= class.leeway { return none }
-  why = if tasks_for(class, person, exercise).any(task => task.weight > weight) {
+  tasks = tasks_for(class, person, exercise, class.equipment.whole_stock())
+  why = if tasks.any(task => task.weight > weight) {
     "heavier weights are in use"
   } else {
     "no weight is nearer"

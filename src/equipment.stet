@@ -45,6 +45,18 @@ pub fn Gear.plate_kind(self) -> Str { @name.trim_suffix("plate").trim() }
 
 pub fn Equipment.plate_sizes(self) -> Size { @items.count(item => @gear[item.gear].role == :plate) }
 
+// Counts what's owned of each item.
+pub fn Equipment.whole_stock(self) -> List<Int> { @items.map(item => Int(item.owned)) }
+
+// Returns a stock that has the weights in `counts`, and every device that's owned.
+pub fn Equipment.with_all_devices(self, take counts: List<Int>) -> List<Int> {
+  for item, stock in @items {
+    if @role(item) == :device { counts[item] = stock.owned }
+  }
+
+  counts
+}
+
 // Lets "2 x dumbbells" name the gear "dumbbell", and the other way around.
 fn same_gear(a: Str, b: Str) -> Bool {
   same_name(a, b) or same_name("{a}s", b) or same_name(a, "{b}s")

@@ -1,4 +1,4 @@
-// The ways to load a bar from the plates that the trainer owns.
+// The ways to load a bar from the plates that are available.
 import ./equipment { Equipment, Sleeve, Weight }
 
 // `side` counts the plates of each size on each side, and `weight` is that of both sides together.
@@ -67,7 +67,13 @@ fn thin(loadings: [Loading], room: Weight, bands: Int, ways: Int) -> List<Loadin
   kept.values().flat_map(band => band)
 }
 
-fn all_weights(equipment: Equipment, sleeve: Sleeve, bars: Size, room: Weight) -> List<Loading> {
+fn all_weights(
+  equipment: Equipment,
+  available: [Int],
+  sleeve: Sleeve,
+  bars: Size,
+  room: Weight,
+) -> List<Loading> {
   require bars >= 1, room >= 0
   claim every loading in result { is_sound(equipment, loading) and loading.weight <= room }
   claim every loading in result { fits(equipment, sleeve, loading.side) }
@@ -78,7 +84,7 @@ fn all_weights(equipment: Equipment, sleeve: Sleeve, bars: Size, room: Weight) -
     if not sleeve.takes(item) { continue }
 
     // Bundles of 1, 2, 4 and so on make up every count, in few passes.
-    var left = item.owned / (2 * bars), bundle = 1
+    var left = available[plate] / (2 * bars), bundle = 1
     while left > 0 {
       count = min(bundle, left)
       heavier = found.map(loading => loading.with_more(equipment, plate, count))
@@ -97,8 +103,14 @@ fn all_weights(equipment: Equipment, sleeve: Sleeve, bars: Size, room: Weight) -
 }
 
 // Returns a short list of loadings that fit the sleeve and weigh at most `room`, and that `bars`
-// bars can have at once. It always has the empty bar.
-pub fn loadings(equipment: Equipment, sleeve: Sleeve, bars: Size, room: Weight) -> List<Loading> {
+// bars can have at once from `available`, which is by item. It always has the empty bar.
+pub fn loadings(
+  equipment: Equipment,
+  available: [Int],
+  sleeve: Sleeve,
+  bars: Size,
+  room: Weight,
+) -> List<Loading> {
   require bars >= 1, room >= 0
   claim every loading in result {
     loading.weight.units == plates_weigh(equipment, loading.side) and loading.weight <= room
@@ -106,7 +118,7 @@ pub fn loadings(equipment: Equipment, sleeve: Sleeve, bars: Size, room: Weight) 
 
   claim every loading in result { fits(equipment, sleeve, loading.side) }
 
-  found = all_weights(equipment, sleeve, bars, room)
+  found = all_weights(equipment, available, sleeve, bars, room)
   var weights = found.map(loading => loading.weight).sorted()
   weights.dedup()
   cutoff = weights.last_items(heaviest_weights)[0]

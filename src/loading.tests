@@ -5,6 +5,10 @@ fn plates(sizes: [(Size, Weight)]) -> Equipment {
   Equipment { gear: [Gear { name: "plate", role: :plate }], items }
 }
 
+fn loadings_of(equipment: Equipment, sleeve: Sleeve, bars: Size, room: Weight) -> List<Loading> {
+  loadings(equipment, equipment.whole_stock(), sleeve, bars, room)
+}
+
 const open = Sleeve { kinds: [0] }
 
 fn sides_weighing(found: [Loading], weight: Weight) -> List<List<Size>> {
@@ -12,18 +16,18 @@ fn sides_weighing(found: [Loading], weight: Weight) -> List<List<Size>> {
 }
 
 test "a weight can be made in several ways, and an odd plate is left over" {
-  found = loadings(plates([(3, 10), (4, 5), (4, 2.5)]), open, 1, 20)
+  found = loadings_of(plates([(3, 10), (4, 5), (4, 2.5)]), open, 1, 20)
   expect sides_weighing(found, 20) == [[0, 1, 2], [0, 2, 0], [1, 0, 0]]
-  expect sides_weighing(loadings(plates([(3, 10)]), open, 1, 100), 40).is_empty()
+  expect sides_weighing(loadings_of(plates([(3, 10)]), open, 1, 100), 40).is_empty()
 }
 
 test "two bars share the plates" {
-  found = loadings(plates([(6, 2.5)]), open, 2, 100)
+  found = loadings_of(plates([(6, 2.5)]), open, 2, 100)
   expect found.map(loading => loading.weight).sorted() == [0, 5]
 }
 
 test "the heaviest plates aren't always the way to the heaviest load" {
-  expect sides_weighing(loadings(plates([(2, 15), (4, 10)]), open, 1, 40), 40) == [[0, 2]]
+  expect sides_weighing(loadings_of(plates([(2, 15), (4, 10)]), open, 1, 40), 40) == [[0, 2]]
 }
 
 test "a bar that takes more kinds is offered more ways to make a weight" {
@@ -36,19 +40,19 @@ test "a bar that takes more kinds is offered more ways to make a weight" {
     for gear in 0..3 { equipment.items.push(Item { gear, weight, owned: 2 }) }
   }
 
-  found = loadings(equipment, Sleeve { kinds: [0, 1, 2] }, 1, 30)
+  found = loadings_of(equipment, Sleeve { kinds: [0, 1, 2] }, 1, 30)
   expect sides_weighing(found, 30).size == 3 * 3 + 1
 }
 
 test "a huge pile gives a short list" {
-  found = loadings(plates([(10_000, 20), (10_000, 1.001), (10_000, 0.007)]), open, 1, 10_000)
+  found = loadings_of(plates([(10_000, 20), (10_000, 1.001), (10_000, 0.007)]), open, 1, 10_000)
   expect found.size <= 56 and found.any(loading => loading.weight >= 9_990)
 }
 
 type Few = Int where 0 <= it <= 9
 
 test "the heaviest and the lightest match trying every loading" (a: Few, b: Few, c: Few, room: u8) {
-  found = loadings(plates([(a, 15), (b, 10), (c, 1.5)]), open, 1, Weight(room))
+  found = loadings_of(plates([(a, 15), (b, 10), (c, 1.5)]), open, 1, Weight(room))
   var heaviest = 0
   for i in 0..=a / 2 {
     for j in 0..=b / 2 {
@@ -78,7 +82,7 @@ test "on a short sleeve, the heaviest matches trying every loading that fits" (
 ) {
   limit = each(15, 10)
   sleeve = Sleeve { kinds: [0], most_plates: most + 1, heaviest: Weight(limit) }
-  found = loadings(plates([(a, 15), (b, 10), (c, 1.5)]), sleeve, 1, Weight(room))
+  found = loadings_of(plates([(a, 15), (b, 10), (c, 1.5)]), sleeve, 1, Weight(room))
   var fitting = List<List<Size>>(), heaviest = 0
   for i in 0..=if limit == 15 { a / 2 } else { 0 } {
     for j in 0..=b / 2 {

@@ -173,7 +173,12 @@ spec fn is_safe(class: Class, client: Client, task: Task) -> Bool {
 }
 
 // Returns each way to meet the need, and what one piece then weighs.
-fn weighted_kits(equipment: Equipment, need: Need, load: Weight) -> List<(Kit, Weight)> {
+fn weighted_kits(
+  equipment: Equipment,
+  available: [Int],
+  need: Need,
+  load: Weight,
+) -> List<(Kit, Weight)> {
   claim every kit in result { piece_weighs(equipment, kit.0) <= load.units }
   claim every kit in result { has_fitting_plates(equipment, kit.0) }
 
@@ -181,7 +186,8 @@ fn weighted_kits(equipment: Equipment, need: Need, load: Weight) -> List<(Kit, W
   for item, stock in equipment.items {
     if stock.gear != need.gear or stock.weight > load { continue }
     if equipment.role(item) == :bar {
-      for loading in loadings(equipment, equipment.sleeve(item), need.count, load - stock.weight) {
+      room = load - stock.weight
+      for loading in loadings(equipment, available, equipment.sleeve(item), need.count, room) {
         kit = Kit { item, count: need.count, side: loading.side }
         kits.push((kit, stock.weight + loading.weight))
       }
@@ -208,7 +214,7 @@ pub fn percent_short(weight: Weight, load: Weight) -> Int {
 }
 
 // Returns the ways for a client to do one exercise. Without a set load, there's no safe weight.
-pub fn tasks_for(class: Class, client: Client, exercise: Size) -> List<Task> {
+pub fn tasks_for(class: Class, client: Client, exercise: Size, available: [Int]) -> List<Task> {
   claim every task in result { task.exercise == exercise and is_safe(class, client, task) }
 
   wanted = class.exercises[exercise]
@@ -217,7 +223,7 @@ pub fn tasks_for(class: Class, client: Client, exercise: Size) -> List<Task> {
   var tasks = List<Task>()
   if wanted.weighted_need(class.equipment) is some(need) {
     load = client.loads.get(exercise) else return []
-    for (weighted, weight) in weighted_kits(class.equipment, need, load) {
+    for (weighted, weight) in weighted_kits(class.equipment, available, need, load) {
       kit: List<Kit> = [weighted] + devices
       shortfall = percent_short(weight, load)
       compromise = if shortfall > class.leeway { too_light + shortfall } else { 0 }
@@ -227,10 +233,11 @@ pub fn tasks_for(class: Class, client: Client, exercise: Size) -> List<Task> {
     tasks.push(Task { exercise, kit: devices, uses: uses_of(devices) })
   }
 
-  tasks.filter(task => task.uses.all(use => use.count <= class.equipment.items[use.item].owned))
+  tasks.filter(task => task.is_in_stock(available))
 }
 
-pub fn menu_for(class: Class, client: Client, station: Station) -> Menu {
+// `available` counts each item that the tasks may use.
+pub fn menu_for(class: Class, client: Client, station: Station, available: [Int]) -> Menu {
   claim every task in result { is_safe(class, client, task) }
 
   // There's always something to give, since a rest needs no equipment and works no muscle.
@@ -241,7 +248,7 @@ pub fn menu_for(class: Class, client: Client, station: Station) -> Menu {
   all_alternatives = station.alternatives.size * each_later_alternative
   var menu = List<Task>()
   for rank, exercise in [station.exercise] + station.alternatives {
-    for task in tasks_for(class, client, exercise) {
+    for task in tasks_for(class, client, exercise, available) {
       var compromise = task.compromise
       if rank > 0 {
         compromise += alternative + (rank - 1) * each_later_alternative

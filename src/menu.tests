@@ -11,10 +11,14 @@ const swing = 1
 const bench_press = 2
 const shoulder_press = 3
 
+fn full_menu(class: Class, client: Size, station: Size) -> Menu {
+  menu_for(class, class.clients[client], class.stations[station], class.equipment.whole_stock())
+}
+
 // Names each exercise and weight on a menu once, best first.
 fn offers(file: Str, client: Size, station: Size) -> List<Text> {
   class = read_class(file)
-  var names = menu_for(class, class.clients[client], class.stations[station]).map(task => {
+  var names = full_menu(class, client, station).map(task => {
     name = if task.exercise is some(exercise) { class.exercises[exercise].name } else { "Rest" }
     "{name} {task.weight.text().without_trailing_zeros()}"
   })
@@ -59,7 +63,7 @@ test "a task uses both sides of both bars" {
 
 test "only a load within the leeway is no compromise" {
   class = read_class(tuesday)
-  for task in tasks_for(class, class.clients[ben], back_squat) {
+  for task in tasks_for(class, class.clients[ben], back_squat, class.equipment.whole_stock()) {
     expect (task.compromise == 0) == (task.weight >= 54)
   }
 }
@@ -73,7 +77,7 @@ test "a load that's 30% short comes before every alternative, and one that's sho
     == ["Swing 70"] + names.map(name => "{name} 0") + ["Swing 69.9", "Rest 0"]
 
   class = read_class(file)
-  costs = menu_for(class, class.clients[ann], class.stations[0]).map(task => task.compromise)
+  costs = full_menu(class, ann, 0).map(task => task.compromise)
   expect every at in 1..costs.size { costs[at - 1] < costs[at] }
 }
 

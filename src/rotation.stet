@@ -15,9 +15,10 @@ pub fn Choices.new(class: Class) -> Choices {
     }
   }
 
+  stock = class.equipment.whole_stock()
   Choices {
     menus: class.clients.map(
-      client => class.stations.map(station => menu_for(class, client, station))
+      client => class.stations.map(station => menu_for(class, client, station, stock))
     ),
     clashes: class.exercises.map(a => class.exercises.map(b => a.shared_muscle(b) is not none)),
   }
@@ -119,7 +120,7 @@ pub fn deal(class: Class, choices: Choices, draft: Draft) -> Rotation {
 
   var rotation = Rotation { turns: [], spare: [], compromise: 0 }
   for round in 0..draft.order.size {
-    var spare = class.equipment.items.map(item => Int(item.owned)), turns = List<Turn>()
+    var spare = class.equipment.whole_stock(), turns = List<Turn>()
     turns.reserve(draft.starts.size)
     leads_to_first = class.round_after(round) == 0
     for client in 0..draft.starts.size {

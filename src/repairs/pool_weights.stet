@@ -26,12 +26,8 @@ fn lifter(class: Class, choices: Choices, client: Size, station: Size, task: Tas
 
 // The task comes from a menu, as all others do, so that it's known to be safe.
 fn Lifter.task_from(self, class: Class, weights: [Int]) -> Task? {
-  var narrowed = copy class
-  for item, count in weights {
-    if class.equipment.role(item) != :device { narrowed.equipment.items[item].owned = count }
-  }
-
-  menu = menu_for(narrowed, class.clients[@client], class.stations[@station])
+  available = class.equipment.with_all_devices(weights)
+  menu = menu_for(class, class.clients[@client], class.stations[@station], available)
   menu.first_where(task => is_near_enough(class, task, @task.exercise))
 }
 

@@ -6,31 +6,30 @@ import ../plan { count_out }
 import ../rotation { Choices, Draft, deal }
 import ./additions { Addition, add_to_menus }
 
-// Returns the class with only the weights that stay in the pile for the whole lap.
-fn with_unused_weights(class: Class, choices: Choices, draft: Draft) -> Class {
+// Counts how many of each item stay in the pile for the whole lap.
+fn never_out(class: Class, choices: Choices, draft: Draft) -> List<Int> {
   floor = lay_out(class, deal(class, choices, draft))
-  var unused = copy class
+  var pile = class.equipment.whole_stock()
   for round in 0..draft.order.size {
     pieces = floor.pieces(round)
-    for item, edit stock in unused.equipment.items {
-      if class.equipment.role(item) == :device { continue }
-      stock.owned = min(stock.owned, class.equipment.items[item].owned - count_out(pieces, item))
+    for item, stock in class.equipment.items {
+      pile[item] = min(pile[item], stock.owned - count_out(pieces, item))
     }
   }
 
-  unused
+  pile
 }
 
 // A menu has only a few of a bar's loadings, so it may lack a heavier one that could be set up
 // before the class from what nobody uses.
 fn unlisted_loads(class: Class, choices: Choices, draft: Draft) -> List<Addition> {
-  unused = with_unused_weights(class, choices, draft)
+  unused = class.equipment.with_all_devices(never_out(class, choices, draft))
   var additions = List<Addition>()
   for round, turns in deal(class, choices, draft).turns {
     for client, turn in turns {
       if turn.task.shortfall == 0 { continue }
       station = draft.station(client, round)
-      menu = menu_for(unused, class.clients[client], class.stations[station])
+      menu = menu_for(class, class.clients[client], class.stations[station], unused)
       task = menu.first_where(task => task.is_heavier_than(turn.task)) else continue
       if not choices.menus[client][station].has(task) {
         additions.push(Addition { client, station, task })

@@ -12,7 +12,7 @@ fn on_a_bar(least: Weight, most: Weight) -> Request {
 }
 
 fn split_all(equipment: Equipment, first: Request, second: Request) -> (List<Int>, List<Int>)? {
-  split(equipment, equipment.items.map(item => Int(item.owned)), first, second)
+  split(equipment, equipment.whole_stock(), first, second)
 }
 
 test "a client does without the heaviest plates, if the other's sleeve leaves no choice" {

@@ -26,15 +26,13 @@ fn improve(class: Class, choices: Choices, edit draft: Draft) -> Bool {
 // better one than it offers.
 fn missing_tasks(class: Class, choices: Choices, draft: Draft) -> List<Addition> {
   rotation = deal(class, choices, draft)
-  var additions = List<Addition>(), leftover = copy class
+  var additions = List<Addition>()
   for round, turns in rotation.turns {
     for client, turn in turns {
       if turn.task.compromise == 0 { continue }
       spare = rotation.left_for(round, client)
-      for item, count in spare { leftover.equipment.items[item].owned = count }
-
       station = draft.station(client, round)
-      menu = menu_for(leftover, class.clients[client], class.stations[station])
+      menu = menu_for(class, class.clients[client], class.stations[station], spare)
       task = menu[upgrade(class, choices, menu, rotation, round, client, spare) else continue]
       additions.push(Addition { client, station, task })
     }
