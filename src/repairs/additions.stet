@@ -1,15 +1,16 @@
-// A menu has only a few of a bar's loadings, so a repair may find a task that has to be added to
-// it.
+// A menu has only a few of a bar's loadings, so a repair may find a task to add to it.
 import ../menu { Task }
 import ../rotation { Choices, Draft }
 
 pub data Addition { client: Size, station: Size, task: Task }
 
-// Each goes just before the task that it improves on, which is still the client's wish.
-pub fn add_to_menus(edit choices: Choices, edit draft: Draft, additions: [Addition]) {
-  for addition in additions {
-    edit wish = draft.wishes[addition.client][addition.station]
-    choices.menus[addition.client][addition.station].insert(wish, addition.task)
-    wish += 1
-  }
+// Puts the task in the menu just before the client's wish, so that it's what they now wish for.
+pub fn Addition.assign(self, edit choices: Choices, draft: Draft) {
+  choices.menus[@client][@station].insert(draft.wishes[@client][@station], @task)
+}
+
+// Puts the task in the same place, but the client goes on wishing for what they had.
+pub fn Addition.offer(self, edit choices: Choices, edit draft: Draft) {
+  @assign(edit choices, draft)
+  draft.wishes[@client][@station] += 1
 }

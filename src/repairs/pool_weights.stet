@@ -3,7 +3,7 @@
 import ../class { Class }
 import ../menu { Task, menu_for }
 import ../rotation { Choices, Draft, deal }
-import ./additions { Addition, add_to_menus }
+import ./additions { Addition }
 import ./splitting { Request, split }
 
 // A client whose turn has weights. `request` is what it takes to be within the leeway.
@@ -89,8 +89,7 @@ pub fn pool_weights(class: Class, edit choices: Choices, edit draft: Draft) -> B
     additions.append(pool_round(class, rotation.spare[round], lifters))
   }
 
-  // Each has to be wished for, since neither of a pair fits until the other has given way.
-  add_to_menus(edit choices, edit draft, additions)
-  for addition in additions { draft.wishes[addition.client][addition.station] -= 1 }
+  // An offer wouldn't do, since neither of a pair fits until the other has given way.
+  for addition in additions { addition.assign(edit choices, draft) }
   not additions.is_empty()
 }

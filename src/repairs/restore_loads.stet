@@ -4,7 +4,7 @@ import ../floor { lay_out }
 import ../menu { menu_for }
 import ../plan { count_out }
 import ../rotation { Choices, Draft, deal }
-import ./additions { Addition, add_to_menus }
+import ./additions { Addition }
 
 // Counts how many of each item stay in the pile for the whole lap.
 fn never_out(class: Class, choices: Choices, draft: Draft) -> List<Int> {
@@ -44,7 +44,7 @@ fn unlisted_loads(class: Class, choices: Choices, draft: Draft) -> List<Addition
 // from anyone else. Returns false if there was none to give.
 pub fn restore_loads(class: Class, edit choices: Choices, edit draft: Draft) -> Bool {
   draft.pin(deal(class, choices, draft))
-  add_to_menus(edit choices, edit draft, unlisted_loads(class, choices, draft))
+  for addition in unlisted_loads(class, choices, draft) { addition.offer(edit choices, edit draft) }
 
   var rotation = deal(class, choices, draft)
   var effort = lay_out(class, rotation).effort(class), is_changed = false

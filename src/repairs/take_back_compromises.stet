@@ -2,7 +2,7 @@
 import ../class { Class }
 import ../menu { menu_for }
 import ../rotation { Choices, Draft, deal, upgrade }
-import ./additions { Addition, add_to_menus }
+import ./additions { Addition }
 
 // Takes back one needless compromise, or returns false if the menus have no way to.
 fn improve(class: Class, choices: Choices, edit draft: Draft) -> Bool {
@@ -48,6 +48,6 @@ pub fn take_back_compromises(class: Class, edit choices: Choices, edit draft: Dr
     if improve(class, choices, edit draft) { continue }
     additions = missing_tasks(class, choices, draft)
     if additions.is_empty() { return }
-    add_to_menus(edit choices, edit draft, additions)
+    for addition in additions { addition.offer(edit choices, edit draft) }
   }
 }
