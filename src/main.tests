@@ -9,6 +9,27 @@ fn with_tool(scene: fn()) {
   scenarios.run(main, autostart: false, files: [("small.txt", small)], scene)
 }
 
+// A test's `file` goes on from here, so its first line is line 4, and is still in [class].
+const monday = """
+  [class Monday]
+  muscles: legs, back, chest, core, arms, shoulders
+  movements: jumping, twisting, kneeling
+  """
+
+fn run_monday(file: Str) -> CommandResult { run_command("-", input: "{monday}\n{file}") }
+
+fn expect_plan(file: Str, plan: Str) {
+  with_tool(() => {
+    expect run_monday(file) == CommandResult { stdout: "{plan}\n" }
+  })
+}
+
+fn expect_refusal(file: Str, message: Str) {
+  with_tool(() => {
+    expect run_monday(file) == CommandResult { exit_code: 1, stderr: "circuit: {message}\n" }
+  })
+}
+
 test "the whole plan for the small example" with scenarios {
   with_tool(() => {
     expect run_command("small.txt") == CommandResult { stdout: small_plan }
@@ -43,8 +64,6 @@ test "a reader that goes away ends the tool with 141" with scenarios {
 
 test "two clients aren't each given half of the one pair of dumbbells" with scenarios {
   file = """
-    [class Monday]
-    muscles: arms, shoulders
     [equipment]
     dumbbells: 2 x 6
     [station Curl]
@@ -60,25 +79,16 @@ test "two clients aren't each given half of the one pair of dumbbells" with scen
     Curl: 6
     Press: 6
     """
-  with_tool(() => {
-    expect run_command("-", input: file) == CommandResult {
-      exit_code: 1,
-      stderr: "circuit: line 7: 'dumbbells' needs a count, as in '2 x dumbbells' or '1 x dumbbells'\n",
-    }
-  })
+  expect_refusal(
+    file,
+    "line 8: 'dumbbells' needs a count, as in '2 x dumbbells' or '1 x dumbbells'",
+  )
 }
 
-const monday = "[class Monday]\nmuscles: arms, shoulders, legs\n[equipment]\n"
-
 test "a plural with no count is refused in capitals, and in an alternative" with scenarios {
-  file = "{monday}cone: 8\nmat: 1\n[station Wall sit]\nworks: legs\n"
+  file = "[equipment]\ncone: 8\nmat: 1\n[station Wall sit]\nworks: legs\n"
     + "[exercise Shuttle run]\nworks: legs\nneeds: mat, CONES\n[client Ann]\n"
-  with_tool(() => {
-    expect run_command("-", input: file) == CommandResult {
-      exit_code: 1,
-      stderr: "circuit: line 10: 'CONES' needs a count, as in '2 x CONES' or '1 x CONES'\n",
-    }
-  })
+  expect_refusal(file, "line 11: 'CONES' needs a count, as in '2 x CONES' or '1 x CONES'")
 }
 
 // Each is the equipment, what the one station needs, Ann's load, and the end of her card's row.
@@ -95,16 +105,15 @@ const plain_needs: List<(Text, Text, Text, Text)> = [
 
 test "names that can only be read one way are planned as they're written" with scenarios {
   (equipment, needs, load, row) = plain_needs[each(0..plain_needs.size)]
-  file = "{monday}{equipment}\n[station Row]\nworks: arms\nneeds: {needs}\n[client Ann]\n{load}\n"
+  file = "[equipment]\n{equipment}\n[station Row]\nworks: arms\nneeds: {needs}\n"
+    + "[client Ann]\n{load}\n"
   with_tool(() => {
-    result = run_command("-", input: file)
+    result = run_monday(file)
     expect result.exit_code == 0 and result.stdout.ends_with("  1      1        Row       {row}\n")
   })
 }
 
 const bumper_squats = """
-  [class Monday]
-  muscles: legs
   [equipment]
   bumper plates: 2 x 20, 2 x 10
   plates: 2 x 2.5
@@ -117,41 +126,24 @@ const bumper_squats = """
   """
 
 test "bumper plates aren't left in the pile while Ann squats 25 kg of her 65" with scenarios {
-  with_tool(() => {
-    expect run_command("-", input: bumper_squats) == CommandResult {
-      exit_code: 1,
-      stderr: "circuit: line 4: no bar takes 'bumper plates'; add 'takes bumper plates' to a bar's line\n",
-    }
-  })
+  expect_refusal(
+    bumper_squats,
+    "line 5: no bar takes 'bumper plates'; add 'takes bumper plates' to a bar's line",
+  )
 }
 
 test "listed under plates, they make her whole load" with scenarios {
   file = bumper_squats.replace("bumper plates: 2 x 20, 2 x 10\nplates:", "Plates: 2 x 20, 2 x 10,")
   with_tool(() => {
-    expect run_command("-", input: file).stdout
+    expect run_monday(file).stdout
       .ends_with("Squat     65 kg  20 kg barbell with 20 + 2.5 on each side\n")
   })
 }
 
 test "a kind that nothing uses is refused even if no exercise needs a bar" with scenarios {
-  file = "{monday}plates: 2 x 10\nMicroPlate: 2 x 0.5\n[station Sit]\nworks: legs\n[client Ann]\n"
-  with_tool(() => {
-    expect run_command("-", input: file) == CommandResult {
-      exit_code: 1,
-      stderr: "circuit: line 5: no bar takes 'MicroPlate'; add 'takes MicroPlate' to a bar's line\n",
-    }
-  })
-}
-
-const plain_monday = "[class Monday]\nmuscles: legs, back, chest, core\n"
-
-// Expects that the class gets a plan, and that this is all of it below the heading.
-fn expect_plan(file: Str, plan: Str) {
-  with_tool(() => {
-    result = run_command("-", input: plain_monday + file)
-    expect result.exit_code == 0 and result.stderr == ""
-    expect result.stdout.cut_text("\n\n").1 == "{plan}\n"
-  })
+  file = "[equipment]\nplates: 2 x 10\nMicroPlate: 2 x 0.5\n"
+    + "[station Sit]\nworks: legs\n[client Ann]\n"
+  expect_refusal(file, "line 6: no bar takes 'MicroPlate'; add 'takes MicroPlate' to a bar's line")
 }
 
 test "to change an inner plate, those outside it come off and go back on" with scenarios {
@@ -172,6 +164,8 @@ test "to change an inner plate, those outside it come off and go back on" with s
     Row: 75
     """
   plan = """
+    Monday: 1 client, 2 stations, 2 laps
+
     STATIONS
       Station  Exercise  Works  Starts here
       1        Squat     legs   Ann
@@ -217,6 +211,8 @@ test "a plate that would have to come off anyway isn't chosen to save a change" 
     Squat: 60
     """
   plan = """
+    Monday: 1 client, 2 stations, 1 lap
+
     STATIONS
       Station  Exercise  Works  Starts here
       1        Row       back   Ann
@@ -255,6 +251,8 @@ test "a bar is only loaded with the kinds that it takes" with scenarios {
     Squat: 75
     """
   plan = """
+    Monday: 1 client, 1 station, 1 lap
+
     STATIONS
       Station  Exercise  Works  Starts here
       1        Squat     legs   Ann
@@ -288,6 +286,8 @@ test "kinds are separate stock, and equal weights sit in the order of their line
     Squat: 100
     """
   plan = """
+    Monday: 1 client, 1 station, 1 lap
+
     STATIONS
       Station  Exercise  Works  Starts here
       1        Squat     legs   Ann
@@ -317,6 +317,8 @@ test "a named kind can be held by hand" with scenarios {
     Twist: 11
     """
   plan = """
+    Monday: 1 client, 1 station, 1 lap
+
     STATIONS
       Station  Exercise  Works  Starts here
       1        Twist     core   Ann
@@ -346,12 +348,7 @@ test "a bar that takes an unlisted kind is refused" with scenarios {
     [client Ann]
     Squat: 60
     """
-  with_tool(() => {
-    expect run_command("-", input: plain_monday + file) == CommandResult {
-      exit_code: 1,
-      stderr: "circuit: line 6: 'small plates' isn't a kind of plate in [equipment]\n",
-    }
-  })
+  expect_refusal(file, "line 7: 'small plates' isn't a kind of plate in [equipment]")
 }
 
 test "a load is rounded down to what a sleeve holds" with scenarios {
@@ -366,6 +363,8 @@ test "a load is rounded down to what a sleeve holds" with scenarios {
     Row: 22
     """
   plan = """
+    Monday: 1 client, 1 station, 1 lap
+
     STATIONS
       Station  Exercise  Works  Starts here
       1        Row       back   Ann
@@ -400,6 +399,8 @@ test "a sleeve that's much too short leads to an alternative" with scenarios {
     Bench: 22
     """
   plan = """
+    Monday: 1 client, 1 station, 1 lap
+
     STATIONS
       Station  Exercise  Works  Starts here
       1        Bench     chest  Ann
@@ -420,21 +421,12 @@ test "a sleeve that's much too short leads to an alternative" with scenarios {
   expect_plan(file, plan)
 }
 
-// `settings` are the last lines of [class].
-fn finisher_class(settings: Str, sections: Str) -> Text {
-  "[class Monday]\nmuscles: legs, back, chest, core, shoulders\n"
-    + "movements: jumping, twisting, kneeling\n{settings}\n"
-    + "[equipment]\nkettlebell: 1 x 12, 1 x 16\nmat: 2\n{sections}\n"
-}
-
-fn expect_whole_plan(file: Str, plan: Str) {
-  with_tool(() => {
-    expect run_command("-", input: file) == CommandResult { stdout: "{plan}\n" }
-  })
-}
+const light_kit = "[equipment]\nkettlebell: 1 x 12, 1 x 16\nmat: 2"
 
 test "a class of one station may end with a finisher" with scenarios {
-  sections = """
+  file = """
+    finisher: Burpees
+    {light_kit}
     [station Row]
     works: back
     needs: kettlebell
@@ -462,11 +454,14 @@ test "a class of one station may end with a finisher" with scenarios {
       1      1        Row       12 kg  12 kg kettlebell
       Finish with Burpees.
     """
-  expect_whole_plan(finisher_class("finisher: Burpees", sections), plan)
+  expect_plan(file, plan)
 }
 
 test "the finisher comes once, after the last lap" with scenarios {
-  sections = """
+  file = """
+    laps: 2
+    finisher: Burpees, Push-up
+    {light_kit}
     [station Row]
     works: back
     needs: kettlebell
@@ -505,11 +500,13 @@ test "the finisher comes once, after the last lap" with scenarios {
       Go around 2 times.
       Finish with Burpees.
     """
-  expect_whole_plan(finisher_class("laps: 2\nfinisher: Burpees, Push-up", sections), plan)
+  expect_plan(file, plan)
 }
 
 test "each client gets the first finisher that they can, named as in its heading" with scenarios {
-  sections = """
+  file = """
+    finisher: BURPEES, push-up, Hollow Hold
+    {light_kit}
     [station Superman]
     works: back
     [exercise Burpees]
@@ -559,11 +556,13 @@ test "each client gets the first finisher that they can, named as in its heading
       1      1        Superman  -     -
       Finish with Hollow hold.
     """
-  expect_whole_plan(finisher_class("finisher: BURPEES, push-up, Hollow Hold", sections), plan)
+  expect_plan(file, plan)
 }
 
 test "a client who can do no finisher rests, and that's their last note" with scenarios {
-  sections = """
+  file = """
+    finisher: Burpees, Push-up
+    {light_kit}
     [station Row]
     works: back
     needs: kettlebell
@@ -607,11 +606,13 @@ test "a client who can do no finisher rests, and that's their last note" with sc
       1      1        Row       16 kg (set 20)  16 kg kettlebell
       Finish with Burpees.
     """
-  expect_whole_plan(finisher_class("finisher: Burpees, Push-up", sections), plan)
+  expect_plan(file, plan)
 }
 
 test "a station's alternatives don't stand in for it as a finisher" with scenarios {
-  sections = """
+  file = """
+    finisher: Star jumps
+    {light_kit}
     [station Star jumps]
     works: legs
     movements: jumping
@@ -650,11 +651,13 @@ test "a station's alternatives don't stand in for it as a finisher" with scenari
       2      2        Row       16 kg  16 kg kettlebell
       Finish with a rest.
     """
-  expect_whole_plan(finisher_class("finisher: Star jumps", sections), plan)
+  expect_plan(file, plan)
 }
 
 test "an empty finisher line adds nothing" with scenarios {
-  sections = """
+  file = """
+    finisher:
+    {light_kit}
     [station Row]
     works: back
     needs: kettlebell
@@ -681,11 +684,17 @@ test "an empty finisher line adds nothing" with scenarios {
       Round  Station  Exercise  Load   Equipment
       1      1        Row       12 kg  12 kg kettlebell
     """
-  expect_whole_plan(finisher_class("finisher:", sections), plan)
+  expect_plan(file, plan)
 }
 
 test "a finisher that needs equipment, or is misspelled, gets no plan" with scenarios {
-  sections = """
+  (names, message) = each(
+    ("Burpees, Plank", "'Plank' needs equipment, so it can't be a finisher"),
+    ("Burpies", "'Burpies' isn't a station or an exercise"),
+  )
+  file = """
+    finisher: {names}
+    {light_kit}
     [station Row]
     works: back
     needs: kettlebell
@@ -698,57 +707,38 @@ test "a finisher that needs equipment, or is misspelled, gets no plan" with scen
     [client Ann]
     Row: 12
     """
-  (names, message) = each(
-    ("Burpees, Plank", "'Plank' needs equipment, so it can't be a finisher"),
-    ("Burpies", "'Burpies' isn't a station or an exercise"),
-  )
-  with_tool(() => {
-    expect run_command("-", input: finisher_class("finisher: {names}", sections))
-      == CommandResult { exit_code: 1, stderr: "circuit: line 4: {message}\n" }
-  })
-}
-
-const kilo_plates = """
-  [class Monday]
-  unit: lb
-  muscles: legs
-  [equipment]
-  kg plates: 2 x 20
-  barbell: 1 x 45, takes kg plates
-  [station Squat]
-  works: legs
-  needs: barbell
-  [client Ann]
-  Squat: 85
-  """
-
-fn expect_refusal(file: Str, message: Str) {
-  with_tool(() => {
-    expect run_command("-", input: file)
-      == CommandResult { exit_code: 1, stderr: "circuit: {message}\n" }
-  })
+  expect_refusal(file, "line 4: {message}")
 }
 
 test "kilo plates aren't taken for pounds, which would give Ann 133 lb of her 85" with scenarios {
+  file = """
+    unit: lb
+    [equipment]
+    kg plates: 2 x 20
+    barbell: 1 x 45, takes kg plates
+    [station Squat]
+    works: legs
+    needs: barbell
+    [client Ann]
+    Squat: 85
+    """
   expect_refusal(
-    kilo_plates,
-    "line 5: 'kg plates' names another unit than the class's; give its name and weights in lb",
+    file,
+    "line 6: 'kg plates' names another unit than the class's; give its name and weights in lb",
   )
 }
 
 test "nor is a kettlebell in pounds taken for kilos" with scenarios {
-  file = "[class Monday]\nmuscles: legs\n[equipment]\nmat: 1\nKettlebell (LBS): 1 x 35\n"
+  file = "[equipment]\nmat: 1\nKettlebell (LBS): 1 x 35\n"
     + "[station Squat]\nworks: legs\nneeds: Kettlebell (LBS)\n[client Ann]\nSquat: 35\n"
   expect_refusal(
     file,
-    "line 5: 'Kettlebell (LBS)' names another unit than the class's; give its name and weights in kg",
+    "line 6: 'Kettlebell (LBS)' names another unit than the class's; give its name and weights in kg",
   )
 }
 
 test "a name may have the class's own unit, or any unit if it has only a count" with scenarios {
   file = """
-    [class Monday]
-    muscles: legs
     [equipment]
     kilo plates: 2 x 10
     compound bar: 1 x 20, takes kilo plates
@@ -776,31 +766,29 @@ test "a name may have the class's own unit, or any unit if it has only a count" 
       Round  Station  Exercise  Load   Equipment
       1      1        Squat     40 kg  20 kg compound bar with 10 kilo on each side, 10 lb vest
     """
-  expect_whole_plan(file, plan)
+  expect_plan(file, plan)
 }
 
 const hash_after_digit =
   "a '#' comes straight after a digit; write 'lb' for pounds, or put a space before a comment"
 
 test "95# doesn't put 95 kg on the bar" with scenarios {
-  file = "[class Monday]\nmuscles: legs\n[equipment]\nplates: 2 x 20, 2 x 15, 2 x 2.5\n"
+  file = "[equipment]\nplates: 2 x 20, 2 x 15, 2 x 2.5\n"
     + "barbell: 1 x 20, takes plates\n[station Squat]\nworks: legs\nneeds: barbell\n"
     + "[client Ann]\nSquat: 95#\n"
-  expect_refusal(file, "line 10: {hash_after_digit}")
+  expect_refusal(file, "line 11: {hash_after_digit}")
 }
 
 test "nor does 45# hide the plates that come after it" with scenarios {
-  file = "[class Monday]\nunit: lb\nmuscles: legs\n[equipment]\nplates: 2 x 45#, 2 x 25#\n"
+  file = "unit: lb\n[equipment]\nplates: 2 x 45#, 2 x 25#\n"
     + "barbell: 1 x 45, takes plates\n[station Squat]\nworks: legs\nneeds: barbell\n"
     + "[client Ann]\nSquat: 95\n"
-  expect_refusal(file, "line 5: {hash_after_digit}")
+  expect_refusal(file, "line 6: {hash_after_digit}")
 }
 
 test "any other # begins a comment, which may have a 45# in it" with scenarios {
   file = """
-    [class Monday]
     # The 45# plates stay at home.
-    muscles: legs
     [equipment]
     plates: 2 x 10 #iron
     barbell: 1 x 20, takes plates
@@ -827,13 +815,11 @@ test "any other # begins a comment, which may have a 45# in it" with scenarios {
       Round  Station  Exercise  Load   Equipment
       1      1        Squat     40 kg  20 kg barbell with 10 on each side
     """
-  expect_whole_plan(file, plan)
+  expect_plan(file, plan)
 }
 
 test "two clients get the one split of the plates that suits them both" with scenarios {
   file = """
-    [class Monday]
-    muscles: legs
     [equipment]
     plates: 2 x 20, 2 x 15, 2 x 10, 2 x 5, 2 x 2.5, 2 x 1.25
     micro plates: 2 x 0.5, 2 x 0.25
@@ -867,5 +853,5 @@ test "two clients get the one split of the plates that suits them both" with sce
       Round  Station  Exercise  Load                Equipment
       1      1        Squat     47.5 kg (set 52.5)  20 kg barbell #2 with 10 + 2.5 + 1.25 on each side
     """
-  expect_whole_plan(file, plan)
+  expect_plan(file, plan)
 }
