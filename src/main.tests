@@ -30,6 +30,8 @@ fn expect_refusal(file: Str, message: Str) {
   })
 }
 
+// ---- The command ----
+
 test "the whole plan for the small example" with scenarios {
   with_tool(() => {
     expect run_command("small.txt") == CommandResult { stdout: small_plan }
@@ -61,6 +63,118 @@ test "a reader that goes away ends the tool with 141" with scenarios {
     expect process.wait_for_exit(1m) == 141
   })
 }
+
+// ---- Comments and units ----
+
+const hash_after_digit =
+  "a '#' comes straight after a digit; write 'lb' for pounds, or put a space before a comment"
+
+test "95# doesn't put 95 kg on the bar" with scenarios {
+  file = "[equipment]\nplates: 2 x 20, 2 x 15, 2 x 2.5\n"
+    + "barbell: 1 x 20, takes plates\n[station Squat]\nworks: legs\nneeds: barbell\n"
+    + "[client Ann]\nSquat: 95#\n"
+  expect_refusal(file, "line 11: {hash_after_digit}")
+}
+
+test "45# doesn't hide the plates that come after it" with scenarios {
+  file = "unit: lb\n[equipment]\nplates: 2 x 45#, 2 x 25#\n"
+    + "barbell: 1 x 45, takes plates\n[station Squat]\nworks: legs\nneeds: barbell\n"
+    + "[client Ann]\nSquat: 95\n"
+  expect_refusal(file, "line 6: {hash_after_digit}")
+}
+
+test "any other # begins a comment, which may have a 45# in it" with scenarios {
+  file = """
+    # The 45# plates stay at home.
+    [equipment]
+    plates: 2 x 10 #iron
+    barbell: 1 x 20, takes plates
+    [station Squat]
+    works: legs#the main one
+    needs: barbell
+    [client Ann]
+    Squat: 40 # was 95#
+    """
+  plan = """
+    Monday: 1 client, 1 station, 1 lap
+
+    STATIONS
+      Station  Exercise  Works  Starts here
+      1        Squat     legs   Ann
+
+    SET-UP
+      Station 1: 20 kg barbell with 10 on each side
+
+    CHANGES
+      None
+
+    CARD FOR Ann
+      Round  Station  Exercise  Load   Equipment
+      1      1        Squat     40 kg  20 kg barbell with 10 on each side
+    """
+  expect_plan(file, plan)
+}
+
+test "kilo plates aren't taken for pounds, which would give Ann 133 lb of her 85" with scenarios {
+  file = """
+    unit: lb
+    [equipment]
+    kg plates: 2 x 20
+    barbell: 1 x 45, takes kg plates
+    [station Squat]
+    works: legs
+    needs: barbell
+    [client Ann]
+    Squat: 85
+    """
+  expect_refusal(
+    file,
+    "line 6: 'kg plates' names another unit than the class's; give its name and weights in lb",
+  )
+}
+
+test "a kettlebell in pounds isn't taken for kilos" with scenarios {
+  file = "[equipment]\nmat: 1\nKettlebell (LBS): 1 x 35\n"
+    + "[station Squat]\nworks: legs\nneeds: Kettlebell (LBS)\n[client Ann]\nSquat: 35\n"
+  expect_refusal(
+    file,
+    "line 6: 'Kettlebell (LBS)' names another unit than the class's; give its name and weights in kg",
+  )
+}
+
+test "a name may have the class's own unit, or any unit if it has only a count" with scenarios {
+  file = """
+    [equipment]
+    kilo plates: 2 x 10
+    compound bar: 1 x 20, takes kilo plates
+    10 lb vest: 1
+    [station Squat]
+    works: legs
+    needs: compound bar, 10 lb vest
+    [client Ann]
+    Squat: 40
+    """
+  plan = """
+    Monday: 1 client, 1 station, 1 lap
+
+    STATIONS
+      Station  Exercise  Works  Starts here
+      1        Squat     legs   Ann
+
+    SET-UP
+      Station 1: 20 kg compound bar with 10 kilo on each side, 10 lb vest
+
+    CHANGES
+      None
+
+    CARD FOR Ann
+      Round  Station  Exercise  Load   Equipment
+      1      1        Squat     40 kg  20 kg compound bar with 10 kilo on each side, 10 lb vest
+    """
+  expect_plan(file, plan)
+}
+
+// ---- What an exercise needs ----
 
 test "two clients aren't each given half of the one pair of dumbbells" with scenarios {
   file = """
@@ -113,6 +227,8 @@ test "names that can only be read one way are planned as they're written" with s
   })
 }
 
+// ---- Kinds of plates ----
+
 const bumper_squats = """
   [equipment]
   bumper plates: 2 x 20, 2 x 10
@@ -132,7 +248,7 @@ test "bumper plates aren't left in the pile while Ann squats 25 kg of her 65" wi
   )
 }
 
-test "listed under plates, they make her whole load" with scenarios {
+test "bumper plates that are listed as plain plates make Ann's whole load" with scenarios {
   file = bumper_squats.replace("bumper plates: 2 x 20, 2 x 10\nplates:", "Plates: 2 x 20, 2 x 10,")
   with_tool(() => {
     expect run_monday(file).stdout
@@ -146,94 +262,19 @@ test "a kind that nothing uses is refused even if no exercise needs a bar" with 
   expect_refusal(file, "line 6: no bar takes 'MicroPlate'; add 'takes MicroPlate' to a bar's line")
 }
 
-test "to change an inner plate, those outside it come off and go back on" with scenarios {
+test "a bar that takes an unlisted kind is refused" with scenarios {
   file = """
-    leeway: 0%
-    laps: 2
     [equipment]
-    plates: 2 x 20, 2 x 10, 2 x 5, 2 x 2.5
-    barbell: 1 x 20, takes plates
-    [station Squat]
-    works: legs
-    needs: barbell
-    [station Row]
-    works: back
-    needs: barbell
-    [client Ann]
-    Squat: 85
-    Row: 75
-    """
-  plan = """
-    Monday: 1 client, 2 stations, 2 laps
-
-    STATIONS
-      Station  Exercise  Works  Starts here
-      1        Squat     legs   Ann
-      2        Row       back   -
-
-    SET-UP
-      Station 1: 20 kg barbell with 20 + 10 + 2.5 on each side
-      Station 2: nothing
-
-    CHANGES
-      Before round 2:
-        Take 2.5 + 10 off each side of 20 kg barbell at station 1
-        Carry 20 kg barbell from station 1 to station 2
-        Put 5 + 2.5 on each side of 20 kg barbell at station 2
-      Before the next lap:
-        Take 2.5 + 5 off each side of 20 kg barbell at station 2
-        Carry 20 kg barbell from station 2 to station 1
-        Put 10 + 2.5 on each side of 20 kg barbell at station 1
-
-    CARD FOR Ann
-      Round  Station  Exercise  Load   Equipment
-      1      1        Squat     85 kg  20 kg barbell with 20 + 10 + 2.5 on each side
-      2      2        Row       75 kg  20 kg barbell with 20 + 5 + 2.5 on each side
-      Go around 2 times.
-    """
-  expect_plan(file, plan)
-}
-
-test "a plate that would have to come off anyway isn't chosen to save a change" with scenarios {
-  file = """
-    leeway: 0%
-    [equipment]
-    plates: 2 x 10, 2 x 5, 4 x 2.5
-    barbell: 1 x 20, takes plates
-    [station Row]
-    works: back
-    needs: barbell
+    bumper plates: 2 x 20
+    barbell: 1 x 20, takes bumper plates
+    handle: 2 x 2, takes small plates
     [station Squat]
     works: legs
     needs: barbell
     [client Ann]
-    Row: 30
     Squat: 60
     """
-  plan = """
-    Monday: 1 client, 2 stations, 1 lap
-
-    STATIONS
-      Station  Exercise  Works  Starts here
-      1        Row       back   Ann
-      2        Squat     legs   -
-
-    SET-UP
-      Station 1: 20 kg barbell with 5 on each side
-      Station 2: nothing
-
-    CHANGES
-      Before round 2:
-        Take 5 off each side of 20 kg barbell at station 1
-        Carry 20 kg barbell from station 1 to station 2
-        Put 10 + 5 + 2.5 + 2.5 on each side of 20 kg barbell at station 2
-
-    CARD FOR Ann
-      Round  Station  Exercise  Load   Equipment
-      1      1        Row       30 kg  20 kg barbell with 5 on each side
-      2      2        Squat     60 kg  20 kg barbell with 10 + 5 + 2.5 + 2.5 on each side
-    """
-  expect_plan(file, plan)
+  expect_refusal(file, "line 7: 'small plates' isn't a kind of plate in [equipment]")
 }
 
 test "a bar is only loaded with the kinds that it takes" with scenarios {
@@ -336,20 +377,7 @@ test "a named kind can be held by hand" with scenarios {
   expect_plan(file, plan)
 }
 
-test "a bar that takes an unlisted kind is refused" with scenarios {
-  file = """
-    [equipment]
-    bumper plates: 2 x 20
-    barbell: 1 x 20, takes bumper plates
-    handle: 2 x 2, takes small plates
-    [station Squat]
-    works: legs
-    needs: barbell
-    [client Ann]
-    Squat: 60
-    """
-  expect_refusal(file, "line 7: 'small plates' isn't a kind of plate in [equipment]")
-}
+// ---- Loads and changes ----
 
 test "a load is rounded down to what a sleeve holds" with scenarios {
   file = """
@@ -420,6 +448,136 @@ test "a sleeve that's much too short leads to an alternative" with scenarios {
     """
   expect_plan(file, plan)
 }
+
+test "two clients get the one split of the plates that suits them both" with scenarios {
+  file = """
+    [equipment]
+    plates: 2 x 20, 2 x 15, 2 x 10, 2 x 5, 2 x 2.5, 2 x 1.25
+    micro plates: 2 x 0.5, 2 x 0.25
+    barbell: 2 x 20, takes plates, takes micro plates
+    [station Squat]
+    works: legs
+    needs: barbell
+    [client Ann]
+    Squat: 112.5
+    [client Ben]
+    Squat: 52.5
+    """
+  plan = """
+    Monday: 2 clients, 1 station, 1 lap
+
+    STATIONS
+      Station  Exercise  Works  Starts here
+      1        Squat     legs   Ann, Ben
+
+    SET-UP
+      Station 1: 20 kg barbell #1 with 20 + 15 + 5 + 0.5 micro + 0.25 micro on each side, 20 kg barbell #2 with 10 + 2.5 + 1.25 on each side
+
+    CHANGES
+      None
+
+    CARD FOR Ann
+      Round  Station  Exercise  Load                  Equipment
+      1      1        Squat     101.5 kg (set 112.5)  20 kg barbell #1 with 20 + 15 + 5 + 0.5 micro + 0.25 micro on each side
+
+    CARD FOR Ben
+      Round  Station  Exercise  Load                Equipment
+      1      1        Squat     47.5 kg (set 52.5)  20 kg barbell #2 with 10 + 2.5 + 1.25 on each side
+    """
+  expect_plan(file, plan)
+}
+
+test "to change an inner plate, those outside it come off and go back on" with scenarios {
+  file = """
+    leeway: 0%
+    laps: 2
+    [equipment]
+    plates: 2 x 20, 2 x 10, 2 x 5, 2 x 2.5
+    barbell: 1 x 20, takes plates
+    [station Squat]
+    works: legs
+    needs: barbell
+    [station Row]
+    works: back
+    needs: barbell
+    [client Ann]
+    Squat: 85
+    Row: 75
+    """
+  plan = """
+    Monday: 1 client, 2 stations, 2 laps
+
+    STATIONS
+      Station  Exercise  Works  Starts here
+      1        Squat     legs   Ann
+      2        Row       back   -
+
+    SET-UP
+      Station 1: 20 kg barbell with 20 + 10 + 2.5 on each side
+      Station 2: nothing
+
+    CHANGES
+      Before round 2:
+        Take 2.5 + 10 off each side of 20 kg barbell at station 1
+        Carry 20 kg barbell from station 1 to station 2
+        Put 5 + 2.5 on each side of 20 kg barbell at station 2
+      Before the next lap:
+        Take 2.5 + 5 off each side of 20 kg barbell at station 2
+        Carry 20 kg barbell from station 2 to station 1
+        Put 10 + 2.5 on each side of 20 kg barbell at station 1
+
+    CARD FOR Ann
+      Round  Station  Exercise  Load   Equipment
+      1      1        Squat     85 kg  20 kg barbell with 20 + 10 + 2.5 on each side
+      2      2        Row       75 kg  20 kg barbell with 20 + 5 + 2.5 on each side
+      Go around 2 times.
+    """
+  expect_plan(file, plan)
+}
+
+test "a plate that would have to come off anyway isn't chosen to save a change" with scenarios {
+  file = """
+    leeway: 0%
+    [equipment]
+    plates: 2 x 10, 2 x 5, 4 x 2.5
+    barbell: 1 x 20, takes plates
+    [station Row]
+    works: back
+    needs: barbell
+    [station Squat]
+    works: legs
+    needs: barbell
+    [client Ann]
+    Row: 30
+    Squat: 60
+    """
+  plan = """
+    Monday: 1 client, 2 stations, 1 lap
+
+    STATIONS
+      Station  Exercise  Works  Starts here
+      1        Row       back   Ann
+      2        Squat     legs   -
+
+    SET-UP
+      Station 1: 20 kg barbell with 5 on each side
+      Station 2: nothing
+
+    CHANGES
+      Before round 2:
+        Take 5 off each side of 20 kg barbell at station 1
+        Carry 20 kg barbell from station 1 to station 2
+        Put 10 + 5 + 2.5 + 2.5 on each side of 20 kg barbell at station 2
+
+    CARD FOR Ann
+      Round  Station  Exercise  Load   Equipment
+      1      1        Row       30 kg  20 kg barbell with 5 on each side
+      2      2        Squat     60 kg  20 kg barbell with 10 + 5 + 2.5 + 2.5 on each side
+    """
+  expect_plan(file, plan)
+}
+
+// ---- The finisher ----
 
 const light_kit = "[equipment]\nkettlebell: 1 x 12, 1 x 16\nmat: 2"
 
@@ -708,150 +866,4 @@ test "a finisher that needs equipment, or is misspelled, gets no plan" with scen
     Row: 12
     """
   expect_refusal(file, "line 4: {message}")
-}
-
-test "kilo plates aren't taken for pounds, which would give Ann 133 lb of her 85" with scenarios {
-  file = """
-    unit: lb
-    [equipment]
-    kg plates: 2 x 20
-    barbell: 1 x 45, takes kg plates
-    [station Squat]
-    works: legs
-    needs: barbell
-    [client Ann]
-    Squat: 85
-    """
-  expect_refusal(
-    file,
-    "line 6: 'kg plates' names another unit than the class's; give its name and weights in lb",
-  )
-}
-
-test "nor is a kettlebell in pounds taken for kilos" with scenarios {
-  file = "[equipment]\nmat: 1\nKettlebell (LBS): 1 x 35\n"
-    + "[station Squat]\nworks: legs\nneeds: Kettlebell (LBS)\n[client Ann]\nSquat: 35\n"
-  expect_refusal(
-    file,
-    "line 6: 'Kettlebell (LBS)' names another unit than the class's; give its name and weights in kg",
-  )
-}
-
-test "a name may have the class's own unit, or any unit if it has only a count" with scenarios {
-  file = """
-    [equipment]
-    kilo plates: 2 x 10
-    compound bar: 1 x 20, takes kilo plates
-    10 lb vest: 1
-    [station Squat]
-    works: legs
-    needs: compound bar, 10 lb vest
-    [client Ann]
-    Squat: 40
-    """
-  plan = """
-    Monday: 1 client, 1 station, 1 lap
-
-    STATIONS
-      Station  Exercise  Works  Starts here
-      1        Squat     legs   Ann
-
-    SET-UP
-      Station 1: 20 kg compound bar with 10 kilo on each side, 10 lb vest
-
-    CHANGES
-      None
-
-    CARD FOR Ann
-      Round  Station  Exercise  Load   Equipment
-      1      1        Squat     40 kg  20 kg compound bar with 10 kilo on each side, 10 lb vest
-    """
-  expect_plan(file, plan)
-}
-
-const hash_after_digit =
-  "a '#' comes straight after a digit; write 'lb' for pounds, or put a space before a comment"
-
-test "95# doesn't put 95 kg on the bar" with scenarios {
-  file = "[equipment]\nplates: 2 x 20, 2 x 15, 2 x 2.5\n"
-    + "barbell: 1 x 20, takes plates\n[station Squat]\nworks: legs\nneeds: barbell\n"
-    + "[client Ann]\nSquat: 95#\n"
-  expect_refusal(file, "line 11: {hash_after_digit}")
-}
-
-test "nor does 45# hide the plates that come after it" with scenarios {
-  file = "unit: lb\n[equipment]\nplates: 2 x 45#, 2 x 25#\n"
-    + "barbell: 1 x 45, takes plates\n[station Squat]\nworks: legs\nneeds: barbell\n"
-    + "[client Ann]\nSquat: 95\n"
-  expect_refusal(file, "line 6: {hash_after_digit}")
-}
-
-test "any other # begins a comment, which may have a 45# in it" with scenarios {
-  file = """
-    # The 45# plates stay at home.
-    [equipment]
-    plates: 2 x 10 #iron
-    barbell: 1 x 20, takes plates
-    [station Squat]
-    works: legs#the main one
-    needs: barbell
-    [client Ann]
-    Squat: 40 # was 95#
-    """
-  plan = """
-    Monday: 1 client, 1 station, 1 lap
-
-    STATIONS
-      Station  Exercise  Works  Starts here
-      1        Squat     legs   Ann
-
-    SET-UP
-      Station 1: 20 kg barbell with 10 on each side
-
-    CHANGES
-      None
-
-    CARD FOR Ann
-      Round  Station  Exercise  Load   Equipment
-      1      1        Squat     40 kg  20 kg barbell with 10 on each side
-    """
-  expect_plan(file, plan)
-}
-
-test "two clients get the one split of the plates that suits them both" with scenarios {
-  file = """
-    [equipment]
-    plates: 2 x 20, 2 x 15, 2 x 10, 2 x 5, 2 x 2.5, 2 x 1.25
-    micro plates: 2 x 0.5, 2 x 0.25
-    barbell: 2 x 20, takes plates, takes micro plates
-    [station Squat]
-    works: legs
-    needs: barbell
-    [client Ann]
-    Squat: 112.5
-    [client Ben]
-    Squat: 52.5
-    """
-  plan = """
-    Monday: 2 clients, 1 station, 1 lap
-
-    STATIONS
-      Station  Exercise  Works  Starts here
-      1        Squat     legs   Ann, Ben
-
-    SET-UP
-      Station 1: 20 kg barbell #1 with 20 + 15 + 5 + 0.5 micro + 0.25 micro on each side, 20 kg barbell #2 with 10 + 2.5 + 1.25 on each side
-
-    CHANGES
-      None
-
-    CARD FOR Ann
-      Round  Station  Exercise  Load                  Equipment
-      1      1        Squat     101.5 kg (set 112.5)  20 kg barbell #1 with 20 + 15 + 5 + 0.5 micro + 0.25 micro on each side
-
-    CARD FOR Ben
-      Round  Station  Exercise  Load                Equipment
-      1      1        Squat     47.5 kg (set 52.5)  20 kg barbell #2 with 10 + 2.5 + 1.25 on each side
-    """
-  expect_plan(file, plan)
 }
