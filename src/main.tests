@@ -64,6 +64,66 @@ test "a reader that goes away ends the tool with 141" with scenarios {
   })
 }
 
+// ---- Muscles and movements ----
+
+test "a misspelled movement to avoid is refused" with scenarios {
+  file = """
+    [station Hops]
+    works: legs
+    movements: jumping
+    [client Ann]
+    avoid: jumpng
+    """
+  expect_refusal(file, "line 8: 'jumpng' isn't an exercise or one of the movements in [class]")
+}
+
+test "a second lap of a single station is refused" with scenarios {
+  file = """
+    laps: 2
+    [station Plank]
+    works: core
+    [client Ann]
+    """
+  expect_refusal(
+    file,
+    "line 4: more laps of a single station would work its muscles in consecutive rounds",
+  )
+}
+
+test "a client rests rather than work any of a station's muscles twice in a row" with scenarios {
+  file = """
+    [station Squat]
+    works: legs
+    [station Bridge]
+    works: core, legs
+    [client Ann]
+    """
+  plan = """
+    Monday: 1 client, 2 stations, 1 lap
+
+    STATIONS
+      Station  Exercise  Works       Starts here
+      1        Squat     legs        Ann
+      2        Bridge    core, legs  -
+
+    NOTES
+      Ann, round 2: REST in place of Bridge (it would work legs twice in a row)
+
+    SET-UP
+      Station 1: nothing
+      Station 2: nothing
+
+    CHANGES
+      Before round 2: nothing
+
+    CARD FOR Ann
+      Round  Station  Exercise  Load  Equipment
+      1      1        Squat     -     -
+      2      2        Rest
+    """
+  expect_plan(file, plan)
+}
+
 // ---- Comments and units ----
 
 const hash_after_digit =
@@ -573,6 +633,174 @@ test "a plate that would have to come off anyway isn't chosen to save a change" 
       Round  Station  Exercise  Load   Equipment
       1      1        Row       30 kg  20 kg barbell with 5 on each side
       2      2        Squat     60 kg  20 kg barbell with 10 + 5 + 2.5 + 2.5 on each side
+    """
+  expect_plan(file, plan)
+}
+
+test "the one pair of dumbbells is carried on, and back for the next lap" with scenarios {
+  file = """
+    laps: 2
+    [equipment]
+    dumbbell: 2 x 8
+    [station Lunge]
+    works: legs
+    needs: 2 x dumbbell
+    [station Row]
+    works: back
+    needs: 2 x dumbbell
+    [client Ann]
+    Lunge: 8
+    Row: 8
+    """
+  plan = """
+    Monday: 1 client, 2 stations, 2 laps
+
+    STATIONS
+      Station  Exercise  Works  Starts here
+      1        Lunge     legs   Ann
+      2        Row       back   -
+
+    SET-UP
+      Station 1: 2 x 8 kg dumbbell
+      Station 2: nothing
+
+    CHANGES
+      Before round 2:
+        Carry 2 x 8 kg dumbbell from station 1 to station 2
+      Before the next lap:
+        Carry 2 x 8 kg dumbbell from station 2 to station 1
+
+    CARD FOR Ann
+      Round  Station  Exercise  Load       Equipment
+      1      1        Lunge     8 kg each  2 x 8 kg dumbbell
+      2      2        Row       8 kg each  2 x 8 kg dumbbell
+      Go around 2 times.
+    """
+  expect_plan(file, plan)
+}
+
+// ---- Rests, alternatives and light loads ----
+
+test "one of two clients rests when there's only one bike" with scenarios {
+  file = """
+    [equipment]
+    bike: 1
+    [station Bike]
+    works: legs
+    needs: bike
+    [client Ann]
+    [client Ben]
+    """
+  plan = """
+    Monday: 2 clients, 1 station, 1 lap
+
+    STATIONS
+      Station  Exercise  Works  Starts here
+      1        Bike      legs   Ann, Ben
+
+    NOTES
+      Ben, round 1: REST in place of Bike (the equipment is in use)
+
+    SET-UP
+      Station 1: bike
+
+    CHANGES
+      None
+
+    CARD FOR Ann
+      Round  Station  Exercise  Load  Equipment
+      1      1        Bike      -     bike
+
+    CARD FOR Ben
+      Round  Station  Exercise  Load  Equipment
+      1      1        Rest
+    """
+  expect_plan(file, plan)
+}
+
+test "a client with no load, or one below the bar's weight, gets an alternative" with scenarios {
+  file = """
+    [equipment]
+    plates: 2 x 10
+    barbell: 1 x 20, takes plates
+    [station Squat]
+    works: legs
+    needs: barbell
+    [exercise Hops]
+    works: legs
+    movements: jumping
+    [exercise Lunge]
+    works: legs
+    [client Ann]
+    [client Ben]
+    avoid: jumping
+    Squat: 15
+    """
+  plan = """
+    Monday: 2 clients, 1 station, 1 lap
+
+    STATIONS
+      Station  Exercise  Works  Starts here
+      1        Squat     legs   Ann, Ben
+
+    NOTES
+      Ann, round 1: Hops in place of Squat (no load is set)
+      Ben, round 1: Lunge in place of Squat (no equipment suits)
+
+    SET-UP
+      Station 1: nothing
+
+    CHANGES
+      None
+
+    CARD FOR Ann
+      Round  Station  Exercise  Load  Equipment
+      1      1        Hops      -     -
+
+    CARD FOR Ben
+      Round  Station  Exercise  Load  Equipment
+      1      1        Lunge     -     -
+    """
+  expect_plan(file, plan)
+}
+
+test "a load at the edge of the leeway has no note, and one just past it does" with scenarios {
+  file = """
+    unit: lb
+    leeway: 5%
+    [equipment]
+    sandbag: 2 x 95
+    [station Squat]
+    works: legs
+    needs: sandbag
+    [client Ann]
+    Squat: 100 lb
+    [client Ben]
+    Squat: 100.5
+    """
+  plan = """
+    Monday: 2 clients, 1 station, 1 lap
+
+    STATIONS
+      Station  Exercise  Works  Starts here
+      1        Squat     legs   Ann, Ben
+
+    NOTES
+      Ben, round 1: Squat is light, at 95 lb (no weight is nearer)
+
+    SET-UP
+      Station 1: 2 x 95 lb sandbag
+
+    CHANGES
+      None
+
+    CARD FOR Ann
+      Round  Station  Exercise  Load             Equipment
+      1      1        Squat     95 lb (set 100)  95 lb sandbag
+
+    CARD FOR Ben
+      Round  Station  Exercise  Load               Equipment
+      1      1        Squat     95 lb (set 100.5)  95 lb sandbag
     """
   expect_plan(file, plan)
 }
