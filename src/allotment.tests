@@ -1,6 +1,6 @@
 import ./class_file { read_class }
 import ./menu { Menu }
-import ./samples { sample }
+import ./testing/samples { sample }
 
 test "a client gives up the plates that another can't do without" {
   class = read_class("""

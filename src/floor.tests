@@ -1,7 +1,7 @@
 import ./class_file { read_class }
 import ./rotation { Choices, Draft, deal }
-import ./samples { sample }
 import ./steps { steps_between }
+import ./testing/samples { sample }
 
 // Ann squats in the first round, and Ben in the third, so the bar waits through the second.
 const file = """

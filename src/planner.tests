@@ -1,5 +1,6 @@
 import ./class_file { read_class }
-import ./samples { sample }
+import ./testing/planning { rests_by_client }
+import ./testing/samples { sample }
 
 test "any class gets a plan that passes the rules, however short the search" {
   seed = each(0..300)
@@ -11,10 +12,6 @@ test "any class gets a plan that passes the rules, however short the search" {
   }
 }
 
-fn all_rests(plan: Plan) -> Int {
-  plan.rounds.sum(round => round.exercises.count(it => it is none))
-}
-
 test "sharing out rests never adds one" {
   seed = each(0..400)
   class = read_class(sample(seed, 2 + seed % 6, 2 + seed % 7, has_weights: true).file())
@@ -22,9 +19,9 @@ test "sharing out rests never adds one" {
   var choices = Choices(class)
   var draft = best_draft(class, choices, steps)
   hand_out_spares(class, edit choices, edit draft)
-  unshared = all_rests(build_plan(class, choices, draft))
-  expect all_rests(arrange(class, steps).plan) <= unshared
+  unshared = rests_by_client(build_plan(class, choices, draft)).sum()
+  expect rests_by_client(arrange(class, steps).plan).sum() <= unshared
 
   _ = share_rests(class, choices, edit draft)
-  expect all_rests(build_plan(class, choices, draft)) == unshared
+  expect rests_by_client(build_plan(class, choices, draft)).sum() == unshared
 }

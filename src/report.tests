@@ -3,7 +3,7 @@
 import random
 import ./class_file { read_class }
 import ./planner { arrange }
-import ./samples { Sample, SampleClient, SampleExercise, Stock, lifting_class, sample }
+import ./testing/samples { Sample, SampleClient, SampleExercise, Stock, lifting_class, sample }
 
 // `gear` is its kind, such as "bumper plate".
 data Plate { weight: F64, gear: Text }

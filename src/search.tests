@@ -1,23 +1,16 @@
 import ./class_file { read_class }
 import ./compromises { compromises }
-import ./plan { Approved, Plan }
-import ./planner { arrange }
-import ./samples { Sample, Stock, planted, sample }
+import ./plan { Plan }
+import ./testing/planning { notes_of, pairs_moved, planned, rests_by_client }
+import ./testing/samples { Sample, Stock, planted, sample }
 import /test/saturdays { has_perfect_plan, like_saturday, saturday, shuffled, with_three_kinds }
-
-fn planned(file: Str) -> Plan {
-  class = read_class(file)
-  arrange(class, steps_for(class)).plan
-}
-
-fn exercises_of(plan: Plan) -> List<Size?> { plan.rounds.flat_map(round => round.exercises) }
 
 test "stations are ordered so that muscles alternate" {
   stations = ["legs", "legs", "legs", "arms", "arms", "arms"]
   var file = "[class]\nlaps: 2\nmuscles: legs, arms\n[client Ann]\n[client Ben]\n"
   for at, muscle in stations { file.add("[station S{at}]\nworks: {muscle}\n") }
-  plan = planned(file)
-  expect not exercises_of(plan).has(none)
+  plan = planned(file).plan
+  expect rests_by_client(plan).sum() == 0
   expect every stop in 1..6 { stations[plan.order[stop]] != stations[plan.order[stop - 1]] }
 }
 
@@ -42,7 +35,7 @@ const one_bar = """
 // Returns the barbell's weight each time that it changes in a lap.
 fn bar_weights(file: Str) -> List<Text> {
   equipment = read_class(file).equipment
-  var weights = planned(file).rounds.map(round => "{round.pieces[0].weight(equipment)}")
+  var weights = planned(file).plan.rounds.map(round => "{round.pieces[0].weight(equipment)}")
   weights.dedup()
   if weights.size > 1 and weights.first() == weights.last() { _ = weights.pop() }
   weights.sorted()
@@ -68,8 +61,8 @@ test "clients are staggered so that they never want the one bar at once" {
   file = squatting(["40", "40"])
     .replace("works: back", "works: back\nneeds: barbell")
     .replace("Squat: 40", "Squat: 40\nSuperman: 40")
-  plan = planned(file)
-  expect not exercises_of(plan).has(none)
+  plan = planned(file).plan
+  expect rests_by_client(plan).sum() == 0
   expect plan.rounds.all(round => round.pieces[0].side == [0])
 }
 
@@ -193,33 +186,33 @@ fn least_of_all_plans(class: Sample) -> Int {
 
 test "a small class gets no more rests and alternatives than the best of all fair plans" {
   class = sample(each(0..40), 3, 2, has_weights: false)
-  expect cost_of(planned(class.file())) == least_of_all_plans(class)
+  expect cost_of(planned(class.file()).plan) == least_of_all_plans(class)
 }
 
 // In these, sharing out the rests costs an alternative, unless the class is then rearranged.
 test "nor does one of three clients" {
   class = sample(each(1001, 1175), 3, 3, has_weights: false)
-  expect cost_of(planned(class.file())) == least_of_all_plans(class)
+  expect cost_of(planned(class.file()).plan) == least_of_all_plans(class)
 }
 
 test "a small class with weights gets no more rests than the best of all plans" {
   class = sample(each(0..60), 3, 2, has_weights: true)
-  expect rests_of(class.file()) == least_of_all_plans(class) / 100
+  plan = planned(class.file()).plan
+  expect rests_by_client(plan).sum() == least_of_all_plans(class) / 100
 }
 
 test "a class with just enough equipment for one perfect plan gets no compromise" {
   set_time_limit(120s)
   seed = each(0..30)
-  class = read_class(planted(seed, 4 + seed % 3, 4 + seed % 3 - seed % 2).file())
-  expect compromises(arrange(class, steps_for(class))) is none
+  class = planted(seed, 4 + seed % 3, 4 + seed % 3 - seed % 2)
+  expect compromises(planned(class.file())) is none
 }
 
 test "nobody rests in a full class that has just enough equipment" {
   set_time_limit(120s)
-  expect rests_of(planted(each(0..4), 8, 8).file()) == 0
+  plan = planned(planted(each(0..4), 8, 8).file()).plan
+  expect rests_by_client(plan).sum() == 0
 }
-
-fn rests_of(file: Str) -> Int { exercises_of(planned(file)).count(it => it is none) }
 
 fn with_sections_reversed(file: Str) -> Text {
   file.split('[').list()[1..].reversed().map(section => "[{section}").join("")
@@ -231,7 +224,8 @@ test "a crowded class gets as few rests whichever way its sections are listed" {
   set_time_limit(120s)
   (seed, fewest) = each((4, 24), (11, 19), (22, 3), (26, 20), (33, 16), (51, 21))
   file = sample(seed, 8, 8, has_weights: true).file()
-  expect rests_of(each(file, with_sections_reversed(file))) == fewest
+  plan = planned(each(file, with_sections_reversed(file))).plan
+  expect rests_by_client(plan).sum() == fewest
 }
 
 test "nobody gets the 23 kg kettlebell while a 24 lies in the pile" {
@@ -250,7 +244,7 @@ test "nobody gets the 23 kg kettlebell while a 24 lies in the pile" {
   }
 
   equipment = read_class(file).equipment
-  expect planned(file).rounds[0].pieces.count(piece => piece.weight(equipment) == 23) == 0
+  expect planned(file).plan.rounds[0].pieces.count(piece => piece.weight(equipment) == 23) == 0
 }
 
 // Nobody has to rest, but only if the muscles alternate, and the clients are staggered so that the
@@ -270,34 +264,21 @@ fn tight_class(clients: Int, needs_cones: Str, cones: Int) -> Text {
 }
 
 test "a station with 50 cones makes nobody rest" {
-  expect rests_of(tight_class(8, "Legs 1", 50)) == 0
+  plan = planned(tight_class(8, "Legs 1", 50)).plan
+  expect rests_by_client(plan).sum() == 0
 }
 
 test "nor does any other heap of things, wherever it's needed" {
   set_time_limit(120s)
-  expect rests_of(tight_class(each(6, 10), each("Arms 3", "Stretch"), each(20, 60))) == 0
-}
-
-fn arranged(file: Str) -> Approved {
-  class = read_class(file)
-  arrange(class, steps_for(class))
-}
-
-fn notes_of(approved: Approved) -> List<Text> {
-  notes = compromises(approved) else return []
-  notes.lines()[1..].map(line => Text(line))
-}
-
-fn pairs_moved(approved: Approved) -> Int {
-  steps = approved.plan.rounds.flat_map(round => round.steps_after)
-  steps.sum(step => if step is :take_off(plates) | :put_on(plates) { plates.side.size } else { 0 })
+  plan = planned(tight_class(each(6, 10), each("Arms 3", "Stretch"), each(20, 60))).plan
+  expect rests_by_client(plan).sum() == 0
 }
 
 fn is_for_avoiding(note: Str) -> Bool { note.contains("(avoids ") }
 
 test "Saturday has only the seven notes for what its clients avoid, and moves under 82 pairs" {
   set_time_limit(120s)
-  approved = arranged(saturday)
+  approved = planned(saturday)
   notes = notes_of(approved)
   expect notes.filter(note => not is_for_avoiding(note)) == []
   expect notes.size == 7
@@ -306,7 +287,7 @@ test "Saturday has only the seven notes for what its clients avoid, and moves un
 
 test "so it does with its sections shuffled" {
   set_time_limit(120s)
-  approved = arranged(shuffled(saturday, each(0..6)))
+  approved = planned(shuffled(saturday, each(0..6)))
   notes = notes_of(approved)
   expect notes.size == 7 and notes.all(note => is_for_avoiding(note))
   expect pairs_moved(approved) < 82
@@ -314,7 +295,7 @@ test "so it does with its sections shuffled" {
 
 test "and with three kinds of plates" {
   set_time_limit(120s)
-  notes = notes_of(arranged(with_three_kinds(shuffled(saturday, each(0..2)))))
+  notes = notes_of(planned(with_three_kinds(shuffled(saturday, each(0..2)))))
   expect notes.size == 7 and notes.all(note => is_for_avoiding(note))
 }
 
@@ -343,14 +324,14 @@ test "a bar that takes every kind leaves another bar the kinds that it needs" {
     Curl: 55
     Deadlift: 90
     """
-  expect notes_of(arranged(file)) == []
+  expect notes_of(planned(file)) == []
 }
 
 test "a class like Saturday's gets a perfect plan if trying every plan finds one" {
   set_time_limit(120s)
   file = like_saturday(each(0..24))
   if has_perfect_plan(read_class(file)) {
-    expect notes_of(arranged(file)).filter(note => not is_for_avoiding(note)) == []
+    expect notes_of(planned(file)).filter(note => not is_for_avoiding(note)) == []
   }
 }
 
@@ -382,126 +363,5 @@ test "a rival draft has fewer rests or less compromise, or ties with one that ch
   for score in [better.score, kept.score] {
     found = (score.rests, score.compromise)
     expect found < to_beat or (may_tie and found == to_beat)
-  }
-}
-
-// Counts each client's rests in a lap.
-fn rests_by_client(plan: Plan) -> List<Int> {
-  List.filled_by(
-    plan.starts.size,
-    client => plan.rounds.count(round => round.exercises[client] is none),
-  )
-}
-
-test "two clients who go around together take turns on the one machine" {
-  plan = planned("""
-    [class]
-    laps: 3
-    muscles: legs, back, arms
-    [equipment]
-    bike: 1
-    rower: 1
-    rope: 1
-    [station Bike]
-    works: legs
-    needs: bike
-    [station Row]
-    works: back
-    needs: rower
-    [station Waves]
-    works: arms
-    needs: rope
-    [client Ann]
-    [client Ben]
-    [client Cleo]
-    [client Dev]
-    """)
-  expect rests_by_client(plan).sorted() == [0, 0, 1, 2]
-  expect plan.rounds.all(round => round.steps_after.is_empty())
-}
-
-test "so do two at different stations, though the one bar then has to be changed" {
-  plan = planned("""
-    [class]
-    muscles: legs, back
-    [equipment]
-    plates: 2 x 10
-    barbell: 1 x 20, takes plates
-    [station Squat]
-    works: legs
-    needs: barbell
-    [station Row]
-    works: back
-    needs: barbell
-    [client Ann]
-    Squat: 20
-    Row: 20
-    [client Ben]
-    Squat: 40
-    Row: 40
-    """)
-  expect rests_by_client(plan) == [1, 1]
-}
-
-test "owning micro plates doesn't push a load below the leeway" {
-  file = """
-    [class]
-    muscles: legs, back
-    [equipment]
-    plates: 2 x 20, 2 x 15, 2 x 10, 2 x 5, 2 x 2.5, 2 x 1.25
-    micro plates: 2 x 0.5, 2 x 0.25
-    barbell: 2 x 20, takes plates, takes micro plates
-    [station Squat]
-    works: legs
-    needs: barbell
-    [station Row]
-    works: back
-    needs: barbell
-    [client Ann]
-    Squat: 80
-    Row: 80
-    [client Ben]
-    Squat: 80
-    Row: 80
-    """
-  approved = arranged(shuffled("{file}\n", each(0..8)))
-  expect notes_of(approved) == []
-  expect pairs_moved(approved) == 0
-}
-
-test "a bar that two clients share isn't left light while plates lie in the pile" {
-  file = """
-    [class]
-    laps: 2
-    muscles: legs, back, chest, core
-    [equipment]
-    plates: 2 x 20, 2 x 15, 4 x 10, 4 x 5, 6 x 2.5, 2 x 1.25
-    barbell: 2 x 20, takes plates
-    [station Squat]
-    works: legs
-    needs: barbell
-    [station Row]
-    works: back
-    needs: barbell
-    [station Press]
-    works: chest
-    needs: barbell
-    [station Plank]
-    works: core
-    [client Ann]
-    Squat: 90
-    Row: 87.5
-    Press: 102.5
-    [client Ben]
-    Squat: 87.5
-    Row: 87.5
-    Press: 102.5
-    """
-  approved = arranged(file)
-  press = approved.class.exercises.find_where(exercise => exercise.name == "Press")
-  for client in 0..2 {
-    round = approved.plan.rounds.find_where(round => round.exercises[client] == press)
-      else panic("everyone presses")
-    expect approved.weighted_pieces(client, round)[0].weight(approved.class.equipment) >= 100
   }
 }

@@ -1,4 +1,5 @@
 import ../class_file { read_class }
+import ../testing/planning { planned }
 
 // The items are the 5s, the 1s and the handles.
 fn curling(plates: Str, limits: Str = "") -> Class {
@@ -47,4 +48,41 @@ test "none of them gets any if one is changed" {
   before = copy rounds
   top_up_bars(curling("6 x 5, 30 x 1"), edit rounds)
   expect rounds == before
+}
+
+test "a bar that two clients share isn't left light while plates lie in the pile" {
+  file = """
+    [class]
+    laps: 2
+    muscles: legs, back, chest, core
+    [equipment]
+    plates: 2 x 20, 2 x 15, 4 x 10, 4 x 5, 6 x 2.5, 2 x 1.25
+    barbell: 2 x 20, takes plates
+    [station Squat]
+    works: legs
+    needs: barbell
+    [station Row]
+    works: back
+    needs: barbell
+    [station Press]
+    works: chest
+    needs: barbell
+    [station Plank]
+    works: core
+    [client Ann]
+    Squat: 90
+    Row: 87.5
+    Press: 102.5
+    [client Ben]
+    Squat: 87.5
+    Row: 87.5
+    Press: 102.5
+    """
+  approved = planned(file)
+  press = approved.class.exercises.find_where(exercise => exercise.name == "Press")
+  for client in 0..2 {
+    round = approved.plan.rounds.find_where(round => round.exercises[client] == press)
+      else panic("everyone presses")
+    expect approved.weighted_pieces(client, round)[0].weight(approved.class.equipment) >= 100
+  }
 }
