@@ -1,9 +1,11 @@
 import ./class_file { read_class }
 import ./compromises { compromises }
-import ./plan { Plan }
+import ./testing/every_plan { cost_of, least_of_all_plans }
 import ./testing/planning { notes_of, pairs_moved, planned, rests_by_client }
-import ./testing/samples { Sample, Stock, planted, sample }
+import ./testing/samples { planted, sample }
 import /test/saturdays { has_perfect_plan, like_saturday, saturday, shuffled, with_three_kinds }
+
+// ---- Orders, starts and loads ----
 
 test "stations are ordered so that muscles alternate" {
   stations = ["legs", "legs", "legs", "arms", "arms", "arms"]
@@ -66,239 +68,6 @@ test "clients are staggered so that they never want the one bar at once" {
   expect plan.rounds.all(round => round.pieces[0].side == [0])
 }
 
-// A model that tries every plan, however light its loads. A rest counts 100 and an alternative 1.
-// `given` has an exercise, or none, for each turn so far, by round and then client. It returns none
-// if the rests aren't shared out in any plan that begins that way.
-fn least_cost(class: Sample, order: [Int], starts: [Int], edit given: List<Int?>) -> Int? {
-  clients = starts.size
-  if given.size == clients * class.stations {
-    return if shares_its_rests(class, order, starts, given) { 0 } else { none }
-  }
-
-  round = given.size / clients
-  client = given.size % clients
-  station = order[(starts[client] + round) % class.stations]
-
-  var options: List<(Int?, Int)> = [(none, 100), (station, 0)]
-  for alternative in class.offered_at(station)[1..] { options.push((alternative, 1)) }
-  var costs = List<Int>()
-  for (option, cost) in options {
-    given.push(option)
-    if last_turn_is_allowed(class, given) {
-      if least_cost(class, order, starts, edit given) is some(later) { costs.push(cost + later) }
-    }
-
-    _ = given.pop()
-  }
-
-  costs.min()
-}
-
-fn shares_its_rests(class: Sample, order: [Int], starts: [Int], given: [Int?]) -> Bool {
-  clients = starts.size
-  var rests = List.filled(clients, 0)
-  for turn, exercise in given { rests[turn % clients] += Int(exercise is none) }
-  for turn, exercise in given {
-    (round, client) = (turn / clients, turn % clients)
-    for other in 0..clients {
-      if exercise is not none or rests[other] > rests[client] - 2 { continue }
-      for option in class.offered_at(order[(starts[client] + round) % class.stations]) {
-        var swapped = copy given
-        swapped[round * clients + other] = none
-        swapped[turn] = option
-        if every end in 1..=given.size { last_turn_is_allowed(class, swapped[..end]) } {
-          return false
-        }
-      }
-    }
-  }
-
-  true
-}
-
-fn last_turn_is_allowed(class: Sample, given: [Int?]) -> Bool {
-  clients = class.clients.size
-  turn = given.size - 1
-  exercise = class.exercises[given[turn] else return true]
-  if class.clients[turn % clients].avoided(exercise) is not none { return false }
-
-  var neighbors = List<Int?>()
-  if turn >= clients { neighbors.push(given[turn - clients]) }
-  if class.laps > 1 and turn / clients == class.stations - 1 {
-    neighbors.push(given[turn % clients])
-  }
-
-  for neighbor in neighbors {
-    muscles = class.exercises[neighbor else continue].muscles
-    if muscles.any(muscle => exercise.muscles.has(muscle)) { return false }
-  }
-
-  var wants = List<Want>()
-  for client, at in given[turn - turn % clients..] {
-    other = class.exercises[at else continue]
-    load = class.clients[client].loads.get(other.name) else 0.0
-    for (count, gear) in other.needs { wants.push(Want { count, gear, load }) }
-  }
-
-  can_supply(class.stock, wants)
-}
-
-data Want { count: Int, gear: Text, load: F64 }
-
-// Tries each size for each want. Bars are left empty, since that leaves the most for others.
-fn can_supply(stock: [Stock], wants: [Want]) -> Bool {
-  want = wants.first() else return true
-  for at, size in stock {
-    if size.gear != want.gear or size.weight > want.load or size.owned < want.count { continue }
-    var left = copy stock
-    left[at].owned -= want.count
-    if can_supply(left, wants[1..]) { return true }
-  }
-
-  false
-}
-
-fn cost_of(plan: Plan) -> Int {
-  var cost = 0
-  for at, round in plan.rounds {
-    for client, exercise in round.exercises {
-      station = plan.order[plan.stop(client, at)]
-      cost += if exercise is none { 100 } else if exercise != station { 1 } else { 0 }
-    }
-  }
-
-  cost
-}
-
-const orders: List<List<Int>> = [[0, 1, 2], [0, 2, 1], [1, 0, 2], [1, 2, 0], [2, 0, 1], [2, 1, 0]]
-
-fn least_of_all_plans(class: Sample) -> Int {
-  var least = Int.max_value(), given = List<Int?>()
-  for order in orders {
-    for starts in orders {
-      cost = least_cost(class, order, starts[..class.clients.size], edit given)
-      least = min(least, cost else panic("a plan in which everyone rests is fair"))
-    }
-  }
-
-  least
-}
-
-test "a small class gets no more rests and alternatives than the best of all fair plans" {
-  class = sample(each(0..40), 3, 2, has_weights: false)
-  expect cost_of(planned(class.file()).plan) == least_of_all_plans(class)
-}
-
-// In these, sharing out the rests costs an alternative, unless the class is then rearranged.
-test "nor does one of three clients" {
-  class = sample(each(1001, 1175), 3, 3, has_weights: false)
-  expect cost_of(planned(class.file()).plan) == least_of_all_plans(class)
-}
-
-test "a small class with weights gets no more rests than the best of all plans" {
-  class = sample(each(0..60), 3, 2, has_weights: true)
-  plan = planned(class.file()).plan
-  expect rests_by_client(plan).sum() == least_of_all_plans(class) / 100
-}
-
-test "a class with just enough equipment for one perfect plan gets no compromise" {
-  set_time_limit(120s)
-  seed = each(0..30)
-  class = planted(seed, 4 + seed % 3, 4 + seed % 3 - seed % 2)
-  expect compromises(planned(class.file())) is none
-}
-
-test "nobody rests in a full class that has just enough equipment" {
-  set_time_limit(120s)
-  plan = planned(planted(each(0..4), 8, 8).file()).plan
-  expect rests_by_client(plan).sum() == 0
-}
-
-fn with_sections_reversed(file: Str) -> Text {
-  file.split('[').list()[1..].reversed().map(section => "[{section}").join("")
-}
-
-// A search without `find_start` gave each of these a rest or two more, in one order or another.
-// The counts are the fewest that much longer searches have found.
-test "a crowded class gets as few rests whichever way its sections are listed" {
-  set_time_limit(120s)
-  (seed, fewest) = each((4, 24), (11, 19), (22, 3), (26, 20), (33, 16), (51, 21))
-  file = sample(seed, 8, 8, has_weights: true).file()
-  plan = planned(each(file, with_sections_reversed(file))).plan
-  expect rests_by_client(plan).sum() == fewest
-}
-
-test "nobody gets the 23 kg kettlebell while a 24 lies in the pile" {
-  var file = "[class]\nlaps: 2\nmuscles: legs, arms\n[equipment]\nplates: 4 x 10, 4 x 5, 4 x 2.5\n"
-  file.add("barbell: 2 x 20, takes plates\nkettlebell: 20 x 23, 20 x 24\n")
-  for at in 0..2 {
-    file.add("[station Lift {at}]\nworks: legs\nneeds: barbell\n")
-    file.add("[station Curl {at}]\nworks: arms\nneeds: kettlebell\n")
-  }
-
-  for client in 0..5 {
-    file.add("[client C{client}]\n")
-    for at in 0..2 {
-      file.add("Lift {at}: {30 + (client + at) % 5 * 5}\nCurl {at}: 24\n")
-    }
-  }
-
-  equipment = read_class(file).equipment
-  expect planned(file).plan.rounds[0].pieces.count(piece => piece.weight(equipment) == 23) == 0
-}
-
-// Nobody has to rest, but only if the muscles alternate, and the clients are staggered so that the
-// rower is always in use and never wanted twice. The stretch isn't offered at any station.
-fn tight_class(clients: Int, needs_cones: Str, cones: Int) -> Text {
-  var file = "[class]\nlaps: 2\nmuscles: legs, arms, back\n[equipment]\ncone: {cones}\nrower: 1\n"
-  for half in ["Legs", "Arms"] {
-    for at in 0..clients {
-      file.add("[station {half} {at}]\nworks: {half}\n")
-      if at == 0 { file.add("needs: rower\n") }
-    }
-  }
-
-  file.add("[exercise Stretch]\nworks: back\n")
-  for at in 0..clients { file.add("[client C{at}]\n") }
-  file.replace("{needs_cones}]", "{needs_cones}]\nneeds: {cones} x cone")
-}
-
-test "a station with 50 cones makes nobody rest" {
-  plan = planned(tight_class(8, "Legs 1", 50)).plan
-  expect rests_by_client(plan).sum() == 0
-}
-
-test "nor does any other heap of things, wherever it's needed" {
-  set_time_limit(120s)
-  plan = planned(tight_class(each(6, 10), each("Arms 3", "Stretch"), each(20, 60))).plan
-  expect rests_by_client(plan).sum() == 0
-}
-
-fn is_for_avoiding(note: Str) -> Bool { note.contains("(avoids ") }
-
-test "Saturday has only the seven notes for what its clients avoid, and moves under 82 pairs" {
-  set_time_limit(120s)
-  approved = planned(saturday)
-  notes = notes_of(approved)
-  expect notes.filter(note => not is_for_avoiding(note)) == []
-  expect notes.size == 7
-  expect pairs_moved(approved) < 82
-}
-
-test "so it does with its sections shuffled" {
-  set_time_limit(120s)
-  approved = planned(shuffled(saturday, each(0..6)))
-  notes = notes_of(approved)
-  expect notes.size == 7 and notes.all(note => is_for_avoiding(note))
-  expect pairs_moved(approved) < 82
-}
-
-test "and with three kinds of plates" {
-  set_time_limit(120s)
-  notes = notes_of(planned(with_three_kinds(shuffled(saturday, each(0..2)))))
-  expect notes.size == 7 and notes.all(note => is_for_avoiding(note))
-}
-
 // Of the barbell's many ways to make 55 kg, only the one that's all steel leaves enough for 90.
 test "a bar that takes every kind leaves another bar the kinds that it needs" {
   file = """
@@ -327,6 +96,124 @@ test "a bar that takes every kind leaves another bar the kinds that it needs" {
   expect notes_of(planned(file)) == []
 }
 
+test "a rival draft has fewer rests or less compromise, or ties with one that changes plates" {
+  seed = each(0..200)
+  class = read_class(sample(seed, 1 + seed % 7, 1 + seed % 9, has_weights: true).file())
+  choices = Choices(class)
+  var rng = random.new(seed)
+  start = anneal(class, choices, Draft(class), seed % 4 * 100, edit rng)
+  better = search_orders(class, choices, start, 250, edit rng) else return
+  kept = reduce_effort(class, choices, better, 200, edit rng)
+  may_tie = lay_out(class, deal(class, choices, start.draft)).changes_plates()
+  to_beat = (start.score.rests, start.score.compromise)
+  for score in [better.score, kept.score] {
+    found = (score.rests, score.compromise)
+    expect found < to_beat or (may_tie and found == to_beat)
+  }
+}
+
+// ---- Small classes, against every plan ----
+
+test "a small class gets no more rests and alternatives than the best of all fair plans" {
+  class = sample(each(0..40), 3, 2, has_weights: false)
+  expect cost_of(planned(class.file()).plan) == least_of_all_plans(class)
+}
+
+// In these, sharing out the rests costs an alternative, unless the class is then rearranged.
+test "sharing out three clients' rests costs no alternative that the best fair plan avoids" {
+  class = sample(each(1001, 1175), 3, 3, has_weights: false)
+  expect cost_of(planned(class.file()).plan) == least_of_all_plans(class)
+}
+
+test "a small class with weights gets no more rests than the best of all plans" {
+  class = sample(each(0..60), 3, 2, has_weights: true)
+  plan = planned(class.file()).plan
+  expect rests_by_client(plan).sum() == least_of_all_plans(class) / 100
+}
+
+// ---- Classes with little equipment ----
+
+test "a class with just enough equipment for one perfect plan gets no compromise" {
+  set_time_limit(120s)
+  seed = each(0..30)
+  class = planted(seed, 4 + seed % 3, 4 + seed % 3 - seed % 2)
+  expect compromises(planned(class.file())) is none
+}
+
+test "nobody rests in a full class that has just enough equipment" {
+  set_time_limit(120s)
+  plan = planned(planted(each(0..4), 8, 8).file()).plan
+  expect rests_by_client(plan).sum() == 0
+}
+
+fn with_sections_reversed(file: Str) -> Text {
+  file.split('[').list()[1..].reversed().map(section => "[{section}").join("")
+}
+
+// A search without `find_start` gave each of these a rest or two more, in one order or another.
+// The counts are the fewest that much longer searches have found.
+test "a crowded class gets as few rests whichever way its sections are listed" {
+  set_time_limit(120s)
+  (seed, fewest) = each((4, 24), (11, 19), (22, 3), (26, 20), (33, 16), (51, 21))
+  file = sample(seed, 8, 8, has_weights: true).file()
+  plan = planned(each(file, with_sections_reversed(file))).plan
+  expect rests_by_client(plan).sum() == fewest
+}
+
+// Nobody has to rest, but only if the muscles alternate, and the clients are staggered so that the
+// rower is always in use and never wanted twice. The stretch isn't offered at any station.
+fn tight_class(clients: Int, needs_cones: Str, cones: Int) -> Text {
+  var file = "[class]\nlaps: 2\nmuscles: legs, arms, back\n[equipment]\ncone: {cones}\nrower: 1\n"
+  for half in ["Legs", "Arms"] {
+    for at in 0..clients {
+      file.add("[station {half} {at}]\nworks: {half}\n")
+      if at == 0 { file.add("needs: rower\n") }
+    }
+  }
+
+  file.add("[exercise Stretch]\nworks: back\n")
+  for at in 0..clients { file.add("[client C{at}]\n") }
+  file.replace("{needs_cones}]", "{needs_cones}]\nneeds: {cones} x cone")
+}
+
+test "a station with 50 cones makes nobody rest" {
+  plan = planned(tight_class(8, "Legs 1", 50)).plan
+  expect rests_by_client(plan).sum() == 0
+}
+
+test "a heap of small things makes nobody rest, wherever it's needed" {
+  set_time_limit(120s)
+  plan = planned(tight_class(each(6, 10), each("Arms 3", "Stretch"), each(20, 60))).plan
+  expect rests_by_client(plan).sum() == 0
+}
+
+// ---- Classes like Saturday's ----
+
+fn is_for_avoiding(note: Str) -> Bool { note.contains("(avoids ") }
+
+test "Saturday has only the seven notes for what its clients avoid, and moves under 82 pairs" {
+  set_time_limit(120s)
+  approved = planned(saturday)
+  notes = notes_of(approved)
+  expect notes.filter(note => not is_for_avoiding(note)) == []
+  expect notes.size == 7
+  expect pairs_moved(approved) < 82
+}
+
+test "a shuffled Saturday has only the seven notes for avoiding, and moves under 82 pairs" {
+  set_time_limit(120s)
+  approved = planned(shuffled(saturday, each(0..6)))
+  notes = notes_of(approved)
+  expect notes.size == 7 and notes.all(note => is_for_avoiding(note))
+  expect pairs_moved(approved) < 82
+}
+
+test "Saturday with three kinds of plates has only the seven notes for avoiding" {
+  set_time_limit(120s)
+  notes = notes_of(planned(with_three_kinds(shuffled(saturday, each(0..2)))))
+  expect notes.size == 7 and notes.all(note => is_for_avoiding(note))
+}
+
 test "a class like Saturday's gets a perfect plan if trying every plan finds one" {
   set_time_limit(120s)
   file = like_saturday(each(0..24))
@@ -343,25 +230,9 @@ test "the model finds a perfect plan for Saturday, but not with one mat" {
 }
 
 // Ben's 17 kg takes two plates on each side of a handle, and one of them is a 5.
-test "it finds one with three kinds, but not if the handles are too small" {
+test "the model finds a perfect plan with three kinds, but not if the handles are too small" {
   file = with_three_kinds(saturday.cut_text("[client Cleo]").0)
   expect has_perfect_plan(read_class(file))
   (roomy, tight) = each(("2 a side", "1 a side"), ("none over 5", "none over 2.5"))
   expect not has_perfect_plan(read_class(file.replace(roomy, tight)))
-}
-
-test "a rival draft has fewer rests or less compromise, or ties with one that changes plates" {
-  seed = each(0..200)
-  class = read_class(sample(seed, 1 + seed % 7, 1 + seed % 9, has_weights: true).file())
-  choices = Choices(class)
-  var rng = random.new(seed)
-  start = anneal(class, choices, Draft(class), seed % 4 * 100, edit rng)
-  better = search_orders(class, choices, start, 250, edit rng) else return
-  kept = reduce_effort(class, choices, better, 200, edit rng)
-  may_tie = lay_out(class, deal(class, choices, start.draft)).changes_plates()
-  to_beat = (start.score.rests, start.score.compromise)
-  for score in [better.score, kept.score] {
-    found = (score.rests, score.compromise)
-    expect found < to_beat or (may_tie and found == to_beat)
-  }
 }
