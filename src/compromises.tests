@@ -36,7 +36,7 @@ test "an alternative comes with its reason" {
   expect notes_with(before, after) == "Ann, round 1: Lunge in place of Swing ({reason})"
 }
 
-test "so does a light load" {
+test "a light load comes with its reason" {
   expect notes_with("Swing: 16", "Swing: 20")
     == "Ann, round 1: Swing is light, at 16 kg (no weight is nearer)"
 }

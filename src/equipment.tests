@@ -84,7 +84,7 @@ test "a bar can't take what isn't a listed kind" {
   }
 }
 
-test "nor can a kind be listed twice, or under two names that would print alike" {
+test "a kind can't be listed twice, or under two names that would print alike" {
   again = each("Micro plate", "microplates")
   expect equipment_of("micro plates: 2 x 1\n{again}: 2 x 0.5") fails Mistake { line: 3, .. }
 }

@@ -27,7 +27,7 @@ fn finishes(text: Str) -> List<Text> {
   )
 }
 
-test "a client gets the first that they don't avoid" {
+test "a client gets the first finisher that they don't avoid" {
   (avoids, finish) = each(
     ("", "Burpees"),
     ("Push-up", "Burpees"),
@@ -38,7 +38,7 @@ test "a client gets the first that they don't avoid" {
   expect finishes(file.replace("avoid:", "avoid: {avoids}")) == [finish]
 }
 
-test "and that works none of the muscles of their last round" {
+test "a client's finisher works none of the muscles of their last round" {
   (works, finish) = each(("legs", "Push-up"), ("back, core", "Push-up"), ("chest, legs", "rest"))
   expect finishes(file.replace("works: back", "works: {works}")) == [finish]
 }
@@ -47,13 +47,13 @@ test "a station can't be its own finisher" {
   expect finishes(file.replace("Burpees, Push-up", "Superman")) == ["rest"]
 }
 
-test "what counts is the alternative or the rest that they were given, and not the station" {
+test "a finisher follows the alternative or the rest that a client was given, and not the station" {
   avoiding = file.replace("avoid:", "avoid: Superman")
   expect finishes(avoiding.replace("alternatives:", "alternatives: Crunch")) == ["Push-up"]
   expect finishes(avoiding.replace("works: back", "works: legs")) == ["Burpees"]
 }
 
-test "each client's own last round counts, and their first doesn't, however many laps there are" {
+test "a finisher follows each client's own last round, and not their first, after any laps" {
   text = file.replace("[class]", "[class]\nlaps: {each(1, 2, 3)}")
     + "\n[client Ben]\n[station Wall sit]\nworks: legs"
   expect finishes(text) == ["Push-up", "Burpees"]

@@ -94,7 +94,7 @@ test "a hand-held plate stays at its station if it can be spared" {
   expect result.effort == plate_pair_effort
 }
 
-test "but it goes back to the pile before an idle bar is stripped for it" {
+test "a hand-held plate goes back to the pile before an idle bar is stripped for it" {
   text = file
     .replace("2 x 10", "3 x 10")
     .replace("works: core", "works: core\nneeds: plate")

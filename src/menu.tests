@@ -50,7 +50,7 @@ test "an avoided exercise isn't offered, even with a load" {
   expect offers(tuesday, cleo, back_squat) == ["Glute bridge 0", "Rest 0"]
 }
 
-test "nor is one with no load, with a load below the bar's weight, or without its equipment" {
+test "an exercise isn't offered with no load, a load below the bar's weight, or no equipment" {
   (right, wrong) =
     each(("Bench press: 45", ""), ("Bench press: 45", "Bench press: 14"), ("bench: 1", "bench: 0"))
   expect offers(tuesday.replace(right, wrong), ben, bench_press) == ["Push-up 0", "Rest 0"]

@@ -99,7 +99,7 @@ test "a plate of a kind that the bar doesn't take is caught" {
   expect approve_loading(each("takes plates", "takes bumper plates"), [0, 1]) fails :misplaced_plate
 }
 
-test "so is a plate that's too heavy for the bar, or one too many" {
+test "a plate that's too heavy for the bar, or one too many, is caught" {
   expect approve_loading("{takes_both}, 3 a side, none over 10", [0, 1, 2]) succeeds
   limit = each("2 a side", "none over 9.999")
   expect approve_loading("{takes_both}, {limit}", [0, 1, 2]) fails :misplaced_plate
@@ -281,7 +281,7 @@ test "a finisher that's avoided, or repeats a muscle of the last round, is caugh
   expect approve_finisher("works: legs, core", laps: laps) fails :repeated_muscle
 }
 
-test "so is one that needs equipment, or isn't on the line" {
+test "a finisher that needs equipment, or isn't on the line, is caught" {
   expect approve_finisher("works: legs\nneeds: dumbbell") fails :wrong_equipment
   expect approve_finisher("works: legs", finisher: [2]) fails :wrong_equipment
 }

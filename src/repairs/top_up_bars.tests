@@ -42,7 +42,7 @@ test "handles that have to match all get the same plates, up to their lightest u
   expect rounds == [round_of([0, 0, none], side), round_of([none, 1, 1], side)]
 }
 
-test "none of them gets any if one is changed" {
+test "handles that have to match get no plates if one of them is changed" {
   var rounds = two_rounds()
   rounds[1].pieces[0].side = []
   before = copy rounds

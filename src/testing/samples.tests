@@ -327,7 +327,7 @@ test "the samples vary in each thing that a class file can say" {
   expect ["kg", "lb"].all(unit => classes.any(class => class.unit == unit))
 }
 
-test "and so do their kinds and sleeves" {
+test "the samples vary in their kinds and sleeves" {
   classes = List.filled_by(40, seed => sample(seed, 4, 4, has_weights: true).with_kinds(seed))
   sleeves = classes.flat_map(class => class.sleeves.values())
   expect [1, 2, 3].all(count => sleeves.any(sleeve => sleeve.takes.size == count))
