@@ -1,77 +1,21 @@
 // A trainer follows the printed plan to the letter, in a gym that has only what she owns. This
 // knows the class from its sample, and the plan from its text, and shares no code with the program.
 import random
-import ./class_file { read_class }
-import ./planner { arrange }
+import ./testing/planning { plan_text, printed_plan }
+import ./testing/printout { BarChange, CardRow, Change, Printout, Thing, read_printout }
 import ./testing/samples { Sample, SampleClient, SampleExercise, Stock, lifting_class, sample }
-
-// `gear` is its kind, such as "bumper plate".
-data Plate { weight: F64, gear: Text }
-
-// `name` is as printed, such as "20 kg barbell #2". `side` has the plates on each side, from
-// the inside out.
-data Thing { name: Text, side: List<Plate> }
 
 // `pile` counts things by their names without any number, such as "20 kg barbell".
 data Gym { class: Sample, pile: Map<Text, Int>, stations: List<List<Thing>> }
 
-fn between(text: Str, start: Str, end: Str) -> Text {
-  (text.cut_text(start).1 else panic("no '{start}' in '{text}'")).cut_text(end).0
-}
-
-fn float(text: Str) -> F64 { text.to_float() else panic("'{text}' isn't a number") }
-fn whole(text: Str) -> Int { text.to_int() else panic("'{text}' isn't a whole number") }
-
-fn plates(text: Str) -> List<Plate> {
-  text.split_text(" + ").map(plate => {
-    (number, kind) = plate.cut(' ')
-    Plate { weight: float(number), gear: if kind is some(name) { "{name} plate" } else { "plate" } }
-  })
-}
-
-fn Plate.name(self, unit: Str) -> Text { "{@weight} {unit} {@gear}" }
-
-fn things(text: Str) -> List<Thing> {
-  var found = List<Thing>()
-  if text is "nothing" | "-" { return found }
-  for part in text.split_text(", ") {
-    (count, one) = if part.cut_text(" x ") is (digits, some(rest)) {
-      (whole(digits), rest)
-    } else {
-      (1, part)
-    }
-
-    side = if one.contains(" with ") {
-      plates(between(one, " with ", " on each side"))
-    } else {
-      List<Plate>()
-    }
-
-    found.grow_by(count, Thing { name: one.cut_text(" with ").0, side })
-  }
-
-  found
-}
-
-fn Thing.kind(self) -> Text { @name.cut_text(" #").0 }
-
-fn Thing.gear(self, unit: Str) -> Text {
-  kind = @kind()
-  kind.cut_text(" {unit} ").1 else kind
-}
-
-fn Thing.weight(self, unit: Str) -> F64? {
-  (number, some(_)) = @name.cut_text(" {unit} ") else return none
-  float(number) + 2.0 * @side.sum(plate => plate.weight)
-}
-
-// Expects that its plates fit it, and sit heaviest first, with equal weights as they're listed.
-fn Thing.check_plates(self, class: Sample) {
-  if @side.is_empty() { return }
-  sleeve = class.sleeves.get(@gear(class.unit)) else panic("{@name} isn't a bar")
-  expect @side.size <= (sleeve.a_side else @side.size)
-  expect @side.all(plate => sleeve.fits(plate.gear, plate.weight))
-  expect @side == @side.sorted_by(plate => {
+// Expects that a thing's plates fit it, and sit heaviest first, with equal weights as they're
+// listed.
+fn check_plates(class: Sample, thing: Thing) {
+  if thing.side.is_empty() { return }
+  sleeve = class.sleeves.get(thing.gear(class.unit)) else panic("{thing.name} isn't a bar")
+  expect thing.side.size <= (sleeve.a_side else thing.side.size)
+  expect thing.side.all(plate => sleeve.fits(plate.gear, plate.weight))
+  expect thing.side == thing.side.sorted_by(plate => {
     (
       -plate.weight,
       class.stock.find_where(stock => stock.gear == plate.gear) else panic("unlisted"),
@@ -89,15 +33,14 @@ fn kind_of(class: Sample, stock: Stock) -> Text {
   if stock.weight == 0.0 { stock.gear } else { "{stock.weight} {class.unit} {stock.gear}" }
 }
 
-fn Gym.new(class: Sample, set_up: [Str]) -> Gym {
+fn Gym.new(class: Sample, set_up: [List<Thing>]) -> Gym {
   pile = Map.of(class.stock, stock => (kind_of(class, stock), stock.owned))
   var gym = Gym { class, pile, stations: [] }
-  for stop, line in set_up {
-    placed = things(between(line, "Station {stop + 1}: ", "\n"))
+  for placed in set_up {
     for thing in placed {
       gym.fetch(thing.kind(), 1)
       for plate in thing.side { gym.fetch(plate.name(class.unit), 2) }
-      thing.check_plates(class)
+      check_plates(class, thing)
     }
 
     gym.stations.push(placed)
@@ -106,64 +49,63 @@ fn Gym.new(class: Sample, set_up: [Str]) -> Gym {
   gym
 }
 
-fn stop_of(place: Str) -> Int { whole(place.trim_prefix("station ")) - 1 }
-
 fn Gym.position(self, stop: Int, name: Str) -> Int {
   @stations[stop].find_where(thing => thing.name == name) else panic("no {name} at {stop + 1}")
 }
 
-fn Gym.carry(edit self, name: Str, from: Str, to: Str) {
+fn Gym.carry(edit self, name: Str, from: Int?, to: Int?) {
   var thing = Thing { name, side: [] }
-  if from == "the pile" {
-    @fetch(name, 1)
+  if from is some(stop) {
+    at = @position(stop, name)
+    thing = @stations[stop].remove(at)
   } else {
-    at = @position(stop_of(from), name)
-    thing = @stations[stop_of(from)].remove(at)
+    @fetch(name, 1)
   }
 
-  if to == "the pile" {
+  if to is some(stop) {
+    @stations[stop].push(thing)
+  } else {
     expect thing.side.is_empty()
     @fetch(name, -1)
-  } else {
-    @stations[stop_of(to)].push(thing)
   }
 }
 
-fn Gym.follow(edit self, step: Str) {
-  if step.starts_with("Carry ") {
-    for thing in things(between(step, "Carry ", " from ")) {
-      @carry(thing.name, between(step, " from ", " to "), between(step, " to ", "\n"))
-    }
-
-    return
+fn Gym.put_on(edit self, change: BarChange) {
+  at = @position(change.stop, change.bar)
+  for plate in change.plates {
+    @fetch(plate.name(@class.unit), 2)
+    @stations[change.stop][at].side.push(plate)
   }
 
-  stop = stop_of(between(step, " at ", "\n"))
-  at = @position(stop, between(step, " each side of ", " at "))
-  var side = copy @stations[stop][at].side
-  if step.starts_with("Put ") {
-    for plate in plates(between(step, "Put ", " on ")) {
-      @fetch(plate.name(@class.unit), 2)
-      side.push(plate)
-    }
-  } else {
-    for plate in plates(between(step, "Take ", " off ")) {
-      @fetch(plate.name(@class.unit), -2)
-      expect side.pop() == plate
-    }
+  check_plates(@class, @stations[change.stop][at])
+}
+
+fn Gym.take_off(edit self, change: BarChange) {
+  at = @position(change.stop, change.bar)
+  for plate in change.plates {
+    @fetch(plate.name(@class.unit), -2)
+    expect @stations[change.stop][at].side.pop() == plate
   }
 
-  @stations[stop][at].side = side
-  @stations[stop][at].check_plates(@class)
+  check_plates(@class, @stations[change.stop][at])
+}
+
+fn Gym.follow(edit self, changes: [Change]) {
+  for change in changes {
+    match change {
+      :carry(trip) => for thing in trip.things { @carry(thing.name, trip.from, trip.to) }
+      :put_on(plates) => @put_on(plates)
+      :take_off(plates) => @take_off(plates)
+    }
+  }
 }
 
 // Has a client follow one row of their card, taking their equipment from `free`.
-fn do_turn(class: Sample, client: Int, row: [Text], edit free: List<Thing>) -> SampleExercise? {
-  if row[2] == "Rest" { return none }
-  exercise = class.exercises[whole(row[2].trim_prefix("E"))]
+fn do_turn(class: Sample, client: Int, row: CardRow, edit free: List<Thing>) -> SampleExercise? {
+  exercise = class.exercises[try row.exercise]
   expect class.clients[client].avoided(exercise) is none
 
-  kit = things(row[4])
+  kit = row.kit
   expect kit.size == exercise.needs.sum(((count, _)) => count)
   for (count, gear) in exercise.needs {
     expect kit.count(thing => thing.gear(class.unit) == gear) == count
@@ -181,78 +123,36 @@ fn do_turn(class: Sample, client: Int, row: [Text], edit free: List<Thing>) -> S
     }
 
     set = if weight < load { " (set {load})" } else { "" }
-    expect row[3] == "{weight} {class.unit}{each_one}{set}"
+    expect row.load == "{weight} {class.unit}{each_one}{set}"
   }
 
-  if not exercise.is_weighted() { expect row[3] == "-" }
+  if not exercise.is_weighted() { expect row.load == "-" }
 
   exercise
 }
 
-fn block(plan: Str, title: Str) -> List<Text> {
-  between(plan, "\n{title}\n", "\n\n").lines().map(line => Text(line))
-}
-
-fn cells(line: Str) -> List<Text> {
-  line.split_text("  ").map(cell => Text(cell.trim())).filter(cell => not cell.is_empty())
-}
-
-fn steps_before(plan: Str, round: Int) -> List<Text> {
-  title = if round == 0 { "  Before the next lap:" } else { "  Before round {round + 1}:" }
-  lines = block(plan, "CHANGES")
-  start = lines.find_where(line => line.starts_with(title)) else panic("no '{title}'")
-  var steps = List<Text>()
-  for line in lines[start + 1..] { steps.push(line.strip_prefix("    ") else break) }
-  steps
-}
-
-fn run_class(class: Sample, plan: Str) {
-  var gym = Gym(class, block(plan, "SET-UP").map(line => line[..]))
-  stations = block(plan, "STATIONS")[1..].map(line => cells(line))
-  expect stations.map(row => row[1]).sorted()
-    == class.exercises[..class.stations].map(it => it.name)
+fn run_class(class: Sample, plan: Printout) {
+  var gym = Gym(class, plan.set_up)
+  expect plan.stations.map(row => row.exercise).sorted()
+    == List.filled_by(class.stations, at => Int(at))
 
   var last_muscles = List.filled(class.clients.size, List<Text>())
   for turn in 0..class.stations * class.laps {
     round = turn % class.stations
-    if turn > 0 {
-      for step in steps_before(plan, round) { gym.follow(step) }
-    }
+    if turn > 0 { gym.follow(plan.changes[round]) }
 
     var free = copy gym.stations
     for client, person in class.clients {
-      row = cells(block(plan, "CARD FOR {person.name}")[1 + round])
-      start =
-        stations.find_where(it => it[3].split_text(", ").has(person.name)) else panic("no start")
-      stop = (start + round) % class.stations
-      expect row[0] == "{round + 1}" and row[1] == "{stop + 1}"
+      row = plan.cards[client][round]
+      start = plan.stations.find_where(it => it.starters.has(person.name)) else panic("no start")
+      expect row.round == round and row.stop == (start + round) % class.stations
+      if row.exercise is some(at) { expect class.offered_at(row.station).has(at) }
 
-      exercise = do_turn(class, client, row, edit free[stop])
-      offered = class.offered_at(whole(stations[stop][1].trim_prefix("E")))
-      expect row[2] == "Rest" or offered.any(at => row[2] == "E{at}")
-
-      muscles = exercise?.muscles else []
+      muscles = do_turn(class, client, row, edit free[row.stop])?.muscles else []
       expect not muscles.any(muscle => last_muscles[client].has(muscle))
       last_muscles[client] = muscles
     }
   }
-}
-
-// What one row of a card says. `weight` is that of each weighted piece, or 0.
-data CardRow { station: Int, exercise: Int?, weight: F64, kit: List<Thing> }
-
-fn card_rows(class: Sample, plan: Str, name: Str) -> List<CardRow> {
-  stations = block(plan, "STATIONS")
-  block(plan, "CARD FOR {name}")[1..1 + class.stations].map(line => {
-    row = cells(line)
-    station = whole(cells(stations[whole(row[1])])[1].trim_prefix("E"))
-    if row[2] == "Rest" {
-      return CardRow { station, exercise: none, weight: 0.0, kit: [] }
-    }
-
-    weight = if row[3] == "-" { 0.0 } else { float(row[3].cut(' ').0) }
-    CardRow { station, exercise: whole(row[2].trim_prefix("E")), weight, kit: things(row[4]) }
-  })
 }
 
 // Returns the stock that the other clients' cards leave for this one.
@@ -369,8 +269,8 @@ fn notes_on(class: Sample, cards: [List<CardRow>], client: Int, round: Int) -> L
   notes
 }
 
-fn check_notes(class: Sample, plan: Str) {
-  cards = class.clients.map(person => card_rows(class, plan, person.name))
+fn check_notes(class: Sample, plan: Printout) {
+  cards = plan.cards
   var expected = List<Text>()
   for client, person in class.clients {
     for round in 0..class.stations {
@@ -380,7 +280,7 @@ fn check_notes(class: Sample, plan: Str) {
     }
   }
 
-  printed = if plan.contains("\nNOTES\n") { block(plan, "NOTES") } else { List<Text>() }
+  printed = plan.notes
   expect printed.filter(note => not expected.has(note))
     == expected.filter(note => not printed.has(note))
   expect printed == expected
@@ -428,8 +328,8 @@ fn lift_in(class: Sample, client: Int, row: CardRow) -> (SampleExercise, F64)? {
 
 // For each light load, pools that client's weights with each other client's in turn, and expects
 // that no way to split them brings both within the leeway.
-fn check_light_loads(class: Sample, plan: Str) {
-  cards = class.clients.map(person => card_rows(class, plan, person.name))
+fn check_light_loads(class: Sample, plan: Printout) {
+  cards = plan.cards
   for client, card in cards {
     for round, row in card {
       (exercise, load) = lift_in(class, client, row) else continue
@@ -452,8 +352,8 @@ fn check_light_loads(class: Sample, plan: Str) {
 fn rests_on(card: [CardRow]) -> Int { card.count(row => row.exercise is none) }
 
 // Has each client with two fewer rests sit out in turn, and expects that it lets nobody work.
-fn check_rests(class: Sample, plan: Str) {
-  cards = class.clients.map(person => card_rows(class, plan, person.name))
+fn check_rests(class: Sample, plan: Printout) {
+  cards = plan.cards
   for client, card in cards {
     for round, row in card {
       if row.exercise is not none { continue }
@@ -470,13 +370,11 @@ fn check_rests(class: Sample, plan: Str) {
 }
 
 // Returns the stock that stays in the pile for the whole class.
-fn never_out(class: Sample, plan: Str) -> List<Stock> {
-  var gym = Gym(class, block(plan, "SET-UP").map(line => line[..]))
+fn never_out(class: Sample, plan: Printout) -> List<Stock> {
+  var gym = Gym(class, plan.set_up)
   var stock = copy class.stock
   for round in 0..class.stations {
-    if round > 0 {
-      for step in steps_before(plan, round) { gym.follow(step) }
-    }
+    if round > 0 { gym.follow(plan.changes[round]) }
 
     for edit size in stock { size.owned = min(size.owned, gym.pile[kind_of(class, size)]) }
   }
@@ -485,10 +383,10 @@ fn never_out(class: Sample, plan: Str) -> List<Stock> {
 }
 
 // What never leaves the pile could be set up for one client before the class, with no change.
-fn check_loads(class: Sample, plan: Str) {
+fn check_loads(class: Sample, plan: Printout) {
   unused = never_out(class, plan)
-  for person in class.clients {
-    for row in card_rows(class, plan, person.name) {
+  for client, person in class.clients {
+    for row in plan.cards[client] {
       exercise = class.exercises[row.exercise else continue]
       load = person.loads.get(exercise.name) else continue
       weight = heaviest(class, unused, exercise, load) else continue
@@ -500,10 +398,10 @@ fn check_loads(class: Sample, plan: Str) {
 // One client's bars in one round, and how far they're under that client's load.
 data Lift { bars: List<Thing>, under: F64 }
 
-fn lifts_in(class: Sample, plan: Str) -> List<Lift> {
+fn lifts_in(class: Sample, plan: Printout) -> List<Lift> {
   var lifts = List<Lift>()
   for client, person in class.clients {
-    for row in card_rows(class, plan, person.name) {
+    for row in plan.cards[client] {
       (_, load) = lift_in(class, client, row) else continue
       bars = row.kit.filter(thing => class.sleeves.has(thing.gear(class.unit)))
       if not bars.is_empty() { lifts.push(Lift { bars, under: load - row.weight }) }
@@ -515,7 +413,7 @@ fn lifts_in(class: Sample, plan: Str) -> List<Lift> {
 
 // Expects that no plate from the pile could be added at set-up to a bar that's never changed, along
 // with all the bars that have to match it.
-fn check_unchanged_bars(class: Sample, plan: Str) {
+fn check_unchanged_bars(class: Sample, plan: Printout) {
   unused = never_out(class, plan)
   lifts = lifts_in(class, plan)
   for lift in lifts {
@@ -527,7 +425,7 @@ fn check_unchanged_bars(class: Sample, plan: Str) {
       }
     }
 
-    if names.any(name => plan.contains(" each side of {name} at ")) { continue }
+    if names.any(name => plan.changes_plates_on(name)) { continue }
     bar = lift.bars[0]
     sleeve = class.sleeves.get(bar.gear(class.unit)) else panic("a bar has a sleeve")
     if bar.side.size == sleeve.a_side { continue }
@@ -541,10 +439,6 @@ fn check_unchanged_bars(class: Sample, plan: Str) {
 fn drawn_class(seed: Int) -> Sample {
   class = sample(seed, 1 + seed % 7, 1 + seed % 9, has_weights: true)
   if each(false, true) { class.with_kinds(seed) } else { class }
-}
-
-fn printed_plan(class: Sample, steps: Int) -> Text {
-  report(arrange(read_class(class.file()), steps))
 }
 
 test "following the printed plan keeps every rule" {
@@ -619,6 +513,7 @@ fn why_not_finish(person: SampleClient, just_worked: [Text], exercise: SampleExe
 
 // Writes the finisher on a plan that has none, as the trainer would by hand.
 fn finish_by_hand(class: Sample, finisher: [SampleExercise], plan: Str) -> Text {
+  cards = read_printout(class, plan).cards
   first = finisher[0].name
   var parts = plan.trim_end().split_text("\n\n").map(part => Text(part))
   parts[0] += ", then {first}"
@@ -626,7 +521,7 @@ fn finish_by_hand(class: Sample, finisher: [SampleExercise], plan: Str) -> Text 
 
   var notes = List<Text>()
   for client, person in class.clients {
-    last = card_rows(class, plan, person.name)[class.stations - 1].exercise
+    last = cards[client][class.stations - 1].exercise
     worked = if last is some(at) { class.exercises[at].muscles } else { List<Text>() }
     given = finisher.first_where(exercise => why_not_finish(person, worked, exercise) is none)?.name
     parts[parts.size - class.clients.size + client] += "\n  Finish with {given else "a rest"}."
@@ -651,6 +546,5 @@ test "a finisher adds to the heading, the notes and each card, and changes nothi
   line = "finisher: {finisher.map(exercise => exercise.name).join(", ")}"
   file = class.file().replace("[class]", "[class]\n{line}")
   steps = seed % 4 * 50
-  expect report(arrange(read_class(file), steps))
-    == finish_by_hand(class, finisher, printed_plan(class, steps))
+  expect plan_text(file, steps) == finish_by_hand(class, finisher, plan_text(class.file(), steps))
 }

@@ -3,11 +3,21 @@ import ../class_file { read_class }
 import ../compromises { compromises }
 import ../plan { Approved, Plan }
 import ../planner { arrange }
+import ../report { report }
 import ../search { steps_for }
+import ./printout { Printout, read_printout }
+import ./samples { Sample }
 
 pub fn planned(file: Str) -> Approved {
   class = read_class(file)
   arrange(class, steps_for(class))
+}
+
+// A test of many classes searches each for only a few steps, which also leaves more to repair.
+pub fn plan_text(file: Str, steps: Int) -> Text { report(arrange(read_class(file), steps)) }
+
+pub fn printed_plan(class: Sample, steps: Int) -> Printout {
+  read_printout(class, plan_text(class.file(), steps))
 }
 
 pub fn notes_of(approved: Approved) -> List<Text> {
