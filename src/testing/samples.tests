@@ -63,6 +63,11 @@ fn is_device(gear: Str) -> Bool { gear is "mat" | "bench" }
 
 pub fn SampleExercise.is_weighted(self) -> Bool { @needs.any(((_, gear)) => not is_device(gear)) }
 
+// Gives its name as a plan prints it, such as "20 kg barbell".
+pub fn kind_of(class: Sample, stock: Stock) -> Text {
+  if stock.weight == 0.0 { stock.gear } else { "{stock.weight} {class.unit} {stock.gear}" }
+}
+
 // Returns the first thing on the client's list that rules the exercise out.
 pub fn SampleClient.avoided(self, exercise: SampleExercise) -> Text? {
   @avoids.first_where(name => name == exercise.name or exercise.movements.has(name))
