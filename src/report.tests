@@ -1,141 +1,10 @@
 import random
 import ./testing/gym { never_out, run_class }
+import ./testing/obstacles { heaviest, is_short_by_more_than, left_for, lift_in, obstacle }
 import ./testing/planning { plan_text, printed_plan }
 import ./testing/printout { CardRow, Printout, Thing, read_printout }
-import ./testing/samples {
-  Sample, SampleClient, SampleExercise, Stock, kind_of, lifting_class, sample,
-}
-
-// Returns the stock that the other clients' cards leave for this one.
-fn left_for(class: Sample, cards: [List<CardRow>], client: Int, round: Int) -> List<Stock> {
-  var taken = List<Text>()
-  for other, card in cards {
-    if other == client { continue }
-    for thing in card[round].kit {
-      taken.push(thing.kind())
-      for plate in thing.side { taken.grow_by(2, plate.name(class.unit)) }
-    }
-  }
-
-  class.stock.map(stock => Stock {
-    ..stock,
-    owned: stock.owned - taken.count(it => it == kind_of(class, stock)),
-  })
-}
-
-// Tries every way to equip the exercise from `stock`, and returns the heaviest that's within the
-// load. That's 0 if it needs no weights, and none if it can't be equipped.
-fn heaviest(class: Sample, stock: [Stock], exercise: SampleExercise, load: F64) -> F64? {
-  var best = 0.0
-  for (count, gear) in exercise.needs {
-    // Each way is a weight, and the fewest plates on a side that make it.
-    var ways = stock.filter(it => it.gear == gear and it.owned >= count).map(it => (it.weight, 0))
-    if class.sleeves.get(gear) is some(sleeve) {
-      for plate in stock.filter(it => sleeve.fits(it.gear, it.weight)) {
-        for _ in 0..plate.owned / (2 * count) {
-          ways += ways.map(((weight, plates)) => (weight + 2.0 * plate.weight, plates + 1))
-          ways.retain(
-            ((weight, plates)) => weight <= load and plates <= (sleeve.a_side else plates)
-          )
-          ways.sort_by(way => way)
-          ways.dedup_by(way => way.0)
-        }
-      }
-    }
-
-    best = max(best, (try ways.filter(way => way.0 <= load).max_by(way => way.0)).0)
-  }
-
-  best
-}
-
-fn is_short_by_more_than(percent: Int, weight: F64, load: F64) -> Bool {
-  (load - weight) * 100.0 > F64(percent) * load
-}
-
-// Returns why the client can't have the exercise in this round, or none if they could have had it.
-fn obstacle(class: Sample, cards: [List<CardRow>], client: Int, round: Int, at: Int) -> Text? {
-  person = class.clients[client]
-  exercise = class.exercises[at]
-  if person.avoided(exercise) is some(name) { return "avoids {name}" }
-  if exercise.is_weighted() and not person.loads.has(exercise.name) { return "no load is set" }
-  load = person.loads.get(exercise.name) else 0.0
-  best = heaviest(class, class.stock, exercise, load) else return "no equipment suits"
-
-  for neighbor in [round - 1, round + 1] {
-    if class.laps == 1 and not 0 <= neighbor < class.stations { continue }
-    other =
-      class.exercises[cards[client][neighbor.floor_mod(class.stations)].exercise else continue]
-    if exercise.muscles.first_where(muscle => other.muscles.has(muscle)) is some(muscle) {
-      return "it would work {muscle} twice in a row"
-    }
-  }
-
-  // Any load is better than a rest, but only one that's near enough is better than an alternative.
-  tolerated = if cards[client][round].exercise is none { 100 } else { max(class.leeway, 30) }
-  if is_short_by_more_than(tolerated, best, load) { return "the weights are much too light" }
-  free = heaviest(class, left_for(class, cards, client, round), exercise, load)
-  if free is some(weight) and not is_short_by_more_than(tolerated, weight, load) { return none }
-  "the equipment is in use"
-}
-
-// Works out the notes on one turn, and expects that no compromise in it could have been avoided.
-fn notes_on(class: Sample, cards: [List<CardRow>], client: Int, round: Int) -> List<Text> {
-  row = cards[client][round]
-  var notes = List<Text>()
-  if row.exercise != row.station {
-    why = obstacle(class, cards, client, round, row.station) else "for no reason"
-    what = if row.exercise is some(at) { "E{at}" } else { "REST" }
-    notes.push("{what} in place of E{row.station} ({why})")
-  }
-
-  given = row.exercise else {
-    for at in class.offered_at(row.station) {
-      expect obstacle(class, cards, client, round, at) is not none
-    }
-
-    return notes
-  }
-
-  exercise = class.exercises[given]
-  load = class.clients[client].loads.get(exercise.name) else return notes
-  if is_short_by_more_than(class.leeway, row.weight, load) {
-    expect heaviest(class, left_for(class, cards, client, round), exercise, load) == row.weight
-    why = if heaviest(class, class.stock, exercise, load) == row.weight {
-      "no weight is nearer"
-    } else {
-      "heavier weights are in use"
-    }
-
-    notes.push("{exercise.name} is light, at {row.weight} {class.unit} ({why})")
-  }
-
-  // A load that's much too light is the last resort before a rest.
-  if is_short_by_more_than(max(class.leeway, 30), row.weight, load) {
-    for at in class.offered_at(row.station) {
-      expect obstacle(class, cards, client, round, at) is not none
-    }
-  }
-
-  notes
-}
-
-fn check_notes(class: Sample, plan: Printout) {
-  cards = plan.cards
-  var expected = List<Text>()
-  for client, person in class.clients {
-    for round in 0..class.stations {
-      for note in notes_on(class, cards, client, round) {
-        expected.push("  {person.name}, round {round + 1}: {note}")
-      }
-    }
-  }
-
-  printed = plan.notes
-  expect printed.filter(note => not expected.has(note))
-    == expected.filter(note => not printed.has(note))
-  expect printed == expected
-}
+import ./testing/samples { Sample, SampleClient, SampleExercise, Stock, lifting_class, sample }
+import ./testing/true_notes { check_notes }
 
 // A way to make a client's weights. `left` is the stock that it leaves.
 data Way { weight: F64, plates: Int, left: List<Stock> }
@@ -169,12 +38,6 @@ fn all_ways(class: Sample, stock: [Stock], exercise: SampleExercise, load: F64) 
   }
 
   ways
-}
-
-// Returns the exercise on a row of the client's card and their load for it, if it has weights.
-fn lift_in(class: Sample, client: Int, row: CardRow) -> (SampleExercise, F64)? {
-  exercise = class.exercises[try row.exercise]
-  (exercise, try class.clients[client].loads.get(exercise.name))
 }
 
 // For each light load, pools that client's weights with each other client's in turn, and expects
