@@ -1,5 +1,8 @@
 import ./class_file { read_class }
 import ./planner { arrange }
+import ./testing/planning { printed_plan }
+import ./testing/samples { drawn_class }
+import ./testing/true_notes { check_notes }
 
 const file = """
   [class]
@@ -92,4 +95,10 @@ test "a finisher's note gives what the client avoids, or else the muscle that th
     + "\navoid: {avoids}\n[exercise Crunch]\nworks: core"
   expect compromises(arrange(read_class(text), 0))
     == "NOTES\n  Ann, finisher: Crunch in place of Lunge ({reason})\n"
+}
+
+test "the notes give every rest, alternative and light load, each with its true reason" {
+  seed = each(0..3000)
+  class = drawn_class(seed)
+  check_notes(class, printed_plan(class, if seed < 400 { seed % 4 * 100 } else { seed % 4 * 10 }))
 }

@@ -1,6 +1,7 @@
 import ./class_file { read_class }
-import ./testing/planning { rests_by_client }
-import ./testing/samples { sample }
+import ./testing/gym { run_class }
+import ./testing/planning { printed_plan, rests_by_client }
+import ./testing/samples { drawn_class, sample }
 
 test "any class gets a plan that passes the rules, however short the search" {
   seed = each(0..300)
@@ -24,4 +25,10 @@ test "sharing out rests never adds one" {
 
   _ = share_rests(class, choices, edit draft)
   expect rests_by_client(build_plan(class, choices, draft)).sum() == unshared
+}
+
+test "following the printed plan keeps every rule" {
+  seed = each(0..400)
+  class = drawn_class(seed)
+  run_class(class, printed_plan(class, seed % 4 * 400))
 }

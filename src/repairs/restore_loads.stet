@@ -7,7 +7,7 @@ import ../rotation { Choices, Draft, deal }
 import ./additions { Addition }
 
 // Counts how many of each item stay in the pile for the whole lap.
-fn never_out(class: Class, choices: Choices, draft: Draft) -> List<Int> {
+fn unused_stock(class: Class, choices: Choices, draft: Draft) -> List<Int> {
   floor = lay_out(class, deal(class, choices, draft))
   var pile = class.equipment.whole_stock()
   for round in 0..draft.order.size {
@@ -23,7 +23,7 @@ fn never_out(class: Class, choices: Choices, draft: Draft) -> List<Int> {
 // A menu has only a few of a bar's loadings, so it may lack a heavier one that could be set up
 // before the class from what nobody uses.
 fn unlisted_loads(class: Class, choices: Choices, draft: Draft) -> List<Addition> {
-  unused = class.equipment.with_all_devices(never_out(class, choices, draft))
+  unused = class.equipment.with_all_devices(unused_stock(class, choices, draft))
   var additions = List<Addition>()
   for round, turns in deal(class, choices, draft).turns {
     for client, turn in turns {

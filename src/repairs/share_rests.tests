@@ -1,4 +1,7 @@
-import ../testing/planning { planned, rests_by_client }
+import ../testing/obstacles { obstacle }
+import ../testing/planning { planned, printed_plan, rests_by_client }
+import ../testing/printout { CardRow, Printout }
+import ../testing/samples { Sample, drawn_class }
 
 test "two clients who go around together take turns on the one machine" {
   plan = planned("""
@@ -48,4 +51,30 @@ test "two clients at different stations take turns, though the one bar then has 
     Row: 40
     """).plan
   expect rests_by_client(plan) == [1, 1]
+}
+
+fn rests_on(card: [CardRow]) -> Int { card.count(row => row.exercise is none) }
+
+// Has each client with two fewer rests sit out in turn, and expects that it lets nobody work.
+fn check_rests(class: Sample, plan: Printout) {
+  cards = plan.cards
+  for client, card in cards {
+    for round, row in card {
+      if row.exercise is not none { continue }
+      for other in 0..cards.size {
+        if rests_on(cards[other]) > rests_on(card) - 2 { continue }
+        var swapped = copy cards
+        swapped[other][round].kit = []
+        for at in class.offered_at(row.station) {
+          expect obstacle(class, swapped, client, round, at) is not none
+        }
+      }
+    }
+  }
+}
+
+test "nobody rests where a client with two fewer rests could rest in their place" {
+  seed = each(0..1500)
+  class = drawn_class(seed)
+  check_rests(class, printed_plan(class, seed % 4 * 50))
 }

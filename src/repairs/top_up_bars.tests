@@ -1,5 +1,9 @@
 import ../class_file { read_class }
-import ../testing/planning { planned }
+import ../testing/gym { never_out, run_class }
+import ../testing/obstacles { lift_in }
+import ../testing/planning { planned, printed_plan }
+import ../testing/printout { Printout, Thing }
+import ../testing/samples { Sample, drawn_or_lifting_class }
 
 // The items are the 5s, the 1s and the handles.
 fn curling(plates: Str, limits: Str = "") -> Class {
@@ -85,4 +89,53 @@ test "a bar that two clients share isn't left light while plates lie in the pile
       else panic("everyone presses")
     expect approved.weighted_pieces(client, round)[0].weight(approved.class.equipment) >= 100
   }
+}
+
+// One client's bars in one round, and how far they're under that client's load.
+data Lift { bars: List<Thing>, under: F64 }
+
+fn lifts_in(class: Sample, plan: Printout) -> List<Lift> {
+  var lifts = List<Lift>()
+  for client, person in class.clients {
+    for row in plan.cards[client] {
+      (_, load) = lift_in(class, client, row) else continue
+      bars = row.kit.filter(thing => class.sleeves.has(thing.gear(class.unit)))
+      if not bars.is_empty() { lifts.push(Lift { bars, under: load - row.weight }) }
+    }
+  }
+
+  lifts
+}
+
+// Expects that no plate from the pile could be added at set-up to a bar that's never changed, along
+// with all the bars that have to match it.
+fn check_unchanged_bars(class: Sample, plan: Printout) {
+  unused = never_out(class, plan)
+  lifts = lifts_in(class, plan)
+  for lift in lifts {
+    var names = Set.of(lift.bars.map(bar => bar.name)), under = lift.under
+    for _ in lifts {
+      for other in lifts.filter(it => it.bars.any(bar => names.has(bar.name))) {
+        names.extend(other.bars.map(bar => bar.name))
+        under = min(under, other.under)
+      }
+    }
+
+    if names.any(name => plan.changes_plates_on(name)) { continue }
+    bar = lift.bars[0]
+    sleeve = class.sleeves.get(bar.gear(class.unit)) else panic("a bar has a sleeve")
+    if bar.side.size == sleeve.a_side { continue }
+    for plate in unused.filter(it => sleeve.fits(it.gear, it.weight)) {
+      expect plate.owned < 2 * names.size or 2.0 * plate.weight > under
+    }
+  }
+}
+
+test "a bar that's never changed has each plate from the pile that its users can take" {
+  seed = each(0..500)
+  var class = drawn_or_lifting_class(seed)
+  for edit stock in class.stock { stock.owned *= 1 + seed % 2 }
+  plan = printed_plan(class, seed % 5 * 100)
+  check_unchanged_bars(class, plan)
+  run_class(class, plan)
 }

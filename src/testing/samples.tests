@@ -225,6 +225,20 @@ pub fn lifting_class(seed: Int, stations: Int, clients: Int) -> Sample {
   class
 }
 
+// Each seed is tried with plain plates, and then with kinds and sleeves.
+pub fn drawn_class(seed: Int) -> Sample {
+  class = sample(seed, 1 + seed % 7, 1 + seed % 9, has_weights: true)
+  if each(false, true) { class.with_kinds(seed) } else { class }
+}
+
+pub fn drawn_or_lifting_class(seed: Int) -> Sample {
+  if each(false, true) {
+    drawn_class(seed)
+  } else {
+    lifting_class(seed, 1 + seed % 4, 2 + seed % 3)
+  }
+}
+
 pub fn SampleSleeve.fits(self, gear: Str, weight: F64) -> Bool {
   @takes.has(gear) and weight <= (@none_over else weight)
 }
