@@ -2,7 +2,9 @@
 // let an excluded movement or a repeated muscle through.
 import unicode
 import ./class { Class, Client, Exercise, Need, Station }
-import ./equipment { Equipment, Weight, read_count, read_equipment, read_weight, split_count }
+import ./equipment { Equipment, Weight }
+import ./equipment_section { find_gear, read_equipment }
+import ./quantities { read_count, read_weight, split_count }
 import ./sections { Entry, Mistake, Section, same_name }
 
 const default_leeway = 10
@@ -83,7 +85,7 @@ fn read_leeway(settings: Section) -> Size {
 fn implied_count(entry: Entry, name: Str, equipment: Equipment) -> Text {
   key = unicode.name_key(name)
   if key.ends_with("s") and not key.ends_with("ss") {
-    example = if equipment.find_gear(name) is none { "dumbbells" } else { name }
+    example = if find_gear(equipment, name) is none { "dumbbells" } else { name }
     fail entry.mistake("'{name}' needs a count, as in '2 x {example}' or '1 x {example}'")
   }
 
@@ -95,7 +97,7 @@ fn read_needs(section: Section, equipment: Equipment) -> List<Need> {
   var needs = List<Need>()
   for part in entry.parts() {
     (digits, name) = split_count(part) else (implied_count(entry, part, equipment), part)
-    gear = equipment.find_gear(name) else fail entry.mistake("'{name}' isn't in [equipment]")
+    gear = find_gear(equipment, name) else fail entry.mistake("'{name}' isn't in [equipment]")
     count = read_count(entry, digits)
     if count == 0 {
       fail entry.mistake("an exercise needs at least 1 of '{name}'")

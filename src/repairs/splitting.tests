@@ -1,4 +1,4 @@
-import ../equipment { read_equipment }
+import ../equipment_section { read_equipment }
 import ../sections
 
 // The bar is the last gear, and there are two of it.

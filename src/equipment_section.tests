@@ -21,8 +21,8 @@ test "each role is told from how its line is written" {
 
 test "gear is found in the singular or the plural" {
   equipment = equipment_of("dumbbells: 2 x 5\nmat: 1")
-  expect equipment.find_gear("Dumbbell") == 0 and equipment.find_gear("mats") == 1
-  expect equipment.find_gear("bench") is none
+  expect find_gear(equipment, "Dumbbell") == 0 and find_gear(equipment, "mats") == 1
+  expect find_gear(equipment, "bench") is none
 }
 
 test "a line that could be misread is refused" {
