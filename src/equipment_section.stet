@@ -1,7 +1,7 @@
 // Reads the [equipment] section of a class file.
 import unicode
 import ./equipment { Equipment, Gear, Item, Sleeve }
-import ./quantities { max_count, read_count, read_weight, split_count }
+import ./quantities { parse_count, read_count, read_weight, split_count }
 import ./sections { Entry, same_name }
 
 // Lets "2 x dumbbells" name the gear "dumbbell", and the other way around.
@@ -13,20 +13,6 @@ pub fn find_gear(equipment: Equipment, name: Str) -> Size? {
   equipment.gear.find_where(gear => same_gear(gear.name, name))
 }
 
-fn add_sizes(edit equipment: Equipment, entry: Entry, sizes: [Text], unit: Str) {
-  gear = equipment.gear.size - 1
-  for size in sizes {
-    (count, what) = split_count(size)
-      else fail entry.mistake("expected a count and a weight, such as '2 x 10', but got '{size}'")
-    weight = read_weight(entry, what, unit)
-    if equipment.items.any(item => item.gear == gear and item.weight == weight) {
-      fail entry.mistake("the weight {what} is listed twice")
-    }
-
-    equipment.items.push(Item { gear, weight, owned: read_count(entry, count) })
-  }
-}
-
 // Gives "Bumper plate" for "Bumper PLATES", and none for a name that doesn't end that way.
 fn plate_name(name: Str) -> Text? {
   if not unicode.name_key(name).trim_suffix("s").ends_with("plate") { return none }
@@ -35,6 +21,7 @@ fn plate_name(name: Str) -> Text? {
 
 // A line's parts, by what they say, and without the words that their fields are named for.
 data Line {
+  entry: Entry,
   sizes: List<Text> = [],
   takes: List<Text> = [],
   a_side: List<Text> = [],
@@ -42,7 +29,7 @@ data Line {
 }
 
 fn Line.new(entry: Entry) -> Line {
-  var line = Line {}
+  var line = Line { entry }
   for part in entry.parts() {
     (word, rest) = part.cut(' ')
     if same_name(word, "takes") {
@@ -56,14 +43,20 @@ fn Line.new(entry: Entry) -> Line {
     }
   }
 
-  for (words, limits) in [("a side", line.a_side.size), ("none over", line.none_over.size)] {
-    if limits > 1 { fail entry.mistake("'{words}' is given twice") }
-    if limits > 0 and line.takes.is_empty() {
-      fail entry.mistake("'{words}' is only for a bar, whose line says which plates it takes")
-    }
-  }
-
   line
+}
+
+// Plain plates are never a device, so `plates: 4` is a line that lacks its weights.
+fn Line.is_device(self) -> Bool {
+  is_only_a_count = @takes.is_empty() and @sizes.size == 1 and split_count(@sizes[0]) is none
+  is_only_a_count and not same_gear(@entry.key, "plate")
+}
+
+// A bar's sleeve is filled in later.
+fn Line.gear(self) -> Gear {
+  if @is_device() { return Gear { name: @entry.key, role: :device } }
+  if plate_name(@entry.key) is some(name) { return Gear { name, role: :plate } }
+  Gear { name: @entry.key, role: if @takes.is_empty() { :weight } else { :bar } }
 }
 
 table unit_meant_by(word: Str) -> Str? {
@@ -79,92 +72,97 @@ fn names_other_unit(name: Str, unit: Str) -> Bool {
   words.any(word => unit_meant_by(word.trim_suffix("s")) is some(meant) and meant != unit)
 }
 
-fn add(edit equipment: Equipment, entry: Entry, unit: Str) {
-  if find_gear(equipment, entry.key) is not none {
-    fail entry.mistake("'{entry.key}' is listed twice")
-  }
-
-  line = Line(entry)
-  takes_plates = not line.takes.is_empty()
-  sizes = line.sizes
-  if sizes.is_empty() {
-    fail entry.mistake("expected how many there are, such as '2' or '2 x 10'")
-  }
-
-  is_only_a_count = not takes_plates and sizes.size == 1 and split_count(sizes[0]) is none
-  if is_only_a_count and not same_gear(entry.key, "plate") {
-    equipment.items.push(Item {
-      gear: equipment.gear.size,
-      weight: 0,
-      owned: read_count(entry, sizes[0]),
-    })
-
-    equipment.gear.push(Gear { name: entry.key, role: :device })
-    return
-  }
-
-  if names_other_unit(entry.key, unit) {
-    fail entry.mistake(
-      "'{entry.key}' names another unit than the class's; give its name and weights in {unit}"
-    )
-  }
-
-  if plate_name(entry.key) is some(name) {
-    if takes_plates { fail entry.mistake("a plate can't take plates") }
-    add_kind(edit equipment, entry, Gear { name, role: :plate })
-  } else {
-    equipment.gear.push(Gear { name: entry.key, role: if takes_plates { :bar } else { :weight } })
-  }
-
-  add_sizes(edit equipment, entry, sizes, unit)
-}
-
 // "micro plates" and "microplates" would both print as "0.5 micro" on a bar.
-fn add_kind(edit equipment: Equipment, entry: Entry, kind: Gear) {
-  if equipment.gear.any(
-    gear => gear.role == :plate and same_name(gear.plate_kind(), kind.plate_kind())
-  ) {
-    fail entry.mistake("'{entry.key}' is listed twice")
+fn print_alike(a: Gear, b: Gear) -> Bool {
+  a.role == :plate and b.role == :plate and same_name(a.plate_kind(), b.plate_kind())
+}
+
+// Returns the first thing that's wrong with the line's name, or with which parts it has. `gear` is
+// its own, and `earlier` is that of the lines above it.
+fn Line.refusal(self, gear: Gear, earlier: [Gear], unit: Str) -> Text? {
+  name = @entry.key
+  if earlier.any(other => same_gear(other.name, name)) { return "'{name}' is listed twice" }
+  for (words, limits) in [("a side", @a_side.size), ("none over", @none_over.size)] {
+    if limits > 1 { return "'{words}' is given twice" }
+    if limits > 0 and @takes.is_empty() {
+      return "'{words}' is only for a bar, whose line says which plates it takes"
+    }
   }
 
-  equipment.gear.push(kind)
+  if @sizes.is_empty() {
+    return "expected how many there are, such as '2' or '2 x 10'"
+  }
+
+  if gear.role != :device and names_other_unit(name, unit) {
+    return "'{name}' names another unit than the class's; give its name and weights in {unit}"
+  }
+
+  if gear.role == :plate and not @takes.is_empty() { return "a plate can't take plates" }
+  if earlier.any(other => print_alike(other, gear)) { return "'{name}' is listed twice" }
+  none
 }
 
-fn read_most_plates(entry: Entry, text: Str) -> Size {
-  if text.to_int() is some(count) and 1 <= count <= max_count { return count }
-  fail entry.mistake("'a side' needs a whole number from 1 to 10000, as in '3 a side'")
+// `gear` is the line's position in the section.
+fn Line.read_items(self, gear: Size, unit: Str) -> List<Item> {
+  if @is_device() {
+    return [Item { gear, weight: 0, owned: read_count(@entry, @sizes[0]) }]
+  }
+
+  var items = List<Item>()
+  for size in @sizes {
+    (count, what) = split_count(size)
+      else fail @entry.mistake("expected a count and a weight, such as '2 x 10', but got '{size}'")
+    weight = read_weight(@entry, what, unit)
+    if items.any(item => item.weight == weight) {
+      fail @entry.mistake("the weight {what} is listed twice")
+    }
+
+    items.push(Item { gear, weight, owned: read_count(@entry, count) })
+  }
+
+  items
 }
 
-fn read_sleeve(equipment: Equipment, entry: Entry, unit: Str) -> Sleeve {
-  line = Line(entry)
+fn Line.read_sleeve(self, listed: [Gear], unit: Str) -> Sleeve {
   var sleeve = Sleeve {}
-  if line.a_side.first() is some(text) { sleeve.most_plates = read_most_plates(entry, text) }
-  if line.none_over.first() is some(text) { sleeve.heaviest = read_weight(entry, text, unit) }
-  for name in line.takes {
-    if equipment.gear.find_where(gear => gear.role == :plate and same_gear(gear.name, name))
-        is some(kind) {
+  if @a_side.first() is some(text) {
+    most = parse_count(text, least: 1)
+      else fail @entry.mistake("'a side' needs a whole number from 1 to 10000, as in '3 a side'")
+    sleeve.most_plates = most
+  }
+
+  if @none_over.first() is some(text) { sleeve.heaviest = read_weight(@entry, text, unit) }
+  for name in @takes {
+    if listed.find_where(gear => gear.role == :plate and same_gear(gear.name, name)) is some(kind) {
       sleeve.kinds.push_unique(kind)
     } else if not same_gear(name, "plate") {
-      fail entry.mistake("'{name}' isn't a kind of plate in [equipment]")
+      fail @entry.mistake("'{name}' isn't a kind of plate in [equipment]")
     }
   }
 
   sleeve
 }
 
-pub fn read_equipment(entries: [Entry], unit: Str) -> Equipment {
-  var equipment = Equipment { gear: [], items: [] }
-  for entry in entries { add(edit equipment, entry, unit) }
+// The plates of all kinds come first, in the order that they sit on a bar. The other items follow
+// line by line, heaviest first.
+fn in_order(items: [Item], gear: [Gear]) -> List<Item> {
+  plates = items.filter(item => gear[item.gear].role == :plate)
+  others = items.filter(item => gear[item.gear].role != :plate)
+  plates.sorted_by(item => (-item.weight.units, item.gear))
+    + others.sorted_by(item => (item.gear, -item.weight.units))
+}
 
-  // A bar may come before the plates that it takes.
-  for at, entry in entries {
-    equipment.gear[at].sleeve = read_sleeve(equipment, entry, unit)
+pub fn read_equipment(entries: [Entry], unit: Str) -> Equipment {
+  lines = entries.map(entry => Line(entry))
+  var listed = List<Gear>(), items = List<Item>()
+  for at, line in lines {
+    gear = line.gear()
+    if line.refusal(gear, listed, unit) is some(message) { fail line.entry.mistake(message) }
+    listed.push(gear)
+    items.append(line.read_items(at, unit))
   }
 
-  items = equipment.items.sorted_by(item => {
-    group = if equipment.gear[item.gear].role == :plate { -1 } else { item.gear }
-    (group, -item.weight.units, item.gear)
-  })
-
-  Equipment { gear: equipment.gear, items }
+  // A bar may come before the plates that it takes.
+  for at, line in lines { listed[at].sleeve = line.read_sleeve(listed, unit) }
+  Equipment { gear: listed, items: in_order(items, listed) }
 }

@@ -4,7 +4,7 @@ import ./sections { Entry }
 
 // These are far beyond any real class, and keep every total of weights and counts from overflowing.
 const max_weight: Weight = 10_000
-pub const max_count = 10_000
+const max_count = 10_000
 
 // Reads "12.5" or "12.5 kg". Any unit but the class's own is refused, and not converted.
 pub fn read_weight(entry: Entry, text: Str, unit: Str) -> Weight {
@@ -17,9 +17,13 @@ pub fn read_weight(entry: Entry, text: Str, unit: Str) -> Weight {
   weight
 }
 
+pub fn parse_count(text: Str, least: Size) -> Size? {
+  if text.to_int() is some(count) and least <= count <= max_count { count } else { none }
+}
+
 pub fn read_count(entry: Entry, text: Str) -> Size {
-  if text.to_int() is some(count) and 0 <= count <= max_count { return count }
-  fail entry.mistake("'{text}' isn't a whole number from 0 to 10000")
+  parse_count(text, least: 0)
+    else fail entry.mistake("'{text}' isn't a whole number from 0 to 10000")
 }
 
 // Splits "2 x 10" into its count and the rest. Returns none if the text doesn't begin that way.
