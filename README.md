@@ -1,16 +1,76 @@
 # circuit
 
-Arranges the stations and starting positions of a small circuit class, so that clients never need
-the same weights at once. From your exercises, equipment and clients, it orders the stations, picks
-alternatives and staggers the clients so that plates rarely need changing.
+This command plans a small circuit class for a trainer who has only a limited pile of weights. You list
+your exercises, your equipment, and each client's loads and the movements that they have to avoid. It
+orders the stations, picks alternatives and staggers the clients, so that they never need the same
+weights at once, and plates rarely need changing.
 
-    stet build
-    tmp/main examples/small.txt
+## Planning a class
 
-It prints the stations, notes on anyone who gets less than you asked for, the set-up, the changes
-between rounds and a card for each client. This is part of [that plan](examples/small.plan.txt):
+Describe the class in a text file. This one is [examples/small.txt](examples/small.txt):
 
 ```
+[class Friday]
+laps: 2
+muscles: legs, shoulders, core
+movements: overhead
+
+[equipment]
+plates: 2 x 10, 2 x 5
+barbell: 1 x 20, takes plates
+dumbbell: 2 x 6
+mat: 1
+
+[station Back squat]
+works: legs
+needs: barbell
+
+[station Shoulder press]
+works: shoulders
+movements: overhead
+needs: 2 x dumbbell
+alternatives: Lateral raise
+
+[station Plank]
+works: core
+needs: mat
+
+[exercise Lateral raise]
+works: shoulders
+needs: 2 x dumbbell
+
+[client Ann]
+avoid: overhead
+Back squat: 42.5
+Lateral raise: 6
+
+[client Ben]
+Back squat: 50
+Shoulder press: 6
+```
+
+Then build the program, and give it the file:
+
+```
+stet build
+tmp/main examples/small.txt
+```
+
+It prints the stations, notes on anyone who gets less than you asked for, the set-up, the changes
+between rounds and a card for each client:
+
+```
+Friday: 2 clients, 3 stations, 2 laps
+
+STATIONS
+  Station  Exercise        Works      Starts here
+  1        Back squat      legs       Ann
+  2        Shoulder press  shoulders  Ben
+  3        Plank           core       -
+
+NOTES
+  Ann, round 2: Lateral raise in place of Shoulder press (avoids overhead)
+
 SET-UP
   Station 1: 20 kg barbell with 10 on each side
   Station 2: 2 x 6 kg dumbbell
@@ -29,9 +89,19 @@ CARD FOR Ann
   2      2        Lateral raise  6 kg each         2 x 6 kg dumbbell
   3      3        Plank          -                 mat
   Go around 2 times.
+
+CARD FOR Ben
+  Round  Station  Exercise        Load       Equipment
+  1      2        Shoulder press  6 kg each  2 x 6 kg dumbbell
+  2      3        Plank           -          mat
+  3      1        Back squat      50 kg      20 kg barbell with 10 + 5 on each side
+  Go around 2 times.
 ```
 
-Give `-` to read standard input. The exit code is 0 for a plan, 1 for a mistake in the class file,
+These plates can't make Ann's 42.5 kg, so she gets 40, and her card shows the set load beside it. That
+needs no note, because it's within the leeway, which is 10% unless you change it.
+
+Give `-` in place of the file to read standard input. The exit code is 0 for a plan, 1 for a mistake in the class file,
 2 for a wrong argument or a file that can't be read, and 3 if the plan couldn't be written.
 
 ## The class file
@@ -123,16 +193,22 @@ load. A pair of handles gets them only if there are enough for both.
   can take a minute, and a very large one longer. Nothing is printed meanwhile.
 - Plates under a name that doesn't end in "plate" or "plates", such as `bumpers`, are taken for fixed
   weights, and stay off the bars. There's no warning, unless a bar `takes` them.
+- A bar whose line has no `takes` stays empty, and the note only says "no weight is nearer".
 - Two weights that differ by less than a 2,000th of a load may be taken for the same, so with odd
   plates a load can be some tens of grams under the heaviest that fits.
+- A client's choices don't include every way to load a bar, so even in a small class a load can be
+  lighter than it need be.
 - To bring a light load within the leeway, the program tries at most 200,000 ways to split the plates
   between two bars. That's always enough for 10 pairs of plates, and in trials it only ran out with
   hundreds of plates of odd weights, and no leeway. It may also miss a way that needs three or more
   clients to change their plates at once.
+- A client may rest where sharing a station would have let them work.
+- Sharing out rests ignores the finisher, so a client who gains the last round may lose their first
+  choice of finisher.
 
 ## How sure it is
 
-**Proved, for any class.**
+### Proved, for any class
 - No round uses more of any device, or of any kind and weight of plate, than you own. That counts both
   sides of every bar, plates left on idle bars and pieces waiting at a station.
 - Each client's finisher is the first on the line that they don't avoid, and that shares no muscle
@@ -140,74 +216,59 @@ load. A pair of handles gets them only if there are enough for both.
 
 A bar's two sides are always equal, because a plan holds only one list of plates for both.
 
-**Proved in part.** These are proved of one step of the planning, and not of later ones such as adding
-plates to a bar that's never changed. That the finished plan still keeps them is checked on every run.
-- No client gets a movement or exercise that they avoid, or more than their load, counting the bar.
-  This is proved of the choices that are listed for them at each station.
-- No bar gets a kind of plate that it doesn't take, one that's too heavy for it, or more than it holds.
-  This is proved of the same choices.
-- No client works a muscle group in consecutive rounds. This is proved of the step that picks from
-  those choices.
+### Proved in part
+These are proved of one step of the planning, and not of the later steps that adjust the plan.
+- The choices that are listed for a client have no movement or exercise that they avoid, and no more
+  than their load, counting the bar.
+- In those choices, no bar has a kind of plate that it doesn't take, one that's too heavy for it, or
+  more than it holds.
+- The step that picks from those choices never has a client work a muscle group in consecutive rounds.
 
 The proofs don't cover reading the class file or printing the plan, and don't rule out a crash. Nor do
-they say that the plan is a good one: laps of nothing but rests would meet them. A client's choices
-don't include every way to load a bar, so even in a small class a load can be lighter than it need be.
+they say that the plan is a good one, since laps of nothing but rests would meet them.
 
-**Checked on every run.** If the finished plan ever broke one of these rules, the program would stop
-and print no plan.
-- No round has more of any plate or device out than you own.
-- No bar has a plate that doesn't fit it, more plates than it holds, or plates out of order, even
-  while it's idle or between two steps of a change.
-- No client has an excluded movement, even as a finisher, or more than their load.
-- No client works a muscle group in consecutive rounds, even from one lap to the next, or from the last
-  round to the finisher.
+### Checked on every run
+If the finished plan ever broke one of these rules, the program would stop and print no plan.
+- No round has more out than you own, and a bar's plates always fit it and sit in order.
+- No client has an excluded movement or more than their load, or works a muscle group twice in a row,
+  even across two laps or in the finisher.
 - Each client visits every station, and has just what their exercise needs. Their finisher is on the
   line, and needs nothing.
-- Each change between rounds can be made in the order given, with only what you own, and with plates
-  only coming off and going on at the outside end. Together they leave the equipment as the next round
-  needs it.
+- The changes can be made in the order given, with only what you own, and with plates only moving at
+  the outside end. They leave the equipment as the next round needs it.
 
-**Only tested.**
-- Reading the class file, including kinds, `takes`, `a side`, `none over` and `finisher`, and that a
-  plural with no count, a kind that nothing uses and a finisher that needs equipment are refused.
-- The printed text. For 400 random classes, a test follows the printed set-up, changes and cards, and
-  checks the rules again from those alone, and each "(set N)". Each is tried with plain plates, and again
-  with up to three kinds and drawn sleeves, as are the classes for the notes and loads below.
-- That the search's plans pass the checks other than the stock's, and that the checks are right.
-- The notes. For 3,000 random classes, a test works out from the cards every rest, alternative and
-  light load, and its reason. It also checks that nobody rests, or has a light load, when the
-  equipment that the others leave would give them more, and that a load that's much too light is a
-  last resort.
-- That two clients' weights are pooled to avoid a light load. For 1,800 random classes, a third of them
-  mostly barbells with micro plates, a test tries every split for each light load on the cards.
-- That rests are shared out. For 1,500 random classes, a test tries on the printed cards each way for a
-  client with two fewer to rest instead. In 400 more, sharing them out adds no rest.
-- That a `finisher` line changes nothing else, that every card says how its client finishes, and that
-  anyone who doesn't get the first choice has a note with the true reason. For 500 random classes, a
-  test writes the finisher by hand on the plan that has none, and compares the whole text.
-- That a load is only lightened to save changes. In 2,000 random classes, no load is lighter than one
-  that could be made from what never leaves the pile. In a rare class one is, because the program
-  would lay out the heavier load with more changes.
-- That a bar that's never changed has the plates that it could. For 1,500 random classes, a test tries
-  each plate that stays in the pile on each such bar of the printed plan.
-- That the plan is a good one. On tiny classes, its rests match those found by trying every plan, and
-  without weights so do its alternatives, among plans that share out their rests. Classes that own just
-  enough for one perfect plan get no compromise with up to 6 stations, and no rest with 8. The Saturday
-  class, and some drawn like it, get no needless compromise. Saving changes is only tested on examples,
-  such as that Saturday moves fewer than 82 pairs of plates. It moves 52.
-- That the pairs of plates which the search counts are just those that the changes list.
-- That the same class file always gets the same plan.
+### Only tested
+- Reading the class file is tested on examples, and so are saving changes and getting the same plan
+  from the same file.
+- For random classes, tests follow the printed set-up, changes and cards, and check the rules again
+  from that text alone. They also work out each note and its reason, and check that a `finisher` line
+  changes nothing else.
+- On such printed plans, tests look for a rest that should have been shared out, a light load that two
+  clients could have avoided, and a load that could be heavier with what never leaves the pile. A rare
+  class does have the last of these, where the program would lay out the heavier load with more changes.
+- That the plan is a good one is tested against trying every plan of tiny classes, and on classes that
+  own just enough for one perfect plan.
 
-**How often the search misses.** It's a heuristic, and may miss the best plan. Call a plan perfect if
-every load is within the leeway, and its only notes are for what clients avoid.
-[slow/misses.stet](slow/misses.stet) drew 1,000 classes with the stations and equipment of
-[saturday.txt](examples/saturday.txt), and six to eight clients with similar loads. Trying every plan
-shows that 535 of them have a perfect one. The search missed it in 3, under 1%. With three kinds of
-plates and small handles, 120 of 200 have one, and it missed none. Saturday itself got a perfect plan
-in all of 200 shuffles, and in 80 others it moved from 44 to 62 pairs of plates. A class like Saturday's
-takes a few seconds, but see "Limits" for one of mostly barbells. Larger classes haven't been measured
-against every plan, and may be missed more often.
+### How often the search misses
+The search is a heuristic, and may miss the best plan. Listing the sections in another order gives it
+another try, which may give another plan.
 
-In an earlier trial of 480 plans for 8 stations, 8 clients and little equipment, 7 had one rest more
-than the fewest found for that class. The number of changes varied more, as from 24 to 33 lines for
-one such class. Listing the sections in another order gives the search another try.
+Call a plan perfect if every load is within the leeway, and its only notes are for what clients avoid.
+[slow/misses.stet](slow/misses.stet) tries every plan of classes that are based on
+[saturday.txt](examples/saturday.txt), and counts the perfect ones that the search misses.
+
+| Classes | Tried | Have a perfect plan | Missed |
+|-|-|-|-|
+| Saturday, with its sections shuffled | 200 | 200 | 0 |
+| Its stations and equipment, with six to eight similar clients | 1,000 | 535 | 3, which is under 1% |
+| Such classes with three kinds of plates and small handles | 200 | 120 | 0 |
+
+Larger classes haven't been measured against every plan, and may be missed more often.
+
+## Finding your way in the code
+
+[src/class_file.stet](src/class_file.stet) reads a class, [src/planner.stet](src/planner.stet) plans
+it, and [src/report.stet](src/report.stet) prints the plan. Begin with the planner. It runs the search,
+then the repairs in src/repairs/, whose order it explains, and last the checks in src/plan.stet. Tests
+sit beside their modules, and src/testing/ has the random classes and slow models that they share.
+[NOTES.md](NOTES.md) has the rules that every change has to keep.

@@ -1,6 +1,7 @@
 // These tests run the real main on a simulated machine.
 import server/scenarios { CommandResult, run_command, start_command }
 
+const readme: Str = embed "../README.md"
 const small: Str = embed "../examples/small.txt"
 const small_plan: Str = embed "../examples/small.plan.txt"
 const tuesday: Str = embed "../examples/tuesday.txt"
@@ -36,6 +37,10 @@ test "the whole plan for the small example" with scenarios {
   with_tool(() => {
     expect run_command("small.txt") == CommandResult { stdout: small_plan }
   })
+}
+
+test "README.md shows the small example and its plan in full" {
+  expect readme.contains("```\n{small}```") and readme.contains("```\n{small_plan}```")
 }
 
 test "a class is read from standard input" with scenarios {
