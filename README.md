@@ -217,7 +217,8 @@ load. A pair of handles gets them only if there are enough for both.
 A bar's two sides are always equal, because a plan holds only one list of plates for both.
 
 ### Proved in part
-These are proved of one step of the planning, and not of the later steps that adjust the plan.
+These are proved of one step of the planning, and not of the later steps that adjust the plan. That
+the finished plan still keeps them is checked on every run.
 - The choices that are listed for a client have no movement or exercise that they avoid, and no more
   than their load, counting the bar.
 - In those choices, no bar has a kind of plate that it doesn't take, one that's too heavy for it, or
@@ -246,6 +247,8 @@ If the finished plan ever broke one of these rules, the program would stop and p
 - On such printed plans, tests look for a rest that should have been shared out, a light load that two
   clients could have avoided, and a load that could be heavier with what never leaves the pile. A rare
   class does have the last of these, where the program would lay out the heavier load with more changes.
+- Tests show that the checks above catch broken plans, that random classes pass them, and that the
+  search counts just the pairs of plates that the changes list.
 - That the plan is a good one is tested against trying every plan of tiny classes, and on classes that
   own just enough for one perfect plan.
 

@@ -1,5 +1,5 @@
-// Allots one round's equipment with the least compromise. In `deal`, the clients choose in
-// turn, so one may take plates that they could do without, and that a later one can't.
+// Allots one round's equipment with the least compromise. In `deal`, the clients choose in turn,
+// so one may take plates that they could do without, and that a later one can't.
 import ./equipment { Equipment }
 import ./menu { Task }
 import ./rotation { Choices, Draft }
@@ -76,8 +76,8 @@ fn Bargaining.settle(edit self) {
   for (client, all) in take narrowed { _ = @offer(client, all) }
 }
 
-// `stations` has each client's station. Returns none if the round was too hard to allot at
-// all, and either way how many disputes it tried to settle. Muscles are left to `deal`.
+// `stations` has each client's station. Returns none if the round was too hard to allot at all,
+// and either way how many disputes it tried to settle. Muscles are left to `deal`.
 fn best_allotment(equipment: Equipment, choices: Choices, stations: [Size]) -> (Allotment?, Int) {
   var options = List<List<Option>>(), spare = equipment.whole_stock()
   for client, station in stations {
