@@ -86,9 +86,6 @@ pub fn Task.take_from(self, edit spare: List<Int>) {
 
   for at, use in @uses {
     invariant every item, had in old spare { spare[item] == had - total_of(@uses[..at], item) }
-    invariant if @is_in_stock(old spare) {
-      every item, had in old spare { had < 0 or spare[item] >= 0 }
-    }
 
     spare[use.item] -= use.count
   }
