@@ -49,7 +49,7 @@ fn spare_lots(rounds: [List<Int>], plate: Size, lot: Int, wanted: Int) -> Int {
 fn pairs_moved(idle: [List<Int>], from: [Size], to: [Size]) -> Int {
   var pairs = 0
   for plate, had in from {
-    kept = if pairs > 0 { 0 } else { spare_lots(idle, plate, 2, min(had, to[plate])) }
+    kept = if pairs > 0 or had == 0 { 0 } else { spare_lots(idle, plate, 2, min(had, to[plate])) }
     pairs += had + to[plate] - 2 * kept
   }
 
@@ -253,6 +253,7 @@ fn jobs_of(round: Size, turns: [Turn]) -> List<Job> {
   claim every item: Size { taken_by(result, round, item) == handed_out(turns, item) }
 
   var jobs = List<Job>()
+  jobs.reserve(turns.sum(turn => turn.task.kit.sum(kit => kit.count)))
   for client, turn in turns {
     for at, kit in turn.task.kit {
       invariant every item: Size {

@@ -66,17 +66,18 @@ fn score_of_tasks(rotation: Rotation) -> Score {
   }
 }
 
-fn score_of(class: Class, rotation: Rotation) -> Score {
+// Completes the score of the rotation's tasks with the effort of its changes.
+fn Score.with_changes(self, class: Class, rotation: Rotation) -> Score {
   proved require is_affordable(class.equipment, rotation)
 
-  score = score_of_tasks(rotation)
-  Score { ..score, effort: score.effort + lay_out(class, rotation).effort(class) }
+  Score { ..self, effort: @effort + lay_out(class, rotation).effort(class) }
 }
 
 data Candidate { draft: Draft, score: Score }
 
 fn Candidate.new(class: Class, choices: Choices, take draft: Draft) -> Candidate {
-  Candidate { draft, score: score_of(class, deal(class, choices, draft)) }
+  rotation = deal(class, choices, draft)
+  Candidate { draft, score: score_of_tasks(rotation).with_changes(class, rotation) }
 }
 
 data Start { draft: Draft, rests: Int, steps_taken: Int }
@@ -138,8 +139,9 @@ fn Annealing.propose(edit self, choices: Choices, edit rng: random.Rng) -> Propo
 fn Annealing.judge(edit self, class: Class, take proposal: Proposal, rotation: Rotation) {
   proved require is_affordable(class.equipment, rotation)
 
-  if F64(score_of_tasks(rotation).energy()) > proposal.limit { return }
-  score = score_of(class, rotation)
+  partial = score_of_tasks(rotation)
+  if F64(partial.energy()) > proposal.limit { return }
+  score = partial.with_changes(class, rotation)
   if F64(score.energy()) > proposal.limit { return }
 
   @current = Candidate { draft: proposal.draft, score }
@@ -221,7 +223,7 @@ fn search_orders(
       best = Candidate(class, choices, current)
     } else if found == to_beat and is_new and ties_left > 0 {
       ties_left -= 1
-      score = score_of(class, rotation)
+      score = score_of_tasks(rotation).with_changes(class, rotation)
       if best is some(other) and other.score <= score { continue }
       best = Candidate { draft: current, score }
     }
